@@ -1,0 +1,98 @@
+// Decides what a frame shows, by comparing it with its neighbors in time.
+import ./grid { Grid }
+
+// A frame is `alone` if there was nothing to compare it with, so nobody knows what it shows.
+pub table Verdict | is_event: Bool | is_dull: Bool {
+  quiet           | false          | true
+  gradual         | false          | true
+  streak          | true           | false
+  sudden          | true           | false
+  alone           | false          | false
+}
+
+// A streak is at least `streak_cells` touching cells, each more than `threshold` too bright.
+pub data Sensitivity { threshold: u16, streak_cells: Size }
+
+// `before` and `after` are in order of time. Either is empty at an end of the night.
+pub fn judge(before: [Grid], frame: Grid, after: [Grid], sensitivity: Sensitivity) -> Verdict {
+  require before.all(other => other.has_shape_of(frame))
+  require after.all(other => other.has_shape_of(frame))
+
+  if before.is_empty() and after.is_empty() { return :alone }
+  threshold = Int(sensitivity.threshold)
+  lit = lit_cells(before, frame, after, threshold)
+  levels = before.map(other => other.mean()) + [frame.mean()] + after.map(other => other.mean())
+  is_widespread = 4 * lit.size > frame.cells.size
+  if is_widespread or is_jump(levels, before.size, threshold) { return :sudden }
+  if largest_patch(frame, lit) >= sensitivity.streak_cells { return :streak }
+
+  // Noise cancels out in a mean, so a far smaller change shows there than in one cell.
+  drift = (levels[levels.size - 1] - levels[0]).abs()
+  if drift > threshold / 32 { :gradual } else { :quiet }
+}
+
+// Returns the cells that are brighter than they were before and than they are after. A cell that's
+// steadily brightening or fading never is, however quickly it changes.
+fn lit_cells(before: [Grid], frame: Grid, after: [Grid], threshold: Int) -> Set<Int> {
+  var lit = Set<Int>()
+  for cell, brightness in frame.cells {
+    limit = Int(brightness) - threshold
+    if background(before, after, cell) >= limit { continue }
+
+    // A star that has moved by one cell is no new light.
+    if frame.around(cell).all(near => background(before, after, near) < limit) { lit.add(cell) }
+  }
+
+  lit
+}
+
+fn background(before: [Grid], after: [Grid], cell: Int) -> Int {
+  max(usual_brightness(before, cell), usual_brightness(after, cell))
+}
+
+// Ignores the brightest of several frames, so that a streak that lingers doesn't hide itself.
+fn usual_brightness(side: [Grid], cell: Int) -> Int {
+  var brightest = 0, second = 0
+  for other in side {
+    brightness = Int(other.cells[cell])
+    second = max(second, min(brightest, brightness))
+    brightest = max(brightest, brightness)
+  }
+
+  if side.size == 1 { brightest } else { second }
+}
+
+// Whether the whole sky's brightness changed between `at - 1` and `at`, far more than it does
+// between the other frames. The return to normal after a flash doesn't count.
+fn is_jump(levels: [Int], at: Int, threshold: Int) -> Bool {
+  if at == 0 { return false }
+  var other_steps = List<Int>()
+  for i in 1..levels.size {
+    if i != at { other_steps.push((levels[i] - levels[i - 1]).abs()) }
+  }
+
+  step = (levels[at] - levels[at - 1]).abs()
+  usual_step = if other_steps.is_empty() { 0 } else { median(other_steps) }
+  step > threshold + 2 * usual_step and (levels[at] - median(levels[..at])).abs() > threshold
+}
+
+fn median(values: [Int]) -> Int { values.sorted()[(values.size - 1) / 2] }
+
+// Returns the number of cells in the largest group of lit cells that touch.
+fn largest_patch(frame: Grid, lit: Set<Int>) -> Int {
+  var seen = Set<Int>(), largest = 0
+  for start in lit {
+    if not seen.add(start) { continue }
+    var to_visit: List<Int> = [start], size = 0
+    while to_visit.pop() is some(cell) {
+      size += 1
+      for near in frame.around(cell) {
+        if lit.has(near) and seen.add(near) { to_visit.push(near) }
+      }
+    }
+
+    largest = max(largest, size)
+  }
+
+  largest
+}

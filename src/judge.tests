@@ -1,0 +1,95 @@
+import random
+
+const side = 16
+
+// Draws seven frames, from a function of the frame's number, the column and the row that gives a
+// brightness from 0 to 255.
+fn film(brightness: fn(Int, Int, Int) -> Int) -> List<Grid> {
+  List.filled_by(7, t => Grid {
+    width: side,
+    cells: List.filled_by(side * side, i => u16(brightness(t, i % side, i / side) * 257)),
+  })
+}
+
+fn verdict_at(frames: [Grid], at: Int) -> Verdict {
+  sensitivity = Sensitivity { threshold: 20 * 257, streak_cells: 3 }
+  judge(frames[..at], frames[at], frames[at + 1..], sensitivity)
+}
+
+fn verdict(brightness: fn(Int, Int, Int) -> Int) -> Verdict { verdict_at(film(brightness), 3) }
+
+fn light(is_on: Bool, amount: Int = 100) -> Int {
+  if is_on { amount } else { 0 }
+}
+
+test "a noisy sky with fixed stars is quiet" (seed: u8) {
+  var rng = random.new(Int(seed))
+  frames = film((_, x, y) => 30 + rng.below(5) + light((x * 7 + y * 3) % 11 == 0))
+  expect verdict_at(frames, 3) == :quiet
+}
+
+test "a line in one frame is a streak, and its neighbors are dull" {
+  frames = film((t, x, y) => 10 + light(t == 3 and x == y and 4 <= x < 9))
+  expect verdict_at(frames, 3) == :streak
+  expect verdict_at(frames, each(2, 4)).is_dull
+}
+
+test "a streak has to be bright enough and long enough" {
+  expect verdict((t, x, y) => light(t == 3 and y == 0 and x < 3, 21)) == :streak
+  expect verdict((t, x, y) => light(t == 3 and y == 0 and x < 3, 20)) == :quiet
+  expect verdict((t, x, y) => light(t == 3 and y == 0 and x < 2)) == :quiet
+}
+
+test "scattered hot cells are no streak, even at the two ends of a row" {
+  expect verdict((t, x, y) => light(t == 3 and x % 4 == 0 and y % 4 == 0)) == :quiet
+  expect verdict((t, x, y) => light(t == 3 and (x, y) is (15, 0) | (0, 1) | (0, 2))) == :quiet
+}
+
+test "a streak that lingers or moves on is still found" {
+  expect verdict((t, x, y) => light(2 <= t <= 4 and y == 5 and x < 6)) == :streak
+  expect verdict((t, x, y) => light(y == 5 and x / 5 == t - 2)) == :streak
+}
+
+test "a streak is found during moonrise, and at either end of the night" {
+  at = each(0, 3, 6)
+  frames = film((t, x, y) => 10 + 4 * t + light(t == at and x == 2 and y < 5))
+  expect verdict_at(frames, at) == :streak
+}
+
+test "a steady brightening or fading is gradual, however fast" {
+  rate = each(1, 10, 40)
+  expect verdict((t, _, _) => rate * t) == :gradual
+  expect verdict((t, _, _) => 255 - rate * t) == :gradual
+}
+
+test "the moon coming over the horizon is gradual" {
+  moon = film((t, x, y) => 10 + light((x - 8).pow(2) + (y + t - 19).pow(2) <= 9, 240))
+  expect verdict_at(moon, 3) == :gradual
+}
+
+test "cells that only ever brighten make no streak" (seed: u8) {
+  var rng = random.new(Int(seed))
+  rises = List.filled_by(side * side, _ => List.filled_by(7, _ => rng.below(256)).sorted())
+  expect verdict((t, x, y) => rises[y * side + x][t]) != :streak
+}
+
+test "a row of stars that shakes by a cell is no streak" {
+  expect verdict((t, x, y) => light(x < 6 and y == if t == 3 { 8 } else { 7 })) == :quiet
+}
+
+test "lightning is one sudden change" {
+  frames = film((t, _, _) => 10 + light(t == 3))
+  expect verdict_at(frames, 3) == :sudden
+  expect verdict_at(frames, each(2, 4)).is_dull
+}
+
+test "a floodlight that comes on or goes off is one sudden change" {
+  comes_on = each(true, false)
+  frames = film((t, _, _) => 10 + light((t >= 3) == comes_on))
+  expect verdict_at(frames, 3) == :sudden
+  expect verdict_at(frames, each(2, 4, 5)).is_dull
+}
+
+test "a frame with no neighbors isn't called dull" {
+  expect verdict_at(film((_, _, _) => 0)[..1], 0) == :alone
+}
