@@ -1,0 +1,66 @@
+// What's known about each frame, and the order of all of them in time.
+import system { FileTime }
+import time { Date }
+import ./judge { Verdict }
+
+// How many frames on each side a frame is compared with, and an event protects.
+pub const neighbor_count = 3
+
+// The name of a frame's file, which is the time when it was taken, in UTC. It's
+// 20270107T213005Z.pgm, or with milliseconds 20270107T213005.250Z.pgm.
+pub data Name { time: Moment, has_ms: Bool = false }
+
+pub fn Name.parse(text: Str) -> Name? {
+  if not text.bytes.is_ascii() or text.size < 20 { return none }
+  date = "{text[..4]}-{text[4..6]}-{text[6..8]}"
+  clock = "{text[9..11]}:{text[11..13]}:{text[13..text.size - 4]}"
+  name = Name { time: try time.parse("{date}T{clock}"), has_ms: text.size > 20 }
+
+  // Any other spelling of the time belongs to some other file.
+  if name.file() == text { name } else { none }
+}
+
+pub fn Name.file(self) -> Text {
+  stamp = time.Timestamp.of(@time).format_fixed(if @has_ms { 3 } else { 0 })
+  "{stamp.replace("-", "").replace(":", "")}.pgm"
+}
+
+pub type State =
+  | unfinished    // The camera may still be writing it.
+  | inaccessible  // The system wouldn't let it be read, recorded or removed.
+  | damaged
+  | ready
+  | judged(Verdict)
+
+// Which contents of a file a verdict is about.
+pub data Version { size: Int, modified: FileTime, checksum: u32 }
+
+pub data Frame {
+  night: Date,
+  name: Name,
+  state: State,
+  is_favorite: Bool,
+  version: Version,
+  bytes: Size,      // The room that it takes on the disk.
+  arrived: Moment,  // When its file last changed, by this machine's clock.
+}
+
+// An event protects every frame from `first` to `last`. They're fixed when it's found, so no later
+// change of settings or of neighbors takes that protection away.
+pub data Event { name: Name, verdict: Verdict, first: Moment, last: Moment }
+
+// The frames of all nights, since a camera may change folders in the middle of an event.
+pub type Timeline { pub readonly frames: List<Frame> = [] }
+  claim every later in 0..@frames.size {
+    every earlier in 0..later { @frames[earlier].name.time <= @frames[later].name.time }
+  }
+
+pub fn Timeline.of(take frames: List<Frame>) -> Timeline {
+  frames.sort_by_int(frame => frame.name.time.micros())
+  Timeline { frames }
+}
+
+// Returns the positions of a frame and its neighbors, as the first and one past the last.
+pub fn Timeline.window(self, at: Int) -> (Int, Int) {
+  (max(at - neighbor_count, 0), min(at + neighbor_count + 1, @frames.size))
+}

@@ -1,0 +1,66 @@
+// Which frames have to be kept, whatever the budget.
+import ./frames { Event, Frame, Timeline, neighbor_count }
+
+pub type Hold =
+  | favorite
+  | protected(by: Size)  // It holds the position of an event in the list.
+  | not_known_dull
+  | waiting  // A neighbor is still to come or to be judged, and may be an event.
+
+// Rules 1 to 3 of NOTES.md.
+pub spec fn may_be_thinned(frames: [Frame], events: [Event], at: Int) -> Bool {
+  0 <= at
+    and at + 3 < frames.size
+    and not frames[at].is_favorite
+    and not is_near_event(frames[at], events)
+    and frames[at].state is :judged(:quiet | :gradual)
+    and every near in max(at - 3, 0)..at + 4 { frames[near].state is :judged(_) }
+}
+
+pub spec fn is_near_event(frame: Frame, events: [Event]) -> Bool {
+  any e in 0..events.size { events[e].first <= frame.name.time <= events[e].last }
+}
+
+// Returns why each frame has to be kept, or none for one that may be thinned.
+pub fn holds(timeline: Timeline, events: [Event]) -> List<Hold?> {
+  claim result.size == timeline.frames.size
+  claim every at in 0..result.size {
+    (result[at] is none) == may_be_thinned(timeline.frames, events, at)
+  }
+
+  protectors = find_protectors(timeline, events)
+  List.filled_by(timeline.frames.size, at => hold(timeline, at, protectors[at]))
+}
+
+fn hold(timeline: Timeline, at: Int, protector: Size?) -> Hold? {
+  frame = timeline.frames[at]
+  if frame.is_favorite { return :favorite }
+  if protector is some(event) { return :protected(event) }
+  if frame.state is :unfinished | :inaccessible | :damaged { return :not_known_dull }
+  if frame.state is :judged(verdict) and not verdict.is_dull { return :not_known_dull }
+  if is_settled(timeline, at) { none } else { :waiting }
+}
+
+// The earlier neighbors count too, since one that arrived late still has to be compared with this.
+fn is_settled(timeline: Timeline, at: Int) -> Bool {
+  (start, end) = timeline.window(at)
+  at + neighbor_count < timeline.frames.size
+    and every near in start..end { timeline.frames[near].state is :judged(_) }
+}
+
+// Returns an event that protects each frame, if any does.
+fn find_protectors(timeline: Timeline, events: [Event]) -> List<Size?> {
+  claim result.size == timeline.frames.size
+  claim every at in 0..result.size {
+    (result[at] is not none) == is_near_event(timeline.frames[at], events)
+  }
+
+  var protectors = List<Size?>.filled(timeline.frames.size, none)
+  for index, event in events {
+    start = timeline.frames.partition_point(frame => frame.name.time < event.first)
+    end = timeline.frames.partition_point(frame => frame.name.time <= event.last)
+    for at in start..end { protectors[at] = index }
+  }
+
+  protectors
+}
