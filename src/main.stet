@@ -1,16 +1,59 @@
-// Thins a sky camera's frames to fit a disk budget. So far it only reads a frame.
+// skythin keeps a sky camera's frames within a disk budget. README.md describes its commands.
 import cli
 import io
-import ./grid
+import settings
+import system
+import ./archive { Archive, Settings }
+import ./summary { Summary }
 
-// Prints a frame's size.
-data Options { file: cli.File }
+// Keeps a sky camera's frames within a disk budget, and preserves the moments around events.
+type Command =
+  | status(sky: cli.File, Rules)  // report on the frames, and change nothing
 
-Options is cli.Cli { file as "FILE" }
+data Rules {
+  budget: Budget,  // the room that all nights may take, such as 500M or 20G
+}
+
+Command is cli.Cli
+Rules is cli.Cli { budget as "--budget SIZE" }
+
+type Budget { bytes: Int }
+
+Budget is Shown, FromText {
+  misfit = "must be a size, such as 500M or 20G"
+
+  fn text(self) -> Text { "{@bytes}" }
+  fn read(text: Str) -> Budget? {
+    Budget { bytes: try settings.SizeBase.binary.parse_size(text) }
+  }
+}
+
+fn Rules.settings(self) -> Settings { Settings { budget: @budget.bytes } }
+
+fn status(sky: Path, rules: Rules) -> u8 {
+  var archive = Archive.new(io.Folder.open_to_read(sky), rules.settings())
+  archive.refresh(Clock.now())
+  report(archive.summary())
+}
+
+// Returns the exit code, which is 3 if there's a warning.
+fn report(summary: Summary) -> u8 {
+  Console.print(summary.line())
+  warnings = summary.warnings()
+  for warning in warnings {
+    Log.line("skythin: warning: {system.unquoted_line(warning)}")
+  }
+
+  if warnings.is_empty() { 0 } else { 3 }
+}
+
+fn run(command: Command) -> u8 {
+  match command {
+    :status(sky, rules) => status(sky.path(), rules)
+  }
+}
 
 fn main() -> u8 {
-  options = cli.read<Options>("skythin") catch e { return cli.report(e) }
-  frame = grid.parse(io.read(options.file.path())) catch e { return io.report(1, "skythin: {e}") }
-  Console.print("{frame.width} by {frame.height()}")
-  0
+  command = cli.read<Command>("skythin") catch e { return cli.report(e) }
+  run(command) catch e { io.report(1, "skythin: {e}") }
 }

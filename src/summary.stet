@@ -1,0 +1,22 @@
+// What the rangers are told about the whole sky folder.
+
+// `used` and `budget` are in bytes.
+pub data Summary { nights: Int, frames: Int, used: Int, budget: Int, troubles: List<Text> }
+
+pub fn Summary.line(self) -> Text {
+  counts = "{@frames.with_noun("frame", "frames")} in {@nights.with_noun("night", "nights")}"
+  "{counts}, using {size_text(@used)} of {size_text(@budget)}"
+}
+
+pub fn Summary.warnings(self) -> List<Text> { @troubles }
+
+pub fn size_text(bytes: Int) -> Text {
+  for (unit, name) in [(1 << 40, "TiB"), (1 << 30, "GiB"), (1 << 20, "MiB"), (1 << 10, "KiB")] {
+    if bytes >= unit { return "{(F64(bytes) / F64(unit)).to_fixed(1)} {name}" }
+  }
+
+  bytes.with_noun("byte", "bytes")
+}
+
+expect size_text(1023) == "1,023 bytes" and size_text(1536) == "1.5 KiB"
+expect size_text(20 << 30) == "20.0 GiB"
