@@ -60,6 +60,8 @@ pub fn Timeline.of(take frames: List<Frame>) -> Timeline {
   Timeline { frames }
 }
 
+pub fn Timeline.set_state(edit self, at: Int, state: State) { @frames[at].state = state }
+
 // Returns the positions of a frame and its neighbors, as the first and one past the last.
 pub fn Timeline.window(self, at: Int) -> (Int, Int) {
   (max(at - neighbor_count, 0), min(at + neighbor_count + 1, @frames.size))

@@ -27,7 +27,7 @@ pub fn judge(before: [Grid], frame: Grid, after: [Grid], sensitivity: Sensitivit
   if largest_patch(frame, lit) >= sensitivity.streak_cells { return :streak }
 
   // Noise cancels out in a mean, so a far smaller change shows there than in one cell.
-  drift = (levels[levels.size - 1] - levels[0]).abs()
+  drift = (median(levels[before.size..]) - median(levels[..before.size + 1])).abs()
   if drift > threshold / 32 { :gradual } else { :quiet }
 }
 

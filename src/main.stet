@@ -4,6 +4,8 @@ import io
 import settings
 import system
 import ./archive { Archive, Settings }
+import ./grid
+import ./judge { Sensitivity }
 import ./summary { Summary }
 
 // Keeps a sky camera's frames within a disk budget, and preserves the moments around events.
@@ -11,12 +13,20 @@ type Command =
   | status(sky: cli.File, Rules)  // report on the frames, and change nothing
 
 data Rules {
-  budget: Budget,  // the room that all nights may take, such as 500M or 20G
+  budget: Budget,               // the room that all nights may take, such as 500M or 20G
+  threshold: Percent = 8,       // how much brighter a streak is than the sky, in percent of white
+  streak_cells: CellCount = 3,  // how many touching cells make a streak
 }
 
 Command is cli.Cli
-Rules is cli.Cli { budget as "--budget SIZE" }
 
+Rules is cli.Cli {
+  budget as "--budget SIZE", threshold as "--threshold PERCENT"
+}
+
+type Hundredths = Decimal(2)
+type Percent = Hundredths where 0 < it < 100
+type CellCount = Size where it >= 1
 type Budget { bytes: Int }
 
 Budget is Shown, FromText {
@@ -28,11 +38,19 @@ Budget is Shown, FromText {
   }
 }
 
-fn Rules.settings(self) -> Settings { Settings { budget: @budget.bytes } }
+fn Rules.settings(self) -> Settings {
+  threshold = u16(@threshold.units * grid.white / 10_000)
+  Settings {
+    budget: @budget.bytes,
+    sensitivity: Sensitivity { threshold, streak_cells: @streak_cells },
+  }
+}
 
 fn status(sky: Path, rules: Rules) -> u8 {
   var archive = Archive.new(io.Folder.open_to_read(sky), rules.settings())
-  archive.refresh(Clock.now())
+  now = Clock.now()
+  archive.refresh(now)
+  archive.judge(now)
   report(archive.summary())
 }
 

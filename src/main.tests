@@ -25,6 +25,12 @@ fn path_of(number: Int) -> Text { "sky/{time.date(taken(number) - 12h)}/{file_na
 // A picture of 64 by 63 cells, which fills one block of the disk.
 fn picture(level: u8 = 10) -> List<u8> { concat(["P5 64 63 255\n", List.filled(64 * 63, level)]) }
 
+fn meteor() -> List<u8> {
+  var file = picture()
+  for i in 0..5 { file[1000 + 65 * i] = 110 }
+  file
+}
+
 fn film(first: Int, end: Int) {
   for number in first..end { write_file(path_of(number), picture()) }
 }
@@ -41,8 +47,26 @@ test "status counts the frames, and all that's in the nights' folders" with scen
     film(8640, 8641)
     write_file("sky/2027-01-07/log.txt", picture())
     write_file("sky/best/{file_name(0)}", picture())
-    expect run_command("status sky --budget 1M")
-      == CommandResult { stdout: "4 frames in 2 nights, using 28.0 KiB of 1.0 MiB\n" }
+    expect run_command("status sky --budget 1M") == CommandResult {
+      stdout: "4 frames in 2 nights, 0 events; 28.0 KiB of 1.0 MiB used, 0 bytes by favorites and protected frames\n",
+    }
+  })
+}
+
+test "status finds events, and warns when their frames alone exceed the budget" with scenarios {
+  at_dawn(() => {
+    film(0, 20)
+    write_file(path_of(8), meteor())
+    expect run_command("status sky --budget 28K").exit_code == 0
+    expect run_command("status sky --budget 27K") == CommandResult {
+      exit_code: 3,
+      stdout: "20 frames in 1 night, 1 event; 84.0 KiB of 27.0 KiB used, 28.0 KiB by favorites and protected frames\n",
+      stderr: "skythin: warning: favorites and protected frames alone exceed the budget of 27.0 KiB\n",
+    }
+
+    for option in ["--threshold 39.5", "--streak-cells 6"] {
+      expect run_command("status sky --budget 1M {option}").stdout.contains("0 events")
+    }
   })
 }
 

@@ -4,8 +4,8 @@ import file_details
 import io
 import time { Date }
 import unix { Metadata }
-import ./frames { Frame, Name, State, Version }
-import ./grid
+import ./frames { Event, Frame, Name, State, Version }
+import ./grid { Grid }
 
 // A larger file is no small grid, and seven of them are held in memory at once.
 const max_frame_bytes = 16 << 20
@@ -15,6 +15,7 @@ const settling_time = 10s
 
 pub data Night {
   date: Date,
+  events: List<Event> = [],
   // The room that's taken by the folder itself, and by whatever in it isn't a frame.
   other_bytes: Int,
   // What went wrong here, if anything did.
@@ -70,6 +71,13 @@ fn examine(folder: io.Folder, edit frame: Frame, now: Moment) -> State {
   }
 
   :ready
+}
+
+// Returns none if the frame can't be read or has changed. The next `load` finds out why.
+pub fn read_grid(sky: io.Folder, frame: Frame) -> Grid? {
+  contents = sky.read("{frame.night}/{frame.name.file()}", max_frame_bytes) catch _ { return none }
+  if crc.crc32(0, contents) != frame.version.checksum { return none }
+  grid.parse(contents) catch _ { return none }
 }
 
 // Returns the state of a frame that couldn't be read.

@@ -1,14 +1,30 @@
 // What the rangers are told about the whole sky folder.
 
-// `used` and `budget` are in bytes.
-pub data Summary { nights: Int, frames: Int, used: Int, budget: Int, troubles: List<Text> }
+pub data Summary {
+  nights: Int,
+  frames: Int,
+  events: Int,
+  // These three are in bytes. `treasured` is what favorites and protected frames take.
+  used: Int,
+  treasured: Int,
+  budget: Int,
+  troubles: List<Text>,
+}
 
 pub fn Summary.line(self) -> Text {
   counts = "{@frames.with_noun("frame", "frames")} in {@nights.with_noun("night", "nights")}"
-  "{counts}, using {size_text(@used)} of {size_text(@budget)}"
+  room = "{size_text(@used)} of {size_text(@budget)} used"
+  "{counts}, {@events.with_noun("event", "events")}; {room}, {size_text(@treasured)} by favorites and protected frames"
 }
 
-pub fn Summary.warnings(self) -> List<Text> { @troubles }
+pub fn Summary.warnings(self) -> List<Text> {
+  var all = copy @troubles
+  if @treasured > @budget {
+    all.push("favorites and protected frames alone exceed the budget of {size_text(@budget)}")
+  }
+
+  all
+}
 
 pub fn size_text(bytes: Int) -> Text {
   for (unit, name) in [(1 << 40, "TiB"), (1 << 30, "GiB"), (1 << 20, "MiB"), (1 << 10, "KiB")] {

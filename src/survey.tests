@@ -1,0 +1,67 @@
+import ./samples { at_second, frame_at, sketch }
+
+const usual = Sensitivity { threshold: 5000, streak_cells: 3 }
+
+fn sky(has_streak: Bool = false, width: Size = 8, level: u16 = 0) -> Grid {
+  cells = List.filled_by(64, i => if has_streak and i < 4 { u16(60_000) } else { level })
+  Grid { width, cells }
+}
+
+fn second_of(frame: Frame) -> Int { (frame.name.time - at_second(0)).seconds() }
+
+// Shows each frame's state, or the first letter of its verdict.
+fn states(timeline: Timeline) -> Text {
+  letters = timeline.frames.map(frame => match frame.state {
+    :ready => "?"
+    :unfinished | :inaccessible => "~"
+    :damaged => "x"
+    :judged(verdict) => verdict.name[..1]
+  })
+
+  letters.join("")
+}
+
+fn surveyed(picture: Str, load: fn(Frame) -> Grid?) -> Text {
+  var timeline = sketch(picture)
+  _ = judge_due_frames(edit timeline, usual, at_second(100_000), load)
+  states(timeline)
+}
+
+test "a frame is judged once three finished frames follow it" {
+  expect surveyed("???", _ => sky()) == "???"
+  expect surveyed("??????", _ => sky()) == "qqq???"
+  expect surveyed("?????~????????", _ => sky()) == "qq???~???qq???"
+}
+
+test "a frame that can't be loaded holds up its neighbors" {
+  expect surveyed("??????????????", frame => if second_of(frame) == 50 { none } else { sky() })
+    == "qq???~???qq???"
+}
+
+test "damaged frames, and those of another shape, are left out of a comparison" {
+  expect surveyed("???x??????", frame => sky(second_of(frame) == 40)) == "qqqxsqq???"
+  expect surveyed("????????", frame => sky(width: if second_of(frame) == 20 { 16 } else { 8 }))
+    == "qqaqq???"
+}
+
+test "an event spans three frames on each side, and each frame is loaded once" {
+  var timeline = sketch("????????????"), loads = 0
+  findings = judge_due_frames(edit timeline, usual, at_second(120), frame => {
+    loads += 1
+    sky(second_of(frame) == 50)
+  })
+
+  expect findings.filter_map(finding => finding.event) == [samples.event_between(20, 80)]
+  expect loads == 12
+}
+
+test "a night's last frames get time for more to arrive, and aren't compared with the next dusk" {
+  var timeline = Timeline.of([0, 10, 20, 60_000, 60_010, 60_020].map(t => frame_at(t, :ready)))
+  for (now, expected) in [(899, "??????"), (920, "qqs???")] {
+    _ = judge_due_frames(edit timeline, usual, at_second(now), frame => {
+      sky(second_of(frame) == 20, level: if second_of(frame) > 20 { 65_000 } else { 0 })
+    })
+
+    expect states(timeline) == expected
+  }
+}
