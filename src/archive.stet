@@ -23,12 +23,10 @@ pub fn Archive.new(take sky: io.Folder, settings: Settings) -> Archive { Archive
 pub fn Archive.refresh(edit self, now: Moment) {
   var all = List<Frame>()
   @nights.clear()
-  for entry in @sky.list() {
-    if entry.stat.kind is :folder and nights.date_of(entry.name) is some(date) {
-      (night, found) = nights.load(@sky, date, now)
-      @nights[date] = night
-      all.append(found)
-    }
+  for date in nights.list(@sky) {
+    (night, found) = nights.load(@sky, date, now)
+    @nights[date] = night
+    all.append(found)
   }
 
   @timeline = Timeline.of(all)

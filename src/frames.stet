@@ -25,6 +25,8 @@ pub fn Name.file(self) -> Text {
   "{stamp.replace("-", "").replace(":", "")}.pgm"
 }
 
+pub fn Name.favorite_mark(self) -> Text { "{@file()}.favorite" }
+
 pub type State =
   | unfinished    // The camera may still be writing it.
   | inaccessible  // The system wouldn't let it be read, recorded or removed.

@@ -4,13 +4,16 @@ import io
 import settings
 import system
 import ./archive { Archive, Settings }
+import ./favorites
 import ./grid
 import ./judge { Sensitivity }
 import ./summary { Summary }
 
 // Keeps a sky camera's frames within a disk budget, and preserves the moments around events.
 type Command =
-  | status(sky: cli.File, Rules)  // report on the frames, and change nothing
+  | status(sky: cli.File, Rules)                   // report on the frames, and change nothing
+  | favorite(sky: cli.File, frames: FrameNames)    // keep these frames forever
+  | unfavorite(sky: cli.File, frames: FrameNames)  // take that mark away
 
 data Rules {
   budget: Budget,               // the room that all nights may take, such as 500M or 20G
@@ -24,6 +27,7 @@ Rules is cli.Cli {
   budget as "--budget SIZE", threshold as "--threshold PERCENT"
 }
 
+type FrameNames = List<Text> where it.size > 0
 type Hundredths = Decimal(2)
 type Percent = Hundredths where 0 < it < 100
 type CellCount = Size where it >= 1
@@ -54,6 +58,17 @@ fn status(sky: Path, rules: Rules) -> u8 {
   report(archive.summary())
 }
 
+// One wrong name doesn't keep the other frames from being marked.
+fn mark(sky: Path, frames: [Text], is_favorite: Bool) -> u8 {
+  folder = io.Folder.open_to_edit(sky)
+  var exit_code: u8 = 0
+  for frame in frames {
+    favorites.set(folder, frame, is_favorite) catch e { exit_code = io.report(1, "skythin: {e}") }
+  }
+
+  exit_code
+}
+
 // Returns the exit code, which is 3 if there's a warning.
 fn report(summary: Summary) -> u8 {
   Console.print(summary.line())
@@ -68,6 +83,8 @@ fn report(summary: Summary) -> u8 {
 fn run(command: Command) -> u8 {
   match command {
     :status(sky, rules) => status(sky.path(), rules)
+    :favorite(sky, frames) => mark(sky.path(), frames, is_favorite: true)
+    :unfavorite(sky, frames) => mark(sky.path(), frames, is_favorite: false)
   }
 }
 

@@ -70,6 +70,27 @@ test "status finds events, and warns when their frames alone exceed the budget" 
   })
 }
 
+test "a favorite is marked by its name or its path, and the mark survives a power cut"
+    with scenarios {
+  at_dawn(() => {
+    film(0, 5)
+    expect run_command("favorite sky {file_name(1)} {path_of(2)} {path_of(2)}") == CommandResult {}
+    scenarios.power_loss()
+    expect run_command("status sky --budget 1M").stdout.contains("8.0 KiB by favorites")
+    expect run_command("unfavorite sky {file_name(1)} {file_name(3)}") == CommandResult {}
+    expect run_command("status sky --budget 1M").stdout.contains("4.0 KiB by favorites")
+  })
+}
+
+test "a frame that isn't there is reported, and the others are still marked" with scenarios {
+  at_dawn(() => {
+    film(0, 2)
+    expect run_command("favorite sky {file_name(7)} {file_name(1)}")
+      == CommandResult { exit_code: 1, stderr: "skythin: there's no frame named {file_name(7)}\n" }
+    expect run_command("status sky --budget 1M").stdout.contains("4.0 KiB by favorites")
+  })
+}
+
 test "a frame that can't be read gets a warning" with scenarios {
   at_dawn(() => {
     film(0, 3)

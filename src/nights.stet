@@ -28,18 +28,23 @@ pub fn date_of(folder_name: Str) -> Date? {
   if "{date}" == folder_name { date } else { none }
 }
 
+pub fn list(sky: io.Folder) -> List<Date> {
+  sky.list().filter(entry => entry.stat.kind is :folder).filter_map(entry => date_of(entry.name))
+}
+
 pub fn load(sky: io.Folder, date: Date, now: Moment) -> (Night, List<Frame>) {
   folder = sky.subfolder("{date}")
   var night = Night { date, other_bytes: room_taken(file_details.metadata_of(folder)) }
   var found = List<Frame>()
-  for file in folder.list_names() {
+  files = Set.of(folder.list_names())
+  for file in files {
     metadata = file_details.metadata_in(folder, file) else continue
     if metadata.kind is :file and Name.parse(file) is some(name) {
       var frame = Frame {
         night: date,
         name,
         state: :unfinished,
-        is_favorite: false,
+        is_favorite: files.has(name.favorite_mark()),
         version: Version { size: metadata.size, modified: metadata.modified, checksum: 0 },
         bytes: room_taken(metadata),
         arrived: metadata.changed.moment(),
