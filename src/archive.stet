@@ -15,6 +15,7 @@ pub type Archive {
   settings: Settings,
   nights: Map<Date, Night> = Map(),
   timeline: Timeline = Timeline.of([]),
+  is_disk_full: Bool = false,
 }
 
 pub fn Archive.new(take sky: io.Folder, settings: Settings) -> Archive { Archive { sky, settings } }
@@ -38,9 +39,39 @@ pub fn Archive.judge(edit self, now: Moment) {
   })
 
   for finding in findings {
-    edit night = @nights.get(finding.night) else panic("every frame's night is loaded")
+    edit night = @night(finding.night)
+    night.has_unsaved_changes = true
+    night.newly_judged.push(finding.name.file())
     if finding.event is some(event) { night.events.push_unique(event) }
   }
+}
+
+pub fn Archive.save_ledgers(edit self) {
+  @is_disk_full = false
+  unsaved = @timeline.frames.filter(frame => @night(frame.night).has_unsaved_changes)
+  frames_by_night = unsaved.group_by(frame => frame.night)
+  for date in @nights.keys() {
+    edit night = @nights[date]
+    if night.is_off_limits or not night.has_unsaved_changes { continue }
+    night.save_ledger(@sky, frames_by_night.get(date) else []) catch e { @note_failure(date, e) }
+  }
+}
+
+// A full disk mustn't stop the thinning, which is what makes room. An event that's never saved is
+// found again by the next run, since all the frames that it was compared with are kept.
+fn Archive.note_failure(edit self, date: Date, failure: io.Error) {
+  if failure.reason is :full { @is_disk_full = true } else { @give_up_on(date, failure) }
+}
+
+fn Archive.give_up_on(edit self, date: Date, failure: io.Error) {
+  @night(date).give_up(failure.unquoted())
+  for at in 0..@timeline.frames.size {
+    if @timeline.frames[at].night == date { @timeline.set_state(at, :inaccessible) }
+  }
+}
+
+fn Archive.night(self, date: Date) -> edit Night {
+  @nights.get(date) else panic("every frame's night is loaded")
 }
 
 pub fn Archive.summary(self) -> Summary {
@@ -58,6 +89,7 @@ pub fn Archive.summary(self) -> Summary {
     treasured,
     budget: @settings.budget,
     troubles: @nights.filter_map((_, night) => night.trouble),
+    is_disk_full: @is_disk_full,
   }
 }
 
@@ -69,6 +101,6 @@ fn Archive.events(self) -> List<Event> {
 
 fn Archive.used(self) -> Int {
   var total = @timeline.frames.sum(frame => Int(frame.bytes))
-  for _, night in @nights { total += night.other_bytes }
+  for _, night in @nights { total += night.own_bytes + night.other_bytes }
   total
 }

@@ -37,6 +37,10 @@ pub type State =
 // Which contents of a file a verdict is about.
 pub data Version { size: Int, modified: FileTime, checksum: u32 }
 
+pub fn Version.looks_like(self, size: Int, modified: FileTime) -> Bool {
+  @size == size and @modified == modified
+}
+
 pub data Frame {
   night: Date,
   name: Name,

@@ -11,6 +11,7 @@ import ./summary { Summary }
 
 // Keeps a sky camera's frames within a disk budget, and preserves the moments around events.
 type Command =
+  | thin(sky: cli.File, Rules)                     // judge and thin the frames once
   | status(sky: cli.File, Rules)                   // report on the frames, and change nothing
   | favorite(sky: cli.File, frames: FrameNames)    // keep these frames forever
   | unfavorite(sky: cli.File, frames: FrameNames)  // take that mark away
@@ -50,6 +51,28 @@ fn Rules.settings(self) -> Settings {
   }
 }
 
+data AlreadyRunning { sky: Text }
+
+AlreadyRunning is Shown {
+  fn text(self) -> LogLine { "another skythin is already thinning {@sky}" }
+}
+
+// The system releases the lock however this process ends, so it's never left stale.
+fn take_charge_of(sky: io.Folder) -> io.Lock {
+  sky.lock(0s) catch io.Error { reason: :busy, .. } { fail AlreadyRunning { sky: sky.name } }
+}
+
+fn thin(sky: Path, rules: Rules) -> u8 {
+  folder = io.Folder.open_to_edit(sky)
+  _lock = take_charge_of(folder)
+  var archive = Archive.new(folder, rules.settings())
+  now = Clock.now()
+  archive.refresh(now)
+  archive.judge(now)
+  archive.save_ledgers()
+  report(archive.summary())
+}
+
 fn status(sky: Path, rules: Rules) -> u8 {
   var archive = Archive.new(io.Folder.open_to_read(sky), rules.settings())
   now = Clock.now()
@@ -82,6 +105,7 @@ fn report(summary: Summary) -> u8 {
 
 fn run(command: Command) -> u8 {
   match command {
+    :thin(sky, rules) => thin(sky.path(), rules)
     :status(sky, rules) => status(sky.path(), rules)
     :favorite(sky, frames) => mark(sky.path(), frames, is_favorite: true)
     :unfavorite(sky, frames) => mark(sky.path(), frames, is_favorite: false)

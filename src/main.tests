@@ -91,6 +91,21 @@ test "a frame that isn't there is reported, and the others are still marked" wit
   })
 }
 
+test "a verdict stands under other settings, and when its file is copied, but not when it changes"
+    with scenarios {
+  at_dawn(() => {
+    film(0, 20)
+    write_file(path_of(8), meteor())
+    expect run_command("thin sky --budget 1M --threshold 50").stdout.contains("0 events")
+    wait(1m)
+    write_file(path_of(8), meteor())
+    expect run_command("thin sky --budget 1M").stdout.contains("0 events")
+    write_file(path_of(12), meteor())
+    expect run_command("thin sky --budget 1M").stdout.contains("1 event;")
+    expect run_command("thin sky --budget 1M --threshold 50").stdout.contains("1 event;")
+  })
+}
+
 test "a frame that can't be read gets a warning" with scenarios {
   at_dawn(() => {
     film(0, 3)

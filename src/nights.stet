@@ -1,4 +1,4 @@
-// Reads one night's folder.
+// Reads and writes one night's folder.
 import crc
 import file_details
 import io
@@ -6,6 +6,7 @@ import time { Date }
 import unix { Metadata }
 import ./frames { Event, Frame, Name, State, Version }
 import ./grid { Grid }
+import ./ledger { Entry, Ledger }
 
 // A larger file is no small grid, and seven of them are held in memory at once.
 const max_frame_bytes = 16 << 20
@@ -13,13 +14,21 @@ const max_frame_bytes = 16 << 20
 // When nothing else shows whether the camera has finished a file, it has if it's this old.
 const settling_time = 10s
 
+const ledger_file = "verdicts.bin"
+
 pub data Night {
   date: Date,
   events: List<Event> = [],
-  // The room that's taken by the folder itself, and by whatever in it isn't a frame.
-  other_bytes: Int,
-  // What went wrong here, if anything did.
+  gone: Size = 0,
+  // The room that's taken by the folder itself and the watcher's files, and by others' files.
+  own_bytes: Int,
+  other_bytes: Int = 0,
+  has_unsaved_changes: Bool = false,
+  // The files of the frames that have been judged since the ledger was saved.
+  newly_judged: List<Text> = [],
+  // What went wrong here, if anything did, and whether the whole night has to be left alone.
   trouble: Text? = none,
+  is_off_limits: Bool = false,
 }
 
 // A night's folder is named like 2027-01-07.
@@ -34,34 +43,85 @@ pub fn list(sky: io.Folder) -> List<Date> {
 
 pub fn load(sky: io.Folder, date: Date, now: Moment) -> (Night, List<Frame>) {
   folder = sky.subfolder("{date}")
-  var night = Night { date, other_bytes: room_taken(file_details.metadata_of(folder)) }
+  var night = Night { date, own_bytes: own_bytes(folder) }
+  saved = night.read_ledger(folder)
+  var unclaimed = Map.of(saved.entries, entry => (entry.name, entry))
   var found = List<Frame>()
   files = Set.of(folder.list_names())
   for file in files {
+    if file == ledger_file { continue }
     metadata = file_details.metadata_in(folder, file) else continue
     if metadata.kind is :file and Name.parse(file) is some(name) {
       var frame = Frame {
         night: date,
         name,
-        state: :unfinished,
+        state: :inaccessible,
         is_favorite: files.has(name.favorite_mark()),
         version: Version { size: metadata.size, modified: metadata.modified, checksum: 0 },
         bytes: room_taken(metadata),
         arrived: metadata.changed.moment(),
       }
 
-      frame.state = examine(folder, edit frame, now) catch e { night.state_after(e) }
+      entry = unclaimed.swap_remove(name)
+      if not night.is_off_limits { night.identify(folder, edit frame, entry, now) }
       found.push(frame)
     } else {
       night.other_bytes += room_taken(metadata)
     }
   }
 
+  night.events = saved.events
+  night.gone = saved.gone + unclaimed.size
+  if not unclaimed.is_empty() { night.has_unsaved_changes = true }
   (night, found)
 }
 
 // A small file takes a whole block, so its size would say too little.
 fn room_taken(metadata: Metadata) -> Size { metadata.blocks * 512 }
+
+fn own_bytes(folder: io.Folder) -> Int {
+  var total: Int = room_taken(file_details.metadata_of(folder))
+  if file_details.metadata_in(folder, ledger_file) is some(file) { total += room_taken(file) }
+  total
+}
+
+// Without its ledger nobody knows which frames are protected, so the night is then off limits.
+fn Night.read_ledger(edit self, folder: io.Folder) -> Ledger {
+  file = folder.read(ledger_file) catch e {
+    if e.reason is not :missing { @give_up(e.unquoted()) }
+    return Ledger {}
+  }
+
+  Ledger.decode(file) else {
+    @give_up(
+      "{folder.name_of(ledger_file)} is damaged, and can be removed to judge the night again"
+    )
+    Ledger {}
+  }
+}
+
+pub fn Night.give_up(edit self, reason: Str) {
+  @trouble = "{@date} isn't being thinned: {reason}"
+  @is_off_limits = true
+}
+
+// Fills in a frame's state and checksum. A saved verdict stands if the file's contents are the
+// same.
+fn Night.identify(edit self, folder: io.Folder, edit frame: Frame, saved: Entry?, now: Moment) {
+  if saved is some(entry) and entry.version.looks_like(frame.version.size, frame.version.modified) {
+    frame.version = entry.version
+    frame.state = :judged(entry.verdict)
+    return
+  }
+
+  frame.state = examine(folder, edit frame, now) catch e { @state_after(e) }
+  if saved is some(entry)
+      and frame.state is :ready
+      and entry.version.checksum == frame.version.checksum {
+    frame.state = :judged(entry.verdict)
+    @has_unsaved_changes = true
+  }
+}
 
 // Finds whether a frame can be judged, and fills in its checksum.
 fn examine(folder: io.Folder, edit frame: Frame, now: Moment) -> State {
@@ -91,4 +151,24 @@ fn Night.state_after(edit self, failure: io.Error) -> State {
   if failure.reason is :missing | :changed { return :unfinished }
   @trouble = failure.unquoted()
   :inaccessible
+}
+
+// `frames` are all of this night's.
+pub fn Night.save_ledger(edit self, sky: io.Folder, frames: [Frame]) {
+  folder = sky.subfolder("{@date}")
+
+  // Cameras seldom sync. Others may be deleted because these frames are there, so they have to
+  // survive a power cut, and so do their names.
+  folder.sync_all(@newly_judged)
+  folder.sync()
+  @newly_judged.clear()
+
+  entries = frames.filter_map(frame => {
+    :judged(verdict) = frame.state else return none
+    Entry { name: frame.name, version: frame.version, verdict }
+  })
+
+  folder.save(ledger_file, Ledger { entries, events: @events, gone: @gone }.encode())
+  @has_unsaved_changes = false
+  @own_bytes = own_bytes(folder)
 }

@@ -9,6 +9,7 @@ pub data Summary {
   treasured: Int,
   budget: Int,
   troubles: List<Text>,
+  is_disk_full: Bool,
 }
 
 pub fn Summary.line(self) -> Text {
@@ -19,6 +20,10 @@ pub fn Summary.line(self) -> Text {
 
 pub fn Summary.warnings(self) -> List<Text> {
   var all = copy @troubles
+  if @is_disk_full {
+    all.push("the disk is full, so the budget may be more than it can hold")
+  }
+
   if @treasured > @budget {
     all.push("favorites and protected frames alone exceed the budget of {size_text(@budget)}")
   }

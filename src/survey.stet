@@ -1,6 +1,6 @@
 // Goes along the timeline, and judges each frame whose neighbors are there to compare it with.
 import time { Date }
-import ./frames { Event, Frame, Timeline, neighbor_count }
+import ./frames { Event, Frame, Name, Timeline, neighbor_count }
 import ./grid { Grid }
 import ./judge { Sensitivity }
 
@@ -8,7 +8,7 @@ import ./judge { Sensitivity }
 const reach = 15m
 
 // `event` is none for a frame that's no event.
-pub data Finding { night: Date, event: Event? }
+pub data Finding { night: Date, name: Name, event: Event? }
 
 // `load` returns a frame's grid, or none if it can't be had just now.
 pub fn judge_due_frames(
@@ -35,7 +35,7 @@ pub fn judge_due_frames(
       none
     }
 
-    findings.push(Finding { night: frame.night, event })
+    findings.push(Finding { night: frame.night, name: frame.name, event })
   }
 
   findings
