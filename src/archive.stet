@@ -1,14 +1,17 @@
 // All the nights in the sky folder.
 import io
 import time { Date }
+import ./deleting
 import ./frames { Event, Frame, Timeline }
+import ./gaps { GapLimits }
 import ./judge { Sensitivity }
 import ./keeping
 import ./nights { Night }
 import ./summary { Summary }
 import ./survey
+import ./thinning { Plan, Stretch }
 
-pub data Settings { budget: Int, sensitivity: Sensitivity }
+pub data Settings { budget: Int, sensitivity: Sensitivity, gap_limits: GapLimits }
 
 pub type Archive {
   sky: io.Folder,
@@ -33,7 +36,73 @@ pub fn Archive.refresh(edit self, now: Moment) {
   @timeline = Timeline.of(all)
 }
 
-pub fn Archive.judge(edit self, now: Moment) {
+// Judges, records and thins until the frames fit the budget or no more may go.
+pub fn Archive.tend(edit self, now: Moment) -> Summary {
+  @judge(now)
+  var deleted_count = 0
+
+  // Saving changes how much room is taken, so it's measured again after each save. Every round
+  // deletes a frame or finds that one has to stay, so the rounds end.
+  loop {
+    @save_ledgers()
+    plan = @plan(now)
+    if plan.stretches.is_empty() { break }
+    var deleted = Set<Int>()
+    for stretch in plan.stretches { @delete_between(stretch, edit deleted) }
+    @timeline = @timeline.without(deleted)
+    deleted_count += deleted.size
+  }
+
+  @summary(deleted_count, freed: 0)
+}
+
+// Returns the summary that `tend` would, as nearly as can be told without writing.
+pub fn Archive.preview(edit self, now: Moment) -> Summary {
+  @judge(now)
+  plan = @plan(now)
+  @summary(plan.frame_count(), plan.freed)
+}
+
+fn Archive.plan(self, now: Moment) -> Plan {
+  thinning.plan(@timeline, @events(), @settings.gap_limits, now, needed: @used() - @settings.budget)
+}
+
+fn Archive.delete_between(edit self, stretch: Stretch, edit deleted: Set<Int>) {
+  // The gap would be too wide if someone had just removed one of its ends.
+  for at in stretch.before..=stretch.after {
+    if not @confirm(at) { return }
+  }
+
+  for at in stretch.before + 1..stretch.after {
+    frame = copy @timeline.frames[at]
+    is_deleted = deleting.delete_unless_favorite(@sky, frame) catch e {
+      return @give_up_on(frame.night, e)
+    }
+
+    if is_deleted {
+      deleted.add(at)
+      @night(frame.night).gone += 1
+      @night(frame.night).has_unsaved_changes = true
+    } else {
+      @timeline.mark_favorite(at)
+    }
+  }
+}
+
+// Returns whether a frame is still as the plan took it to be. If not, it's set aside.
+fn Archive.confirm(edit self, at: Int) -> Bool {
+  frame = copy @timeline.frames[at]
+  if frame.state is not :judged(_) { return false }
+  is_unchanged = deleting.is_unchanged(@sky, frame) catch e {
+    @give_up_on(frame.night, e)
+    return false
+  }
+
+  if not is_unchanged { @timeline.set_state(at, :unfinished) }
+  is_unchanged
+}
+
+fn Archive.judge(edit self, now: Moment) {
   findings = survey.judge_due_frames(edit @timeline, @settings.sensitivity, now, frame => {
     nights.read_grid(@sky, frame)
   })
@@ -46,7 +115,7 @@ pub fn Archive.judge(edit self, now: Moment) {
   }
 }
 
-pub fn Archive.save_ledgers(edit self) {
+fn Archive.save_ledgers(edit self) {
   @is_disk_full = false
   unsaved = @timeline.frames.filter(frame => @night(frame.night).has_unsaved_changes)
   frames_by_night = unsaved.group_by(frame => frame.night)
@@ -74,7 +143,8 @@ fn Archive.night(self, date: Date) -> edit Night {
   @nights.get(date) else panic("every frame's night is loaded")
 }
 
-pub fn Archive.summary(self) -> Summary {
+// `freed` is the room that a plan would free, if it hasn't been carried out.
+fn Archive.summary(self, thinned: Int, freed: Int) -> Summary {
   events = @events()
   var treasured = 0
   for at, hold in keeping.holds(@timeline, events) {
@@ -87,6 +157,8 @@ pub fn Archive.summary(self) -> Summary {
     events: events.size,
     used: @used(),
     treasured,
+    excess: @used() - freed - @settings.budget,
+    thinned,
     budget: @settings.budget,
     troubles: @nights.filter_map((_, night) => night.trouble),
     is_disk_full: @is_disk_full,

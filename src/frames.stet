@@ -51,6 +51,9 @@ pub data Frame {
   arrived: Moment,  // When its file last changed, by this machine's clock.
 }
 
+// Returns where the frame is, below the sky folder.
+pub fn Frame.path(self) -> Text { "{@night}/{@name.file()}" }
+
 // An event protects every frame from `first` to `last`. They're fixed when it's found, so no later
 // change of settings or of neighbors takes that protection away.
 pub data Event { name: Name, verdict: Verdict, first: Moment, last: Moment }
@@ -67,6 +70,17 @@ pub fn Timeline.of(take frames: List<Frame>) -> Timeline {
 }
 
 pub fn Timeline.set_state(edit self, at: Int, state: State) { @frames[at].state = state }
+
+pub fn Timeline.mark_favorite(edit self, at: Int) { @frames[at].is_favorite = true }
+
+pub fn Timeline.without(self, positions: Set<Int>) -> Timeline {
+  var kept = List<Frame>()
+  for at, frame in @frames {
+    if not positions.has(at) { kept.push(frame) }
+  }
+
+  Timeline.of(kept)
+}
 
 // Returns the positions of a frame and its neighbors, as the first and one past the last.
 pub fn Timeline.window(self, at: Int) -> (Int, Int) {

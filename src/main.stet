@@ -4,10 +4,14 @@ import io
 import settings
 import system
 import ./archive { Archive, Settings }
+import ./deleting
 import ./favorites
+import ./gaps { GapLimits }
 import ./grid
 import ./judge { Sensitivity }
 import ./summary { Summary }
+
+claim never uses io.Folder.remove except [deleting.delete_unless_favorite, favorites.set]
 
 // Keeps a sky camera's frames within a disk budget, and preserves the moments around events.
 type Command =
@@ -17,15 +21,16 @@ type Command =
   | unfavorite(sky: cli.File, frames: FrameNames)  // take that mark away
 
 data Rules {
-  budget: Budget,               // the room that all nights may take, such as 500M or 20G
-  threshold: Percent = 8,       // how much brighter a streak is than the sky, in percent of white
+  budget: Budget,  // the room that all nights may take, such as 500M or 20G
+  gaps: GapLimits = GapLimits.standard(),  // the widest gap from each age on
+  threshold: Percent = 8,  // how much brighter a streak is than the sky, in percent of white
   streak_cells: CellCount = 3,  // how many touching cells make a streak
 }
 
 Command is cli.Cli
 
 Rules is cli.Cli {
-  budget as "--budget SIZE", threshold as "--threshold PERCENT"
+  budget as "--budget SIZE", gaps as "--gaps AGE=GAP,...", threshold as "--threshold PERCENT"
 }
 
 type FrameNames = List<Text> where it.size > 0
@@ -47,6 +52,7 @@ fn Rules.settings(self) -> Settings {
   threshold = u16(@threshold.units * grid.white / 10_000)
   Settings {
     budget: @budget.bytes,
+    gap_limits: @gaps,
     sensitivity: Sensitivity { threshold, streak_cells: @streak_cells },
   }
 }
@@ -68,17 +74,16 @@ fn thin(sky: Path, rules: Rules) -> u8 {
   var archive = Archive.new(folder, rules.settings())
   now = Clock.now()
   archive.refresh(now)
-  archive.judge(now)
-  archive.save_ledgers()
-  report(archive.summary())
+  report(archive.tend(now), "thinned")
 }
 
 fn status(sky: Path, rules: Rules) -> u8 {
+  claim never uses files except [files.read, io.Folder.open_to_read]
+
   var archive = Archive.new(io.Folder.open_to_read(sky), rules.settings())
   now = Clock.now()
   archive.refresh(now)
-  archive.judge(now)
-  report(archive.summary())
+  report(archive.preview(now), "would thin")
 }
 
 // One wrong name doesn't keep the other frames from being marked.
@@ -93,7 +98,11 @@ fn mark(sky: Path, frames: [Text], is_favorite: Bool) -> u8 {
 }
 
 // Returns the exit code, which is 3 if there's a warning.
-fn report(summary: Summary) -> u8 {
+fn report(summary: Summary, verb: Str) -> u8 {
+  if summary.thinned > 0 {
+    Console.print("{verb} {summary.thinned.with_noun("frame", "frames")}")
+  }
+
   Console.print(summary.line())
   warnings = summary.warnings()
   for warning in warnings {

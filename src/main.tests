@@ -1,8 +1,11 @@
 // These tests run the real main on a simulated machine.
 import file_details
 import system
+import tasks
 import time
-import server/scenarios { CommandResult, checkpoint, main_host, run_command, wait, write_file }
+import server/scenarios {
+  CommandResult, checkpoint, main_host, read_file_bytes, run_command, wait, write_file,
+}
 import ./frames { Name }
 
 // Runs a scene whose clock starts at 06:00 on the morning after the night of 2027-01-07.
@@ -35,6 +38,13 @@ fn film(first: Int, end: Int) {
   for number in first..end { write_file(path_of(number), picture()) }
 }
 
+// Returns the numbers of the frames that are on the disk, of those below `end`.
+fn kept(end: Int) -> List<Int> {
+  List
+    .filled_by(end, number => number)
+    .filter(number => read_file_bytes(path_of(number)) is not none)
+}
+
 fn set_mode(path: Str, mode: Int) {
   main_host().run_function(() => {
     file_details.chmod(system.any_path(path), mode) catch e { panic("chmod failed: {e}") }
@@ -57,10 +67,10 @@ test "status finds events, and warns when their frames alone exceed the budget" 
   at_dawn(() => {
     film(0, 20)
     write_file(path_of(8), meteor())
-    expect run_command("status sky --budget 28K").exit_code == 0
+    expect run_command("status sky --budget 28K").stderr.contains("can't be met")
     expect run_command("status sky --budget 27K") == CommandResult {
       exit_code: 3,
-      stdout: "20 frames in 1 night, 1 event; 84.0 KiB of 27.0 KiB used, 28.0 KiB by favorites and protected frames\n",
+      stdout: "would thin 6 frames\n20 frames in 1 night, 1 event; 84.0 KiB of 27.0 KiB used, 28.0 KiB by favorites and protected frames\n",
       stderr: "skythin: warning: favorites and protected frames alone exceed the budget of 27.0 KiB\n",
     }
 
@@ -103,6 +113,115 @@ test "a verdict stands under other settings, and when its file is copied, but no
     write_file(path_of(12), meteor())
     expect run_command("thin sky --budget 1M").stdout.contains("1 event;")
     expect run_command("thin sky --budget 1M --threshold 50").stdout.contains("1 event;")
+  })
+}
+
+// Forty frames, with a meteor in frame 20 and frame 9 as a favorite.
+fn film_a_night() {
+  film(0, 40)
+  write_file(path_of(20), meteor())
+  write_file("{path_of(9)}.favorite", "")
+}
+
+// What's left of that night when it's thinned to gaps of a minute.
+const essentials: List<Int> = [0, 6, 9, 15, 17, 18, 19, 20, 21, 22, 23, 29, 34, 35, 36, 37, 38, 39]
+
+test "nothing is thinned while the budget has room, and then only what it needs" with scenarios {
+  at_dawn(() => {
+    film_a_night()
+    expect run_command("thin sky --budget 168K").exit_code == 0 and kept(40).size == 40
+    expect run_command("status sky --budget 160K").stdout.starts_with("would thin 2 frames\n")
+    expect kept(40).size == 40
+    result = run_command("thin sky --budget 160K")
+    expect result.exit_code == 0 and result.stdout.contains("158.0 KiB of 160.0 KiB used")
+    expect kept(6) == [0, 2, 4, 5]
+  })
+}
+
+test "with no budget at all, what has to be kept is kept" with scenarios {
+  at_dawn(() => {
+    film_a_night()
+    write_file("sky/2027-01-07/log.txt", "clear")
+    expect run_command("thin sky --budget 0").exit_code == 3 and kept(40) == essentials
+
+    // A week on, the gaps may be wider, but a new threshold doesn't undo the event.
+    scenarios.move_clock(24h * 7)
+    _ = run_command("thin sky --budget 0 --threshold 90")
+    expect kept(40) == [0, 9, 17, 18, 19, 20, 21, 22, 23, 34, 35, 36, 37, 38, 39]
+    expect read_file_bytes("sky/2027-01-07/log.txt") is not none
+  })
+}
+
+test "an event protects frames in the next folder, even once its own frame is removed"
+    with scenarios {
+  at_dawn(() => {
+    scenarios.move_clock(7h)
+    film(5030, 5055)  // The folders change at frame 5040.
+    write_file(path_of(5039), meteor())
+    _ = run_command("thin sky --budget 1M")
+    scenarios.remove_file(path_of(5039))
+    _ = run_command("thin sky --budget 0 --gaps 0s=1h")
+    expect kept(5050) == [5030, 5036, 5037, 5038, 5040, 5041, 5042, 5049]
+  })
+}
+
+test "a night whose verdicts are damaged is left alone, and the others are thinned" with scenarios {
+  at_dawn(() => {
+    film_a_night()
+    film(-8640, -8620)
+    write_file("sky/2027-01-07/verdicts.bin", "rubbish")
+    result = run_command("thin sky --budget 200K")
+    expect result.exit_code == 3 and result.stderr.contains("verdicts.bin is damaged")
+    expect kept(40).size == 40 and read_file_bytes(path_of(-8639)) is none
+    expect read_file_bytes("sky/2027-01-07/verdicts.bin") == "rubbish".bytes
+  })
+}
+
+test "a read-only night is reported, and the room is found elsewhere" with scenarios {
+  at_dawn(() => {
+    film(-8640, -8620)
+    film_a_night()
+    _ = run_command("thin sky --budget 1M")
+    set_mode("sky/2027-01-06", 0o555)
+    result = run_command("thin sky --budget 200K")
+    expect result.exit_code == 3 and result.stderr.contains("2027-01-06 isn't being thinned")
+    expect result.stdout.contains("198.5 KiB of 200.0 KiB used")
+  })
+}
+
+test "a disk that's already full is thinned" with scenarios {
+  at_dawn(() => {
+    film_a_night()
+    main_host().edit_disk(disk => disk.free_bytes = 0)
+    expect run_command("thin sky --budget 1M").stderr.contains("the disk is full")
+    expect run_command("thin sky --budget 100K").exit_code == 0
+    expect run_command("status sky --budget 100K --threshold 90").stdout.contains("1 event;")
+  })
+}
+
+test "whatever fails while thinning, what has to be kept is kept" with scenarios {
+  at_dawn(() => {
+    film_a_night()
+    simulate(() => { _ = run_command("thin sky --budget 0") })
+    expect essentials.all(number => read_file_bytes(path_of(number)) is not none)
+    expect run_command("thin sky --budget 0").stdout.contains("1 event;")
+    expect kept(40) == essentials
+  })
+}
+
+test "a frame that's marked while it's being thinned is kept, or the ranger is told"
+    with scenarios {
+  at_dawn(() => {
+    film(0, 10)
+    (_, marking) = simulate(
+      only: [],
+      () => tasks.all(
+        () => run_command("thin sky --budget 0"),
+        () => run_command("favorite sky {file_name(2)}"),
+      ),
+    )
+
+    expect (marking.exit_code == 0) == kept(10).has(2)
   })
 }
 

@@ -140,7 +140,7 @@ fn examine(folder: io.Folder, edit frame: Frame, now: Moment) -> State {
 
 // Returns none if the frame can't be read or has changed. The next `load` finds out why.
 pub fn read_grid(sky: io.Folder, frame: Frame) -> Grid? {
-  contents = sky.read("{frame.night}/{frame.name.file()}", max_frame_bytes) catch _ { return none }
+  contents = sky.read(frame.path(), max_frame_bytes) catch _ { return none }
   if crc.crc32(0, contents) != frame.version.checksum { return none }
   grid.parse(contents) catch _ { return none }
 }

@@ -4,10 +4,13 @@ pub data Summary {
   nights: Int,
   frames: Int,
   events: Int,
-  // These three are in bytes. `treasured` is what favorites and protected frames take.
+  thinned: Int,
+  // These are in bytes. `treasured` is what favorites and protected frames take, and `excess` is
+  // how far over the budget thinning leaves the folder.
   used: Int,
   treasured: Int,
   budget: Int,
+  excess: Int,
   troubles: List<Text>,
   is_disk_full: Bool,
 }
@@ -19,6 +22,8 @@ pub fn Summary.line(self) -> Text {
 }
 
 pub fn Summary.warnings(self) -> List<Text> {
+  claim if @excess > 0 or @treasured > @budget { not result.is_empty() }
+
   var all = copy @troubles
   if @is_disk_full {
     all.push("the disk is full, so the budget may be more than it can hold")
@@ -26,6 +31,10 @@ pub fn Summary.warnings(self) -> List<Text> {
 
   if @treasured > @budget {
     all.push("favorites and protected frames alone exceed the budget of {size_text(@budget)}")
+  } else if @excess > 0 {
+    all.push(
+      "the budget of {size_text(@budget)} can't be met: the gap limits allow no more thinning"
+    )
   }
 
   all
