@@ -4,6 +4,7 @@ import time { Date }
 import ./deleting
 import ./frames { Event, Frame, Timeline }
 import ./gaps { GapLimits }
+import ./index
 import ./judge { Sensitivity }
 import ./keeping
 import ./nights { Night }
@@ -45,6 +46,7 @@ pub fn Archive.tend(edit self, now: Moment) -> Summary {
   // deletes a frame or finds that one has to stay, so the rounds end.
   loop {
     @save_ledgers()
+    @save_indexes(now)
     plan = @plan(now)
     if plan.stretches.is_empty() { break }
     var deleted = Set<Int>()
@@ -123,6 +125,17 @@ fn Archive.save_ledgers(edit self) {
     edit night = @nights[date]
     if night.is_off_limits or not night.has_unsaved_changes { continue }
     night.save_ledger(@sky, frames_by_night.get(date) else []) catch e { @note_failure(date, e) }
+  }
+}
+
+// An index calls a frame protected only once that's in the ledger.
+fn Archive.save_indexes(edit self, now: Moment) {
+  runs_by_night = index.runs_by_night(@timeline, @events(), @settings.gap_limits, now)
+  for date in @nights.keys() {
+    edit night = @nights[date]
+    if night.is_off_limits or night.has_unsaved_changes { continue }
+    page = index.page(date, runs_by_night.get(date) else [], night.events, night.gone)
+    night.save_index(@sky, page) catch e { @note_failure(date, e) }
   }
 }
 

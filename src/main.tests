@@ -45,6 +45,8 @@ fn kept(end: Int) -> List<Int> {
     .filter(number => read_file_bytes(path_of(number)) is not none)
 }
 
+fn index() -> Text { scenarios.read_file("sky/2027-01-07/index.txt") else "" }
+
 fn set_mode(path: Str, mode: Int) {
   main_host().run_function(() => {
     file_details.chmod(system.any_path(path), mode) catch e { panic("chmod failed: {e}") }
@@ -133,7 +135,7 @@ test "nothing is thinned while the budget has room, and then only what it needs"
     expect run_command("status sky --budget 160K").stdout.starts_with("would thin 2 frames\n")
     expect kept(40).size == 40
     result = run_command("thin sky --budget 160K")
-    expect result.exit_code == 0 and result.stdout.contains("158.0 KiB of 160.0 KiB used")
+    expect result.exit_code == 0 and result.stdout.contains("159.0 KiB of 160.0 KiB used")
     expect kept(6) == [0, 2, 4, 5]
   })
 }
@@ -185,7 +187,22 @@ test "a read-only night is reported, and the room is found elsewhere" with scena
     set_mode("sky/2027-01-06", 0o555)
     result = run_command("thin sky --budget 200K")
     expect result.exit_code == 3 and result.stderr.contains("2027-01-06 isn't being thinned")
-    expect result.stdout.contains("198.5 KiB of 200.0 KiB used")
+    expect result.stdout.contains("196.5 KiB of 200.0 KiB used")
+  })
+}
+
+test "the index follows thinning, favorites and frames that are removed by hand" with scenarios {
+  at_dawn(() => {
+    film_a_night()
+    _ = run_command("thin sky --budget 0")
+    expect index().contains("18 frames kept, and 22 thinned or removed.")
+    expect index().contains("EVENT: a streak at 22:03:20") and index().count("FAVORITE") == 1
+
+    _ = run_command("favorite sky {file_name(0)}")
+    scenarios.remove_file(path_of(20))
+    _ = run_command("thin sky --budget 0")
+    expect index().contains("17 frames kept, and 23 thinned or removed.")
+    expect index().contains("6  protected: around a streak") and index().count("FAVORITE") == 2
   })
 }
 

@@ -15,6 +15,8 @@ const max_frame_bytes = 16 << 20
 const settling_time = 10s
 
 const ledger_file = "verdicts.bin"
+const index_file = "index.txt"
+const own_files: List<Text> = [ledger_file, index_file]
 
 pub data Night {
   date: Date,
@@ -26,6 +28,8 @@ pub data Night {
   has_unsaved_changes: Bool = false,
   // The files of the frames that have been judged since the ledger was saved.
   newly_judged: List<Text> = [],
+  // What the index file is known to hold.
+  index: Text? = none,
   // What went wrong here, if anything did, and whether the whole night has to be left alone.
   trouble: Text? = none,
   is_off_limits: Bool = false,
@@ -49,7 +53,7 @@ pub fn load(sky: io.Folder, date: Date, now: Moment) -> (Night, List<Frame>) {
   var found = List<Frame>()
   files = Set.of(folder.list_names())
   for file in files {
-    if file == ledger_file { continue }
+    if own_files.has(file) { continue }
     metadata = file_details.metadata_in(folder, file) else continue
     if metadata.kind is :file and Name.parse(file) is some(name) {
       var frame = Frame {
@@ -81,7 +85,10 @@ fn room_taken(metadata: Metadata) -> Size { metadata.blocks * 512 }
 
 fn own_bytes(folder: io.Folder) -> Int {
   var total: Int = room_taken(file_details.metadata_of(folder))
-  if file_details.metadata_in(folder, ledger_file) is some(file) { total += room_taken(file) }
+  for file in own_files {
+    if file_details.metadata_in(folder, file) is some(metadata) { total += room_taken(metadata) }
+  }
+
   total
 }
 
@@ -170,5 +177,16 @@ pub fn Night.save_ledger(edit self, sky: io.Folder, frames: [Frame]) {
 
   folder.save(ledger_file, Ledger { entries, events: @events, gone: @gone }.encode())
   @has_unsaved_changes = false
+  @own_bytes = own_bytes(folder)
+}
+
+pub fn Night.save_index(edit self, sky: io.Folder, page: Str) {
+  if @index == page { return }
+  folder = sky.subfolder("{@date}")
+  saved = folder.read(index_file) catch io.Error { reason: :missing, .. } { [] }
+
+  // It needs no sync, since the next run compares it again.
+  if saved != page.bytes { folder.save(index_file, page, durable: false) }
+  @index = page
   @own_bytes = own_bytes(folder)
 }
