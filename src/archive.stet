@@ -19,22 +19,43 @@ pub type Archive {
   settings: Settings,
   nights: Map<Date, Night> = Map(),
   timeline: Timeline = Timeline.of([]),
+  changed: Set<Date> = Set(),
   is_disk_full: Bool = false,
 }
 
 pub fn Archive.new(take sky: io.Folder, settings: Settings) -> Archive { Archive { sky, settings } }
 
-// Brings what's in memory up to date with the disk.
+pub fn Archive.note_changed(edit self, date: Date) { @changed.add(date) }
+
+pub fn Archive.note_all_changed(edit self) { @changed.extend(@nights.keys()) }
+
+// Brings what's in memory up to date, by reading the nights that are new or may have changed. If it
+// fails, the next call reads them again.
 pub fn Archive.refresh(edit self, now: Moment) {
-  var all = List<Frame>()
-  @nights.clear()
-  for date in nights.list(@sky) {
-    (night, found) = nights.load(@sky, date, now)
-    @nights[date] = night
-    all.append(found)
+  for date, night in @nights {
+    if night.trouble is not none { @changed.add(date) }
   }
 
+  for frame in @timeline.frames {
+    if frame.state is :unfinished { @changed.add(frame.night) }
+  }
+
+  var current = Map<Date, Night>(), unchanged = Set<Date>(), all = List<Frame>()
+  for date in nights.list(@sky) {
+    if @nights.get(date) is some(known) and not @changed.has(date) {
+      current[date] = known
+      unchanged.add(date)
+    } else {
+      (night, found) = nights.load(@sky, date, now)
+      current[date] = night
+      all.append(found)
+    }
+  }
+
+  all.append(@timeline.frames.filter(frame => unchanged.has(frame.night)))
   @timeline = Timeline.of(all)
+  @nights = current
+  @changed.clear()
 }
 
 // Judges, records and thins until the frames fit the budget or no more may go.

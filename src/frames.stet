@@ -65,7 +65,8 @@ pub type Timeline { pub readonly frames: List<Frame> = [] }
   }
 
 pub fn Timeline.of(take frames: List<Frame>) -> Timeline {
-  frames.sort_by_int(frame => frame.name.time.micros())
+  // Frames of the same time get the same order, whichever night was read first.
+  frames.sort_by(frame => (frame.name.time.micros(), frame.night.day_number(), frame.name.has_ms))
   Timeline { frames }
 }
 

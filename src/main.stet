@@ -10,11 +10,13 @@ import ./gaps { GapLimits }
 import ./grid
 import ./judge { Sensitivity }
 import ./summary { Summary }
+import ./watcher
 
 claim never uses io.Folder.remove except [deleting.delete_unless_favorite, favorites.set]
 
 // Keeps a sky camera's frames within a disk budget, and preserves the moments around events.
 type Command =
+  | watch(sky: cli.File, Rules, Pace)              // keep judging and thinning as frames arrive
   | thin(sky: cli.File, Rules)                     // judge and thin the frames once
   | status(sky: cli.File, Rules)                   // report on the frames, and change nothing
   | favorite(sky: cli.File, frames: FrameNames)    // keep these frames forever
@@ -27,12 +29,18 @@ data Rules {
   streak_cells: CellCount = 3,  // how many touching cells make a streak
 }
 
+data Pace {
+  every: Interval = 30s,  // the time between passes
+}
+
 Command is cli.Cli
+Pace is cli.Cli
 
 Rules is cli.Cli {
   budget as "--budget SIZE", gaps as "--gaps AGE=GAP,...", threshold as "--threshold PERCENT"
 }
 
+type Interval = Duration where it > 0s
 type FrameNames = List<Text> where it.size > 0
 type Hundredths = Decimal(2)
 type Percent = Hundredths where 0 < it < 100
@@ -68,6 +76,13 @@ fn take_charge_of(sky: io.Folder) -> io.Lock {
   sky.lock(0s) catch io.Error { reason: :busy, .. } { fail AlreadyRunning { sky: sky.name } }
 }
 
+fn watch(sky: Path, rules: Rules, pace: Pace) -> u8 {
+  folder = io.Folder.open_to_edit(sky)
+  _lock = take_charge_of(folder)
+  watcher.run(sky, Archive.new(folder, rules.settings()), pace.every)
+  0
+}
+
 fn thin(sky: Path, rules: Rules) -> u8 {
   folder = io.Folder.open_to_edit(sky)
   _lock = take_charge_of(folder)
@@ -98,22 +113,16 @@ fn mark(sky: Path, frames: [Text], is_favorite: Bool) -> u8 {
 }
 
 // Returns the exit code, which is 3 if there's a warning.
-fn report(summary: Summary, verb: Str) -> u8 {
-  if summary.thinned > 0 {
-    Console.print("{verb} {summary.thinned.with_noun("frame", "frames")}")
-  }
-
-  Console.print(summary.line())
-  warnings = summary.warnings()
-  for warning in warnings {
-    Log.line("skythin: warning: {system.unquoted_line(warning)}")
-  }
-
+fn report(outcome: Summary, verb: Str) -> u8 {
+  outcome.print(verb)
+  warnings = outcome.warnings()
+  summary.warn(warnings)
   if warnings.is_empty() { 0 } else { 3 }
 }
 
 fn run(command: Command) -> u8 {
   match command {
+    :watch(sky, rules, pace) => watch(sky.path(), rules, pace)
     :thin(sky, rules) => thin(sky.path(), rules)
     :status(sky, rules) => status(sky.path(), rules)
     :favorite(sky, frames) => mark(sky.path(), frames, is_favorite: true)

@@ -4,7 +4,8 @@ import system
 import tasks
 import time
 import server/scenarios {
-  CommandResult, checkpoint, main_host, read_file_bytes, run_command, wait, write_file,
+  CommandResult, checkpoint, main_host, read_file_bytes, run_command, start_command, wait,
+  write_file,
 }
 import ./frames { Name }
 
@@ -239,6 +240,74 @@ test "a frame that's marked while it's being thinned is kept, or the ranger is t
     )
 
     expect (marking.exit_code == 0) == kept(10).has(2)
+  })
+}
+
+// The camera writes each frame at its time, with a meteor in frame 20.
+fn film_live(first: Int, end: Int) {
+  scenarios.move_clock(taken(first) - Moment.from_ms(checkpoint().at))
+  for number in first..end {
+    write_file(path_of(number), if number == 20 { meteor() } else { picture() })
+    wait(10s)
+  }
+}
+
+test "the watcher thins frames as they arrive, and follows the camera to the next night"
+    with scenarios {
+  at_dawn(() => {
+    write_file("sky/about.txt", "")
+    watching = start_command("watch sky --budget 0 --gaps 0s=1h --every 7s")
+    film_live(0, 10)
+    expect run_command("favorite sky {file_name(9)}") == CommandResult {}
+    film_live(10, 40)
+    expect kept(40) == [0, 9, 17, 18, 19, 20, 21, 22, 23, 34, 35, 36, 37, 38, 39]
+    expect index().contains("6  waiting")
+
+    film_live(8640, 8650)
+    expect kept(40) == [0, 9, 17, 18, 19, 20, 21, 22, 23, 39] and not index().contains("waiting")
+    expect watching.stderr().count("alone exceed the budget") == 1
+    watching.signal(:term)
+    expect watching.wait_for_exit(1s) == 143
+  })
+}
+
+test "frames that are dated in the future don't stand in for the next ones" with scenarios {
+  at_dawn(() => {
+    film(86_400, 86_406)
+    _ = start_command("watch sky --budget 0 --every 7s")
+    film_live(0, 22)
+    expect kept(22).last_items(6) == [16, 17, 18, 19, 20, 21]
+    film_live(22, 40)
+    expect [17, 18, 19, 20, 21, 22, 23].all(number => kept(40).has(number))
+  })
+}
+
+test "the watcher thins nothing while a night can't be listed, and then goes on" with scenarios {
+  at_dawn(() => {
+    film(-8640, -8630)
+    film_a_night()
+    wait(15m)  // Until then, more frames of the earlier night might come.
+    set_mode("sky/2027-01-06", 0)
+    watching = start_command("watch sky --budget 0")
+    wait(2m)
+    expect watching.stderr().count("nothing is being thinned") == 1 and kept(40).size == 40
+    set_mode("sky/2027-01-06", 0o755)
+    wait(1m)
+    expect kept(40) == essentials
+  })
+}
+
+test "a second copy won't thin beside the watcher, but status works" with scenarios {
+  at_dawn(() => {
+    film(0, 3)
+    _ = start_command("watch sky --budget 1M")
+    wait(1s)
+    expect run_command("{each("watch", "thin")} sky --budget 1M") == CommandResult {
+      exit_code: 1,
+      stderr: "skythin: another skythin is already thinning sky\n",
+    }
+
+    expect run_command("status sky --budget 1M").exit_code == 0
   })
 }
 

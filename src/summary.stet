@@ -1,4 +1,5 @@
 // What the rangers are told about the whole sky folder.
+import system
 
 pub data Summary {
   nights: Int,
@@ -15,7 +16,16 @@ pub data Summary {
   is_disk_full: Bool,
 }
 
-pub fn Summary.line(self) -> Text {
+// `verb` says whether the frames were thinned, or only would be.
+pub fn Summary.print(self, verb: Str) {
+  if @thinned > 0 {
+    Console.print("{verb} {@thinned.with_noun("frame", "frames")}")
+  }
+
+  Console.print(@line())
+}
+
+fn Summary.line(self) -> Text {
   counts = "{@frames.with_noun("frame", "frames")} in {@nights.with_noun("night", "nights")}"
   room = "{size_text(@used)} of {size_text(@budget)} used"
   "{counts}, {@events.with_noun("event", "events")}; {room}, {size_text(@treasured)} by favorites and protected frames"
@@ -40,7 +50,13 @@ pub fn Summary.warnings(self) -> List<Text> {
   all
 }
 
-pub fn size_text(bytes: Int) -> Text {
+pub fn warn(warnings: [Text]) {
+  for warning in warnings {
+    Log.line("skythin: warning: {system.unquoted_line(warning)}")
+  }
+}
+
+fn size_text(bytes: Int) -> Text {
   for (unit, name) in [(1 << 40, "TiB"), (1 << 30, "GiB"), (1 << 20, "MiB"), (1 << 10, "KiB")] {
     if bytes >= unit { return "{(F64(bytes) / F64(unit)).to_fixed(1)} {name}" }
   }
