@@ -66,6 +66,7 @@ pub fn Archive.tend(edit self, now: Moment) -> Summary {
   // Saving changes how much room is taken, so it's measured again after each save. Every round
   // deletes a frame or finds that one has to stay, so the rounds end.
   loop {
+    @remove_spent_nights()
     @save_ledgers()
     @save_indexes(now)
     plan = @plan(now)
@@ -135,6 +136,19 @@ fn Archive.judge(edit self, now: Moment) {
     night.has_unsaved_changes = true
     night.newly_judged.push(finding.name.file())
     if finding.event is some(event) { night.events.push_unique(event) }
+  }
+}
+
+fn Archive.remove_spent_nights(edit self) {
+  in_use = Set.of(@timeline.frames.map(frame => frame.night))
+  for date in @nights.keys() {
+    if in_use.has(date) or @nights[date].is_off_limits { continue }
+    is_removed = @nights[date].remove_if_spent(@sky) catch e {
+      @give_up_on(date, e)
+      continue
+    }
+
+    if is_removed { @nights.swap_remove(date) }
   }
 }
 

@@ -9,10 +9,15 @@ import ./favorites
 import ./gaps { GapLimits }
 import ./grid
 import ./judge { Sensitivity }
+import ./nights
 import ./summary { Summary }
 import ./watcher
 
-claim never uses io.Folder.remove except [deleting.delete_unless_favorite, favorites.set]
+claim never uses io.Folder.remove except [
+  deleting.delete_unless_favorite,
+  favorites.set,
+  nights.Night.remove_if_spent,
+]
 
 // Keeps a sky camera's frames within a disk budget, and preserves the moments around events.
 type Command =

@@ -207,6 +207,23 @@ test "the index follows thinning, favorites and frames that are removed by hand"
   })
 }
 
+test "a night that's thinned to nothing is removed, unless someone else's file is in it"
+    with scenarios {
+  at_dawn(() => {
+    for night in 0..4 { film(8640 * night, 8640 * night + 8) }
+    write_file("sky/2027-01-09/log.txt", "cloudy")
+    main_host().edit_disk(disk => disk.folders["sky/2028-02-11"] = true)
+    scenarios.move_clock(24h * 400)
+    _ = run_command("thin sky --budget 0")
+    is_there = ["2027-01-07", "2027-01-08", "2027-01-09", "2027-01-10", "2028-02-11"].map(night => {
+      main_host().edit_disk(disk => disk.is_folder("sky/{night}"))
+    })
+
+    expect is_there == [true, false, true, true, true]
+    expect scenarios.read_file("sky/2027-01-09/log.txt") == "cloudy"
+  })
+}
+
 test "a disk that's already full is thinned" with scenarios {
   at_dawn(() => {
     film_a_night()

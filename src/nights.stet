@@ -190,3 +190,16 @@ pub fn Night.save_index(edit self, sky: io.Folder, page: Str) {
   @index = page
   @own_bytes = own_bytes(folder)
 }
+
+// Removes a night that has been thinned to nothing, and returns whether it did. An endless stream
+// would otherwise fill the budget with empty folders. Tonight's new folder has lost no frames yet.
+pub fn Night.remove_if_spent(self, sky: io.Folder) -> Bool {
+  claim before io.Folder.remove(_, file, _) { own_files.has(file) }
+
+  if @gone == 0 or not @events.is_empty() { return false }
+  folder = sky.subfolder("{@date}")
+  if not folder.list_names().all(file => own_files.has(file)) { return false }
+  folder.remove(index_file)
+  folder.remove(ledger_file)
+  sky.remove_folder_if_empty("{@date}")
+}
