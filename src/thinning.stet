@@ -3,6 +3,10 @@ import ./frames { Event, Frame, Timeline }
 import ./gaps { GapLimits }
 import ./keeping { Hold, may_be_thinned }
 
+// A frame's entry in the ledger goes with it. That's 1% of a small frame, which adds up when most
+// of a large backlog is thinned at once.
+const ledger_bytes_per_frame = 42
+
 // Two positions in the timeline. These frames stay, and all those between them go.
 pub data Stretch { before: Size, after: Size }
 
@@ -74,7 +78,7 @@ fn sweep(
       gap = later - timeline.frames[before].name.time
       limit = limits.at(now - later)
       if gap > limit or gap * 100 > limit * percent { break }
-      freed += timeline.frames[after].bytes
+      freed += timeline.frames[after].bytes + ledger_bytes_per_frame
       after += 1
     }
 

@@ -31,7 +31,7 @@ test "older frames are thinned harder" {
 
 test "only as much goes as is needed, and it's spread out" {
   expect thinned("............", "0s=1m", needed: 0) == "............"
-  expect thinned("............", "0s=1m", needed: 201) == ". . . ......"
+  expect thinned("............", "0s=1m", needed: 2 * 142 + 1) == ". . . ......"
 }
 
 test "the day between two nights isn't widened" {
@@ -71,8 +71,8 @@ test "a plan frees what's needed and no more, or else leaves nothing that could 
   now = at_second(second)
   events = [event_between(50, 70)]
   chosen = plan(timeline, events, limits, now, 10 * Int(needed))
-  expect chosen.freed == 100 * chosen.frame_count()
-  expect chosen.freed < 10 * Int(needed) + 100
+  expect chosen.freed == 142 * chosen.frame_count()
+  expect chosen.freed < 10 * Int(needed) + 142
   if chosen.freed >= 10 * Int(needed) { return }
 
   holds = keeping.holds(timeline, events)
