@@ -21,10 +21,11 @@ pub fn judge(before: [Grid], frame: Grid, after: [Grid], sensitivity: Sensitivit
   if before.is_empty() and after.is_empty() { return :alone }
   threshold = Int(sensitivity.threshold)
   lit = lit_cells(before, frame, after, threshold)
-  levels = before.map(other => other.mean()) + [frame.mean()] + after.map(other => other.mean())
-  is_widespread = 4 * lit.size > frame.cells.size
-  if is_widespread or is_jump(levels, before.size, threshold) { return :sudden }
+  if 4 * lit.size > frame.cells.size { return :sudden }
   if largest_patch(frame, lit) >= sensitivity.streak_cells { return :streak }
+
+  levels = before.map(other => other.mean()) + [frame.mean()] + after.map(other => other.mean())
+  if is_jump(levels, before.size, threshold) { return :sudden }
 
   // Noise cancels out in a mean, so a far smaller change shows there than in one cell.
   drift = (median(levels[before.size..]) - median(levels[..before.size + 1])).abs()

@@ -40,6 +40,10 @@ test "a streak has to be bright enough and long enough" {
   expect verdict((t, x, y) => light(t == 3 and y == 0 and x < 2)) == :quiet
 }
 
+test "a fireball that lifts the sky's mean brightness is still a streak" {
+  expect verdict((t, _, y) => light(t == 3 and y < 3, 255)) == :streak
+}
+
 test "scattered hot cells are no streak, even at the two ends of a row" {
   expect verdict((t, x, y) => light(t == 3 and x % 4 == 0 and y % 4 == 0)) == :quiet
   expect verdict((t, x, y) => light(t == 3 and (x, y) is (15, 0) | (0, 1) | (0, 2))) == :quiet
