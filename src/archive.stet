@@ -66,7 +66,7 @@ pub fn Archive.tend(edit self, now: Moment) -> Summary {
   // Saving changes how much room is taken, so it's measured again after each save. Every round
   // deletes a frame or finds that one has to stay, so the rounds end.
   loop {
-    @remove_spent_nights()
+    @remove_spent_nights(now)
     @save_ledgers()
     @save_indexes(now)
     plan = @plan(now)
@@ -139,11 +139,11 @@ fn Archive.judge(edit self, now: Moment) {
   }
 }
 
-fn Archive.remove_spent_nights(edit self) {
+fn Archive.remove_spent_nights(edit self, now: Moment) {
   in_use = Set.of(@timeline.frames.map(frame => frame.night))
   for date in @nights.keys() {
     if in_use.has(date) or @nights[date].is_off_limits { continue }
-    is_removed = @nights[date].remove_if_spent(@sky) catch e {
+    is_removed = @nights[date].remove_if_spent(@sky, now) catch e {
       @give_up_on(date, e)
       continue
     }

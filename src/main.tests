@@ -224,6 +224,17 @@ test "a night that's thinned to nothing is removed, unless someone else's file i
   })
 }
 
+test "tonight's folder stays for the camera, even if a ranger removes all its frames"
+    with scenarios {
+  at_dawn(() => {
+    film(0, 8)
+    _ = run_command("thin sky --budget 1M")
+    for number in 0..8 { scenarios.remove_file(path_of(number)) }
+    _ = run_command("thin sky --budget 1M")
+    expect index().contains("0 frames kept")
+  })
+}
+
 test "a disk that's already full is thinned" with scenarios {
   at_dawn(() => {
     film_a_night()

@@ -192,11 +192,13 @@ pub fn Night.save_index(edit self, sky: io.Folder, page: Str) {
 }
 
 // Removes a night that has been thinned to nothing, and returns whether it did. An endless stream
-// would otherwise fill the budget with empty folders. Tonight's new folder has lost no frames yet.
-pub fn Night.remove_if_spent(self, sky: io.Folder) -> Bool {
+// would otherwise fill the budget with empty folders.
+pub fn Night.remove_if_spent(self, sky: io.Folder, now: Moment) -> Bool {
   claim before io.Folder.remove(_, file, _) { own_files.has(file) }
 
-  if @gone == 0 or not @events.is_empty() { return false }
+  // The camera may still be writing to a recent folder, in whatever time zone it was named.
+  is_recent = time.days_between(@date, time.date(now)) <= 2
+  if is_recent or @gone == 0 or not @events.is_empty() { return false }
   folder = sky.subfolder("{@date}")
   if not folder.list_names().all(file => own_files.has(file)) { return false }
   folder.remove(index_file)
