@@ -1,5 +1,6 @@
 // These tests run the real main on a simulated machine.
 import file_details
+import io
 import system
 import tasks
 import time
@@ -268,6 +269,26 @@ test "a frame that's marked while it's being thinned is kept, or the ranger is t
     )
 
     expect (marking.exit_code == 0) == kept(10).has(2)
+  })
+}
+
+test "marking at any point of a pass acts as if it came before or after" with scenarios {
+  at_dawn(() => {
+    film(0, 10)
+    marking = "favorite sky {file_name(2)}"
+    scenarios.check_concurrent("thin sky --budget 0", marking, reads: ["status sky --budget 1M"])
+  })
+}
+
+test "while a night's lock is held, marking waits and thinning gives way" with scenarios {
+  at_dawn(() => {
+    film(0, 10)
+    lock = main_host().run_function(() => io.lock("sky/2027-01-07/") catch e { panic("{e}") })
+    marking = start_command("favorite sky {file_name(2)}")
+    expect run_command("thin sky --budget 0").stderr.contains("busy") and kept(10).size == 10
+    expect marking.exit_code() is none
+    _ = take lock
+    expect marking.wait_for_exit(1s) == 0
   })
 }
 
