@@ -11,7 +11,7 @@ pub table Verdict | is_event: Bool | is_dull: Bool {
 }
 
 // A streak is at least `streak_cells` touching cells, each more than `threshold` too bright.
-pub data Sensitivity { threshold: u16, streak_cells: Size }
+pub data Sensitivity { threshold: u16, streak_cells: Int }
 
 // `before` and `after` are in order of time. Either is empty at an end of the night.
 pub fn judge(before: [Grid], frame: Grid, after: [Grid], sensitivity: Sensitivity) -> Verdict {

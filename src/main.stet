@@ -49,7 +49,7 @@ type Interval = Duration where it > 0s
 type FrameNames = List<Text> where it.size > 0
 type Hundredths = Decimal(2)
 type Percent = Hundredths where 0 < it < 100
-type CellCount = Size where it >= 1
+type CellCount = Int where it >= 1
 type Budget { bytes: Int }
 
 Budget is Shown, FromText {
