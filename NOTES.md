@@ -14,3 +14,20 @@
 5. A brief local streak is an event, and a gradual change such as moonrise is not.
 6. After each pass the frames are within the budget, or else the watcher warns. It says so if favorites and protected frames alone exceed it.
 7. The watcher deletes nothing but dull frames and its own files, and being stopped at any moment breaks none of these rules.
+
+## Other rules
+- The budget covers each night's folder and every file directly in it. It can be exceeded between passes, by what the camera has written since the last one.
+- Ages are by this machine's clock. A frame that's dated in the future isn't thinned.
+- A gap that's already wider than the limit, such as the day between two nights, is never widened.
+- Thinning can't bring frames back to space them better, so the gaps may be as little as half the limit when the watcher warns that no more may go.
+- A frame is finished once it's a whole picture and nobody has it open for writing. Where Linux can't tell that, as for another user's file, it has to be unchanged for 10 s.
+- A frame that's unfinished, unreadable or damaged is kept, and so are the three on each side. Removing it by hand releases them.
+- Frames are compared only if they have the same shape and are at most 15 minutes apart. A frame with nothing to compare it with is kept for good.
+- A night's last three frames are judged once later frames exist and they've been on the disk for 15 minutes. So its last six wait for the next night.
+- A verdict is final, whatever the later settings, unless the frame's contents change. An event protects its span even after its own frame is removed. To have a night judged afresh, remove its verdicts.bin.
+- A night whose verdicts.bin is damaged, or that can't be written to, isn't thinned, and gets a warning. If a night can't even be listed, nothing is thinned until it can.
+- On a full disk, thinning goes ahead before the verdicts can be saved.
+- A night's folder is removed once it has lost all its frames, if it's over two days old and has no events and nobody else's files.
+- Symbolic links below the sky folder aren't followed.
+- The watcher gives a warning when it first applies, and again each hour. On a disk that reports no changes, such as NFS, it may take that hour to see new frames.
+- Only one `watch` or `thin` runs in a sky folder at a time. The watcher exits with 1 if that folder is moved or removed.
