@@ -128,7 +128,7 @@ fn Archive.confirm(edit self, at: Int) -> Bool {
 
 fn Archive.judge(edit self, now: Moment) {
   findings = survey.judge_due_frames(edit @timeline, @settings.sensitivity, now, frame => {
-    nights.read_grid(@sky, frame)
+    @nights[frame.night].read_grid(@sky, frame)
   })
 
   for finding in findings {

@@ -377,6 +377,17 @@ test "a frame that can't be read gets a warning" with scenarios {
   })
 }
 
+test "a judged frame that can no longer be read as a neighbor gets a warning" with scenarios {
+  at_dawn(() => {
+    film(0, 8)
+    _ = run_command("thin sky --budget 1M")
+    set_mode(path_of(4), 0)
+    film(8, 10)
+    result = run_command("thin sky --budget 1M")
+    expect result.exit_code == 3 and result.stderr.contains(file_name(4))
+  })
+}
+
 test "mistakes on the command line are refused" with scenarios {
   at_dawn(() => {
     expect run_command("status nowhere --budget 1M")

@@ -145,14 +145,18 @@ fn examine(folder: io.Folder, edit frame: Frame, now: Moment) -> State {
   :ready
 }
 
-// Returns none if the frame can't be read or has changed. The next `load` finds out why.
-pub fn read_grid(sky: io.Folder, frame: Frame) -> Grid? {
-  contents = sky.read(frame.path(), max_frame_bytes) catch _ { return none }
+// Returns none if the frame can't be read, or has changed since it was examined.
+pub fn Night.read_grid(edit self, sky: io.Folder, frame: Frame) -> Grid? {
+  contents = sky.read(frame.path(), max_frame_bytes) catch e {
+    _ = @state_after(e)
+    return none
+  }
+
   if crc.crc32(0, contents) != frame.version.checksum { return none }
   grid.parse(contents) catch _ { return none }
 }
 
-// Returns the state of a frame that couldn't be read.
+// Returns the state of a frame that couldn't be read, and notes it if the system is at fault.
 fn Night.state_after(edit self, failure: io.Error) -> State {
   if failure.reason is :too_large { return :damaged }
   if failure.reason is :missing | :changed { return :unfinished }

@@ -28,7 +28,8 @@ pub fn Summary.print(self, verb: Str) {
 fn Summary.line(self) -> Text {
   counts = "{@frames.with_noun("frame", "frames")} in {@nights.with_noun("night", "nights")}"
   room = "{size_text(@used)} of {size_text(@budget)} used"
-  "{counts}, {@events.with_noun("event", "events")}; {room}, {size_text(@treasured)} by favorites and protected frames"
+  treasures = "{size_text(@treasured)} by favorites and protected frames"
+  "{counts}, {@events.with_noun("event", "events")}; {room}, {treasures}"
 }
 
 pub fn Summary.warnings(self) -> List<Text> {
