@@ -55,6 +55,12 @@ fn set_mode(path: Str, mode: Int) {
   })
 }
 
+fn link(target: Str, at: Str) {
+  main_host().run_function(() => {
+    file_details.make_symlink(system.any_path(target), system.any_path(at)) catch e { panic("{e}") }
+  })
+}
+
 test "status counts the frames, and all that's in the nights' folders" with scenarios {
   at_dawn(() => {
     film(0, 3)
@@ -169,6 +175,33 @@ test "an event protects frames in the next folder, even once its own frame is re
   })
 }
 
+test "a night with an event stays when its frames are gone, and still protects the next folder's"
+    with scenarios {
+  at_dawn(() => {
+    scenarios.move_clock(7h)
+    film(5030, 5055)
+    write_file(path_of(5039), meteor())
+    _ = run_command("thin sky --budget 1M")
+    for number in 5030..5040 { scenarios.remove_file(path_of(number)) }
+    scenarios.move_clock(24h * 10)
+    for _ in 0..2 { _ = run_command("thin sky --budget 0") }
+    expect kept(5050) == [5040, 5041, 5042, 5049]
+    expect index().contains("a streak at 11:59:50")
+  })
+}
+
+test "an old night with no frames stays if its verdicts are damaged, or it never had any"
+    with scenarios {
+  at_dawn(() => {
+    write_file("sky/2027-01-07/verdicts.bin", "rubbish")
+    main_host().edit_disk(disk => disk.folders["sky/2027-01-06"] = true)
+    scenarios.move_clock(24h * 10)
+    _ = run_command("thin sky --budget 0")
+    expect read_file_bytes("sky/2027-01-07/verdicts.bin") == "rubbish".bytes
+    expect main_host().edit_disk(disk => disk.is_folder("sky/2027-01-06"))
+  })
+}
+
 test "a night whose verdicts are damaged is left alone, and the others are thinned" with scenarios {
   at_dawn(() => {
     film_a_night()
@@ -178,6 +211,29 @@ test "a night whose verdicts are damaged is left alone, and the others are thinn
     expect result.exit_code == 3 and result.stderr.contains("verdicts.bin is damaged")
     expect kept(40).size == 40 and read_file_bytes(path_of(-8639)) is none
     expect read_file_bytes("sky/2027-01-07/verdicts.bin") == "rubbish".bytes
+  })
+}
+
+test "a link or a folder with a frame's name is no frame, and a link is no night" with scenarios {
+  at_dawn(() => {
+    film(0, 20)
+    for number in [2, 3] { scenarios.remove_file(path_of(number)) }
+    link(file_name(0), at: path_of(2))
+    write_file("{path_of(3)}/notes.txt", "hazy")
+    link("2027-01-07", at: "sky/2027-01-06")
+    write_file("sky/2027-01-05", "not a folder")
+    wait(1m)
+    expect run_command("thin sky --budget 1M").exit_code == 0
+
+    result = run_command("thin sky --budget 0")
+    expect result.stdout.starts_with("thinned 9 frames\n9 frames in 1 night")
+    expect result.stderr.lines().size == 1 and result.stderr.contains("can't be met")
+    expect kept(20).filter(number => number != 2) == [0, 6, 12, 14, 15, 16, 17, 18, 19]
+    expect scenarios.read_file("{path_of(3)}/notes.txt") == "hazy"
+    expect main_host().run_function(() => {
+      night = io.Folder.open_to_read("sky/2027-01-07") catch e { panic("{e}") }
+      (night.stat(file_name(2)) catch e { panic("{e}") })?.kind == :link
+    })
   })
 }
 

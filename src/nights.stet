@@ -200,6 +200,14 @@ pub fn Night.save_index(edit self, sky: io.Folder, page: Str) {
 pub fn Night.remove_if_spent(self, sky: io.Folder, now: Moment) -> Bool {
   claim before io.Folder.remove(_, file, _) { own_files.has(file) }
 
+  // An event may protect frames in the next folder, and only this night's ledger records it.
+  claim if not @events.is_empty() { io.Folder.remove never called }
+
+  // A frame that has lost its verdict could be judged again, against neighbors that were thinned.
+  claim before io.Folder.remove(_, _, _) {
+    last io.Folder.list_names returned files and files.all(file => own_files.has(file))
+  }
+
   // The camera may still be writing to a recent folder, in whatever time zone it was named.
   is_recent = time.days_between(@date, time.date(now)) <= 2
   if is_recent or @gone == 0 or not @events.is_empty() { return false }
