@@ -26,7 +26,7 @@
 - A night's last three frames are judged once later frames exist and they've been on the disk for 15 minutes. So its last six wait for the next night.
 - A verdict is final, whatever the later settings, unless the frame's contents change. An event protects its span even after its own frame is removed. To have a night judged afresh, remove its verdicts.bin.
 - A night whose verdicts.bin is damaged, or that can't be written to, isn't thinned, and gets a warning. If a night can't even be listed, nothing is thinned until it can.
-- On a full disk, thinning goes ahead before the verdicts can be saved.
+- On a full disk, thinning goes ahead before the verdicts can be saved, but not in a night whose frames can't be synced.
 - A night's folder is removed once it has lost all its frames, if it's over two days old and has no events and nobody else's files.
 - Symbolic links below the sky folder aren't followed.
 - The watcher gives a warning when it first applies, and again each hour. On a disk that reports no changes, such as NFS, it may take that hour to see new frames.

@@ -133,8 +133,7 @@ fn Archive.judge(edit self, now: Moment) {
 
   for finding in findings {
     edit night = @night(finding.night)
-    night.has_unsaved_changes = true
-    night.newly_judged.push(finding.name.file())
+    night.note_judged(finding.name)
     if finding.event is some(event) { night.events.push_unique(event) }
   }
 }
@@ -159,6 +158,13 @@ fn Archive.save_ledgers(edit self) {
   for date in @nights.keys() {
     edit night = @nights[date]
     if night.is_off_limits or not night.has_unsaved_changes { continue }
+
+    // Not even a full disk is a reason to rely on frames that may not be on it.
+    night.sync_frames(@sky) catch e {
+      @give_up_on(date, e)
+      continue
+    }
+
     night.save_ledger(@sky, frames_by_night.get(date) else []) catch e { @note_failure(date, e) }
   }
 }

@@ -1,21 +1,28 @@
-// These tests change the disk after the archive has read it, and before it thins.
+// These tests change the disk between the archive's reading and its thinning, or cut the power.
 import system { FakeDisk }
+import tasks
 import ./samples { at_second, frame_at }
 
 with Fs, Disk, FileInfo, FileControl = FakeDisk.new()
 
+const dull = "P5 2 1 255\nab"
+
 fn path_of(number: Int) -> Text { "sky/{frame_at(10 * number).path()}" }
 
-// Left alone, thinning keeps frames 0 and 4, and all from 8 on.
-fn kept_after(meddle: fn()) -> List<Int> {
-  for number in 0..14 { Fs.write_file(path_of(number), "P5 2 1 255\nab") }
+fn open_archive(budget: Int) -> Archive {
   settings = Settings {
-    budget: 0,
+    budget,
     sensitivity: Sensitivity { threshold: 5000, streak_cells: 3 },
     gap_limits: GapLimits.read("0s=40s") else panic("those limits are valid"),
   }
 
-  var archive = Archive.new(io.Folder.open_to_edit("sky"), settings)
+  Archive.new(io.Folder.open_to_edit("sky"), settings)
+}
+
+// Left alone, thinning keeps frames 0 and 4, and all from 8 on.
+fn kept_after(meddle: fn()) -> List<Int> {
+  for number in 0..14 { Fs.write_file(path_of(number), dull) }
+  var archive = open_archive(budget: 0)
   archive.refresh(at_second(200))
   _ = archive.preview(at_second(200))
   meddle()
@@ -34,4 +41,49 @@ test "a frame that has just been rewritten is kept, with its neighbors" {
 test "no gap is opened up to a frame that has just been removed" {
   kept = kept_after(() => io.remove(system.any_path(path_of(4))) catch e { panic("{e}") })
   expect kept == [0, 1, 2, 3, 5, 6, 7, 8]
+}
+
+// Writes frames as a camera does, syncing neither them nor the folder that it makes for them.
+fn film_unsynced() {
+  sky = io.Folder.open_to_edit("sky")
+  sky.make_folders("{frame_at(0).night}", durable: false)
+  for number in 0..14 { sky.save(frame_at(10 * number).path(), dull, durable: false) }
+}
+
+fn thin_to(budget: Int) {
+  var archive = open_archive(budget)
+  archive.refresh(at_second(200))
+  _ = archive.tend(at_second(200))
+}
+
+// The frames at the ends of each gap have to be whole, however little else survives.
+fn expect_bridges_after_power_cut() {
+  expect not Fs.files.has(path_of(1))
+  Disk.restart(each(0..4))
+  for number in [0, 4, 8] { expect Fs.files.get(path_of(number)) == dull.bytes }
+}
+
+test "frames that others were deleted for survive a power cut, though the camera never synced" {
+  io.make_folders("sky")
+  film_unsynced()
+  thin_to(0)
+  expect_bridges_after_power_cut()
+}
+
+test "so do judged frames that have been copied in again" {
+  io.make_folders("sky/{frame_at(0).night}")
+  film_unsynced()
+  thin_to(1 << 20)
+  _ = tasks.sleep(1s)
+  film_unsynced()
+  thin_to(0)
+  expect_bridges_after_power_cut()
+}
+
+test "a night whose frames can't be synced isn't thinned, even if the disk is full" {
+  io.make_folders("sky")
+  film_unsynced()
+  Disk.sync_yielding.answer_next(:failed(each(:full, :denied)))
+  thin_to(0)
+  for number in 0..14 { expect Fs.files.has(path_of(number)) }
 }

@@ -26,8 +26,8 @@ pub data Night {
   own_bytes: Int,
   other_bytes: Int = 0,
   has_unsaved_changes: Bool = false,
-  // The files of the frames that have been judged since the ledger was saved.
-  newly_judged: List<Text> = [],
+  // The files that have got their verdicts since the ledger was saved.
+  unsynced: List<Text> = [],
   // What the index file is known to hold.
   index: Text? = none,
   // What went wrong here, if anything did, and whether the whole night has to be left alone.
@@ -126,8 +126,13 @@ fn Night.identify(edit self, folder: io.Folder, edit frame: Frame, saved: Entry?
       and frame.state is :ready
       and entry.version.checksum == frame.version.checksum {
     frame.state = :judged(entry.verdict)
-    @has_unsaved_changes = true
+    @note_judged(frame.name)
   }
+}
+
+pub fn Night.note_judged(edit self, name: Name) {
+  @has_unsaved_changes = true
+  @unsynced.push(name.file())
 }
 
 // Finds whether a frame can be judged, and fills in its checksum.
@@ -164,16 +169,22 @@ fn Night.state_after(edit self, failure: io.Error) -> State {
   :inaccessible
 }
 
-// `frames` are all of this night's.
-pub fn Night.save_ledger(edit self, sky: io.Folder, frames: [Frame]) {
+// Cameras seldom sync. Others may be deleted because these frames are there, so they have to
+// survive a power cut, and so do their names and their folder's.
+pub fn Night.sync_frames(edit self, sky: io.Folder) {
   folder = sky.subfolder("{@date}")
-
-  // Cameras seldom sync. Others may be deleted because these frames are there, so they have to
-  // survive a power cut, and so do their names.
-  folder.sync_all(@newly_judged)
+  folder.sync_all(@unsynced)
   folder.sync()
-  @newly_judged.clear()
+  sky.sync()
+  @unsynced.clear()
+}
 
+// `frames` are all of this night's. They have to be synced first, since a frame that's in the
+// ledger is taken to be.
+pub fn Night.save_ledger(edit self, sky: io.Folder, frames: [Frame]) {
+  proved require @unsynced.is_empty()
+
+  folder = sky.subfolder("{@date}")
   entries = frames.filter_map(frame => {
     :judged(verdict) = frame.state else return none
     Entry { name: frame.name, version: frame.version, verdict }
