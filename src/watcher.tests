@@ -1,0 +1,73 @@
+// These tests hide changes from the watch, as NFS or an overflowing queue of events does.
+import system { Disks, FakeDisk, FakeLog }
+import unix { FakeWatch }
+import ./archive { Settings }
+import ./gaps { GapLimits }
+import ./judge { Sensitivity }
+import ./samples { frame_at }
+
+with Fs, Disk, Disks, FileInfo, FileControl = FakeDisk.new(), Watch = FakeWatch.new()
+with Log = FakeLog {}
+
+fn path_of(number: Int) -> Text { "sky/{frame_at(10 * number).path()}" }
+
+// The watch isn't told of a file that's put in `files`.
+fn film_unseen(first: Int, end: Int) {
+  for number in first..end { Fs.files[path_of(number)] = copy "P5 2 1 255\nab".bytes }
+}
+
+fn kept() -> List<Int> {
+  List.filled_by(20, number => number).filter(number => Fs.files.has(path_of(number)))
+}
+
+fn wait(time: Duration) { _ = tasks.sleep(time) }
+
+// Starts the watcher on ten frames, and once it has settled, adds ten more that it isn't told of.
+fn after_unseen_frames(scene: concurrent fn()) {
+  film_unseen(0, 10)
+  settings = Settings {
+    budget: 0,
+    sensitivity: Sensitivity { threshold: 5000, streak_cells: 3 },
+    gap_limits: GapLimits.standard(),
+  }
+
+  _ = tasks.race(
+    () => run("sky", Archive.new(io.Folder.open_to_edit("sky"), settings), 30s),
+    () => {
+      wait(5m)
+      expect kept() == [0, 4, 5, 6, 7, 8, 9]
+      film_unseen(10, 20)
+      scene()
+    },
+  )
+}
+
+const all_thinned: List<Int> = [0, 14, 15, 16, 17, 18, 19]
+
+test "frames that were never reported are thinned within the hour" {
+  after_unseen_frames(() => {
+    wait(54m)
+    expect kept().size == 17
+    wait(2m)
+    expect kept() == all_thinned
+  })
+}
+
+test "a warning is given once an hour" {
+  after_unseen_frames(() => {
+    for hour in 1..=3 {
+      wait(54m)
+      expect Log.lines.size == hour
+      wait(6m)
+      expect Log.lines.size == hour + 1
+    }
+  })
+}
+
+test "every night is read again when the watch has lost events" {
+  after_unseen_frames(() => {
+    Watch.emit(id: -1, :events_lost, is_folder: false, pair: 0, name: [])
+    wait(1m)
+    expect kept() == all_thinned
+  })
+}
