@@ -70,6 +70,11 @@ pub fn Timeline.of(take frames: List<Frame>) -> Timeline {
   Timeline { frames }
 }
 
+pub spec fn differ_only_in_state(these: [Frame], those: [Frame]) -> Bool {
+  these.size == those.size
+    and every at, frame in those { frame == Frame { ..these[at], state: frame.state } }
+}
+
 pub fn Timeline.set_state(edit self, at: Int, state: State) { @frames[at].state = state }
 
 pub fn Timeline.mark_favorite(edit self, at: Int) { @frames[at].is_favorite = true }

@@ -65,3 +65,10 @@ test "a night's last frames get time for more to arrive, and aren't compared wit
     expect states(timeline) == expected
   }
 }
+
+test "an event's span leaves out the neighbors that are over 15 minutes away" {
+  seconds = [-901, -900, -10, 0, 10, 900, 901]
+  var timeline = Timeline.of(seconds.map(second => frame_at(second, :ready)))
+  findings = judge_due_frames(edit timeline, usual, at_second(9000), f => sky(second_of(f) == 0))
+  expect findings.filter_map(finding => finding.event) == [samples.event_between(-900, 900)]
+}
