@@ -92,9 +92,10 @@ fn Archive.plan(self, now: Moment) -> Plan {
 }
 
 fn Archive.delete_between(edit self, stretch: Stretch, edit deleted: Set<Int>) {
-  // The gap would be too wide if someone had just removed one of its ends.
-  for at in stretch.before..=stretch.after {
-    if not @confirm(at) { return }
+  // The gap would be too wide if someone had just removed one of its ends, and a neighbor that has
+  // just been rewritten may be an event.
+  for at in @timeline.window(stretch.before + 1).0..@timeline.window(stretch.after - 1).1 {
+    if not deleted.has(at) and not @confirm(at) { return }
   }
 
   for at in stretch.before + 1..stretch.after {

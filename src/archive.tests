@@ -34,8 +34,14 @@ test "a frame that has just been marked is kept" {
   expect kept_after(() => Fs.write_file("{path_of(2)}.favorite", "")) == [0, 2, 4, 8]
 }
 
+fn rewrite(number: Int) { Fs.write_file(path_of(number), "P5 3 1 255\nabc") }
+
 test "a frame that has just been rewritten is kept, with its neighbors" {
-  expect kept_after(() => Fs.write_file(path_of(2), "P5 3 1 255\nabc")) == [0, 1, 2, 3, 4, 8]
+  expect kept_after(() => rewrite(2)) == [0, 1, 2, 3, 4, 5, 8]
+}
+
+test "so are its neighbors in the stretch before its own" {
+  expect kept_after(() => rewrite(6)) == [0, 3, 4, 5, 6, 7, 8]
 }
 
 test "no gap is opened up to a frame that has just been removed" {
