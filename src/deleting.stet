@@ -12,8 +12,23 @@ pub fn is_unchanged(sky: io.Folder, frame: Frame) -> Bool {
 
 // Returns false if the frame has become a favorite.
 pub fn delete_unless_favorite(sky: io.Folder, frame: Frame) -> Bool {
-  claim before io.Folder.remove(_, _, _) { io.Folder.lock returned _ }
-  claim before io.Folder.remove(_, _, _) { last is_marked(_, frame) returned false }
+  // It removes this frame's file and no other, and its answer says whether it did.
+  claim before io.Folder.remove(folder, file, _) {
+    file == frame.name.file() and any io.Folder.subfolder(parent, night) returned opened {
+      identical(parent, sky) and night == "{frame.night}" and identical(opened, folder)
+    }
+  }
+
+  claim if succeeds { result == io.Folder.remove returned _ }
+
+  // The last look for a mark comes after the folder is locked, and finds none.
+  claim before is_marked(folder, _) {
+    any io.Folder.lock(locked) returned _ { identical(locked, folder) }
+  }
+
+  claim before io.Folder.remove(folder, _, _) {
+    last is_marked(searched, frame) returned false and identical(searched, folder)
+  }
 
   folder = sky.subfolder("{frame.night}")
   _lock = folder.lock(lock_wait)
@@ -25,5 +40,12 @@ pub fn delete_unless_favorite(sky: io.Folder, frame: Frame) -> Bool {
 }
 
 fn is_marked(folder: io.Folder, frame: Frame) -> Bool {
+  claim if succeeds {
+    last io.Folder.stat(searched, file) returned found
+      and identical(searched, folder)
+      and file == frame.name.favorite_mark()
+      and result == (found is not none)
+  }
+
   folder.stat(frame.name.favorite_mark()) is not none
 }

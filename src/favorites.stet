@@ -12,6 +12,9 @@ NoSuchFrame is Shown {
 
 // Marks or unmarks the frame with this file name. Any folders before the name are ignored.
 pub fn set(sky: io.Folder, path: Str, is_favorite: Bool) {
+  claim before io.Folder.remove(_, file, _) { not is_favorite and file.ends_with(".favorite") }
+  claim before io.Folder.open_to_write(_, file) { is_favorite and file.ends_with(".favorite") }
+
   name = Name.parse(path.cut_last('/').1 else path) else fail NoSuchFrame { name: path }
   var is_found = false
   for date in nights.list(sky) {

@@ -13,6 +13,26 @@ import ./nights
 import ./summary { Summary }
 import ./watcher
 
+// These are all the ways in which a file can be changed or lost.
+claim never uses files except [
+  files.read,
+  io.Folder.open_to_read,
+  io.Folder.open_to_edit,
+  io.Folder.subfolder,
+  io.Folder.lock,
+  io.Folder.sync,
+  io.Folder.sync_all,
+  io.File.sync,
+  io.Folder.save,
+  io.Folder.open_to_write,
+  io.Folder.remove,
+  io.Folder.remove_folder_if_empty,
+]
+
+claim before io.Folder.save(_, file) { file == "verdicts.bin" or file == "index.txt" }
+claim never uses io.Folder.open_to_write except [favorites.set]
+claim never uses io.Folder.remove_folder_if_empty except [nights.Night.remove_if_spent]
+
 claim never uses io.Folder.remove except [
   deleting.delete_unless_favorite,
   favorites.set,
