@@ -9,7 +9,7 @@ import ./judge { Sensitivity }
 import ./keeping
 import ./nights { Night }
 import ./summary { Summary }
-import ./survey
+import ./survey { Finding }
 import ./thinning { Plan, Stretch }
 
 pub data Settings { budget: Int, sensitivity: Sensitivity, gap_limits: GapLimits }
@@ -60,21 +60,42 @@ pub fn Archive.refresh(edit self, now: Moment) {
 
 // Judges, records and thins until the frames fit the budget or no more may go.
 pub fn Archive.tend(edit self, now: Moment) -> Summary {
+  // Only the frames inside the latest plan's stretches are deleted.
+  claim before deleting.delete_unless_favorite(_, frame) {
+    last thinning.plan(timeline, _, limits, moment, _) returned plan
+      and limits == old @settings.gap_limits
+      and moment == now
+      and any stretch in plan.stretches { is_inside(frame, timeline.frames, stretch) }
+  }
+
+  // No event is forgotten on the way to a plan, whether it was known before or has just been found.
+  claim before thinning.plan(_, events) {
+    every _, night in old @nights {
+      every event in night.events { events.has(event) }
+    }
+  }
+
+  claim before thinning.plan(_, events) {
+    last survey.judge_due_frames returned findings and every finding in findings {
+      if finding.event is some(event) { events.has(event) }
+    }
+  }
+
   @judge(now)
+  spec judged = @nights
   var deleted_count = 0
 
   // Saving changes how much room is taken, so it's measured again after each save. Every round
   // deletes a frame or finds that one has to stay, so the rounds end.
   loop {
+    invariant keeps_events(judged, @nights)
+
     @remove_spent_nights(now)
     @save_ledgers()
     @save_indexes(now)
     plan = @plan(now)
     if plan.stretches.is_empty() { break }
-    var deleted = Set<Int>()
-    for stretch in plan.stretches { @delete_between(stretch, edit deleted) }
-    @timeline = @timeline.without(deleted)
-    deleted_count += deleted.size
+    deleted_count += @carry_out(plan)
   }
 
   @summary(deleted_count, freed: 0)
@@ -91,10 +112,52 @@ fn Archive.plan(self, now: Moment) -> Plan {
   thinning.plan(@timeline, @events(), @settings.gap_limits, now, needed: @used() - @settings.budget)
 }
 
+// Returns how many frames it deleted.
+fn Archive.carry_out(edit self, plan: Plan) -> Int {
+  claim before deleting.delete_unless_favorite(_, frame) {
+    any stretch in plan.stretches { is_inside(frame, old @timeline.frames, stretch) }
+  }
+
+  claim keeps_events(old @nights, @nights)
+
+  var deleted = Set<Int>()
+  for stretch in plan.stretches {
+    invariant are_same_files(old @timeline.frames, @timeline.frames)
+    invariant keeps_events(old @nights, @nights)
+
+    @delete_between(stretch, edit deleted)
+  }
+
+  @timeline = @timeline.without(deleted)
+  deleted.size
+}
+
 fn Archive.delete_between(edit self, stretch: Stretch, edit deleted: Set<Int>) {
+  claim before deleting.delete_unless_favorite(_, frame) {
+    is_inside(frame, old @timeline.frames, stretch)
+  }
+
+  claim are_same_files(old @timeline.frames, @timeline.frames)
+
+  // Nothing goes until the whole stretch, with its ends and its neighbors, is found as it was
+  // judged.
+  claim before deleting.delete_unless_favorite(_, _) {
+    all = old @timeline.frames
+    every at in max(stretch.before - 2, 0)..min(stretch.after + 3, all.size) {
+      (old deleted).has(at) or was_confirmed(all[at])
+    }
+  }
+
+  claim keeps_events(old @nights, @nights)
+
   // The gap would be too wide if someone had just removed one of its ends, and a neighbor that has
   // just been rewritten may be an event.
   for at in @timeline.window(stretch.before + 1).0..@timeline.window(stretch.after - 1).1 {
+    invariant @timeline.frames == old @timeline.frames
+    invariant every done in max(stretch.before - 2, 0)..at {
+      deleted.has(done) or was_confirmed(@timeline.frames[done])
+    }
+
     if not deleted.has(at) and not @confirm(at) { return }
   }
 
@@ -114,8 +177,12 @@ fn Archive.delete_between(edit self, stretch: Stretch, edit deleted: Set<Int>) {
   }
 }
 
+spec fn was_confirmed(frame: Frame) -> Bool { deleting.is_unchanged(_, frame) returned true }
+
 // Returns whether a frame is still as the plan took it to be. If not, it's set aside.
 fn Archive.confirm(edit self, at: Int) -> Bool {
+  claim keeps_events(old @nights, @nights)
+
   frame = copy @timeline.frames[at]
   if frame.state is not :judged(_) { return false }
   is_unchanged = deleting.is_unchanged(@sky, frame) catch e {
@@ -128,11 +195,17 @@ fn Archive.confirm(edit self, at: Int) -> Bool {
 }
 
 fn Archive.judge(edit self, now: Moment) {
+  claim keeps_events(old @nights, @nights)
+  claim last survey.judge_due_frames returned findings and are_recorded(findings, @nights)
+
   findings = survey.judge_due_frames(edit @timeline, @settings.sensitivity, now, frame => {
     @nights[frame.night].read_grid(@sky, frame)
   })
 
-  for finding in findings {
+  for done, finding in findings {
+    invariant keeps_events(old @nights, @nights)
+    invariant are_recorded(findings[..done], @nights)
+
     edit night = @night(finding.night)
     night.note_judged(finding.name)
     if finding.event is some(event) { night.events.push_unique(event) }
@@ -140,6 +213,8 @@ fn Archive.judge(edit self, now: Moment) {
 }
 
 fn Archive.remove_spent_nights(edit self, now: Moment) {
+  claim keeps_events(old @nights, @nights)
+
   in_use = Set.of(@timeline.frames.map(frame => frame.night))
   for date in @nights.keys() {
     if in_use.has(date) or @nights[date].is_off_limits { continue }
@@ -153,6 +228,8 @@ fn Archive.remove_spent_nights(edit self, now: Moment) {
 }
 
 fn Archive.save_ledgers(edit self) {
+  claim keeps_events(old @nights, @nights)
+
   @is_disk_full = false
   unsaved = @timeline.frames.filter(frame => @night(frame.night).has_unsaved_changes)
   frames_by_night = unsaved.group_by(frame => frame.night)
@@ -172,6 +249,8 @@ fn Archive.save_ledgers(edit self) {
 
 // An index calls a frame protected only once that's in the ledger.
 fn Archive.save_indexes(edit self, now: Moment) {
+  claim keeps_events(old @nights, @nights)
+
   runs_by_night = index.runs_by_night(@timeline, @events(), @settings.gap_limits, now)
   for date in @nights.keys() {
     edit night = @nights[date]
@@ -221,6 +300,10 @@ fn Archive.summary(self, thinned: Int, freed: Int) -> Summary {
 }
 
 fn Archive.events(self) -> List<Event> {
+  claim every _, night in @nights {
+    every event in night.events { result.has(event) }
+  }
+
   var all = List<Event>()
   for _, night in @nights { all.extend(night.events) }
   all
@@ -230,4 +313,28 @@ fn Archive.used(self) -> Int {
   var total = @timeline.frames.sum(frame => Int(frame.bytes))
   for _, night in @nights { total += night.own_bytes + night.other_bytes }
   total
+}
+
+spec fn is_recorded(event: Event, date: Date, all: Map<Date, Night>) -> Bool {
+  all.get(date) is some(night) and night.events.has(event)
+}
+
+spec fn are_recorded(findings: [Finding], all: Map<Date, Night>) -> Bool {
+  every finding in findings {
+    if finding.event is some(event) { is_recorded(event, finding.night, all) }
+  }
+}
+
+spec fn keeps_events(earlier: Map<Date, Night>, later: Map<Date, Night>) -> Bool {
+  every date, night in earlier {
+    every event in night.events { is_recorded(event, date, later) }
+  }
+}
+
+spec fn are_same_files(these: [Frame], those: [Frame]) -> Bool {
+  these.size == those.size and every at, frame in these { frame.is_file_of(those[at]) }
+}
+
+spec fn is_inside(frame: Frame, all: [Frame], stretch: Stretch) -> Bool {
+  any at in stretch.before + 1..min(stretch.after, all.size) { frame.is_file_of(all[at]) }
 }

@@ -7,6 +7,12 @@ const lock_wait = 10s
 
 // Whether the frame is still there, as it was when it was judged.
 pub fn is_unchanged(sky: io.Folder, frame: Frame) -> Bool {
+  claim if succeeds and result {
+    last io.Folder.stat(_, frame.path()) returned some(file)
+      and file.size == frame.version.size
+      and file.modified == frame.version.modified
+  }
+
   sky.stat(frame.path()) is some(file) and frame.version.looks_like(file.size, file.modified)
 }
 

@@ -54,6 +54,10 @@ pub data Frame {
 // Returns where the frame is, below the sky folder.
 pub fn Frame.path(self) -> Text { "{@night}/{@name.file()}" }
 
+pub spec fn Frame.is_file_of(self, other: Frame) -> Bool {
+  @night == other.night and @name == other.name
+}
+
 // An event protects every frame from `first` to `last`. They're fixed when it's found, so no later
 // change of settings or of neighbors takes that protection away.
 pub data Event { name: Name, verdict: Verdict, first: Moment, last: Moment }

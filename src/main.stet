@@ -30,6 +30,7 @@ claim never uses files except [
 ]
 
 claim before io.Folder.save(_, file) { file == "verdicts.bin" or file == "index.txt" }
+claim never uses deleting.delete_unless_favorite except [Archive.tend]
 claim never uses io.Folder.open_to_write except [favorites.set]
 claim never uses io.Folder.remove_folder_if_empty except [nights.Night.remove_if_spent]
 

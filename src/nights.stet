@@ -212,7 +212,7 @@ pub fn Night.remove_if_spent(self, sky: io.Folder, now: Moment) -> Bool {
   claim before io.Folder.remove(_, file, _) { own_files.has(file) }
 
   // An event may protect frames in the next folder, and only this night's ledger records it.
-  claim if not @events.is_empty() { io.Folder.remove never called }
+  claim if not @events.is_empty() { io.Folder.remove never called and succeeds and not result }
 
   // A frame that has lost its verdict could be judged again, against neighbors that were thinned.
   claim before io.Folder.remove(_, _, _) {
