@@ -60,6 +60,8 @@ pub fn Archive.refresh(edit self, now: Moment) {
 
 // Judges, records and thins until the frames fit the budget or no more may go.
 pub fn Archive.tend(edit self, now: Moment) -> Summary {
+  claim @is_told_by(result, freed: 0)
+
   // Only the frames inside the latest plan's stretches are deleted.
   claim before deleting.delete_unless_favorite(_, frame) {
     last thinning.plan(timeline, _, limits, moment, _) returned plan
@@ -90,9 +92,10 @@ pub fn Archive.tend(edit self, now: Moment) -> Summary {
   loop {
     invariant keeps_events(judged, @nights)
 
-    @remove_spent_nights(now)
-    @save_ledgers()
-    @save_indexes(now)
+    @update_folders(now)
+    prove keeps_events(judged, @nights)
+    prove keeps_events(old @nights, @nights)
+    prove last survey.judge_due_frames returned findings and are_recorded(findings, @nights)
     plan = @plan(now)
     if plan.stretches.is_empty() { break }
     deleted_count += @carry_out(plan)
@@ -109,6 +112,8 @@ pub fn Archive.preview(edit self, now: Moment) -> Summary {
 }
 
 fn Archive.plan(self, now: Moment) -> Plan {
+  claim if @room_taken() <= @settings.budget { result.stretches.is_empty() }
+
   thinning.plan(@timeline, @events(), @settings.gap_limits, now, needed: @used() - @settings.budget)
 }
 
@@ -212,6 +217,14 @@ fn Archive.judge(edit self, now: Moment) {
   }
 }
 
+fn Archive.update_folders(edit self, now: Moment) {
+  claim keeps_events(old @nights, @nights)
+
+  @remove_spent_nights(now)
+  @save_ledgers()
+  @save_indexes(now)
+}
+
 fn Archive.remove_spent_nights(edit self, now: Moment) {
   claim keeps_events(old @nights, @nights)
 
@@ -279,18 +292,15 @@ fn Archive.night(self, date: Date) -> edit Night {
 
 // `freed` is the room that a plan would free, if it hasn't been carried out.
 fn Archive.summary(self, thinned: Int, freed: Int) -> Summary {
-  events = @events()
-  var treasured = 0
-  for at, hold in keeping.holds(@timeline, events) {
-    if hold is some(:favorite | :protected(_)) { treasured += @timeline.frames[at].bytes }
-  }
+  claim @is_told_by(result, freed)
 
+  events = @events()
   Summary {
     nights: @nights.size,
     frames: @timeline.frames.size,
     events: events.size,
     used: @used(),
-    treasured,
+    treasured: keeping.treasured_bytes(@timeline, events),
     excess: @used() - freed - @settings.budget,
     thinned,
     budget: @settings.budget,
@@ -310,9 +320,29 @@ fn Archive.events(self) -> List<Event> {
 }
 
 fn Archive.used(self) -> Int {
+  claim result == @room_taken()
+
   var total = @timeline.frames.sum(frame => Int(frame.bytes))
   for _, night in @nights { total += night.own_bytes + night.other_bytes }
   total
+}
+
+spec fn Archive.room_taken(self) -> Int {
+  @timeline.frames.sum(frame => frame.bytes)
+    + @nights.values().sum(night => night.own_bytes + night.other_bytes)
+}
+
+// The summary has the totals that the warnings go by.
+spec fn Archive.is_told_by(self, outcome: Summary, freed: Int) -> Bool {
+  opaque
+  outcome.budget == @settings.budget
+    and outcome.used == @room_taken()
+    and outcome.excess == @room_taken() - freed - @settings.budget
+    and outcome.treasured == keeping.treasured_bytes(@timeline, @events())
+    and outcome.is_disk_full == @is_disk_full
+    and every _, night in @nights {
+      if night.trouble is some(trouble) { outcome.troubles.has(trouble) }
+    }
 }
 
 spec fn is_recorded(event: Event, date: Date, all: Map<Date, Night>) -> Bool {

@@ -21,11 +21,38 @@ pub spec fn is_near_event(frame: Frame, events: [Event]) -> Bool {
   any e in 0..events.size { events[e].first <= frame.name.time <= events[e].last }
 }
 
+pub spec fn is_treasured(frame: Frame, events: [Event]) -> Bool {
+  frame.is_favorite or is_near_event(frame, events)
+}
+
+// Returns the room that favorites and protected frames take.
+pub fn treasured_bytes(timeline: Timeline, events: [Event]) -> Int {
+  claim result
+    == timeline.frames.sum(frame => if is_treasured(frame, events) { frame.bytes } else { 0 })
+
+  var total = 0
+  for at, reason in holds(timeline, events) {
+    invariant total == timeline.frames[..at].sum(frame => if is_treasured(frame, events) {
+      frame.bytes
+    } else {
+      0
+    })
+
+    if reason is some(:favorite | :protected(_)) { total += timeline.frames[at].bytes }
+  }
+
+  total
+}
+
 // Returns why each frame has to be kept, or none for one that may be thinned.
 pub fn holds(timeline: Timeline, events: [Event]) -> List<Hold?> {
   claim result.size == timeline.frames.size
   claim every at in 0..result.size {
     (result[at] is none) == may_be_thinned(timeline.frames, events, at)
+  }
+
+  claim every at, frame in timeline.frames {
+    (result[at] is some(:favorite | :protected(_))) == is_treasured(frame, events)
   }
 
   protectors = find_protectors(timeline, events)

@@ -140,6 +140,9 @@ fn mark(sky: Path, frames: [Text], is_favorite: Bool) -> u8 {
 
 // Returns the exit code, which is 3 if there's a warning.
 fn report(outcome: Summary, verb: Str) -> u8 {
+  claim summary.warn(outcome.warnings()) called
+  claim result == if outcome.warnings().is_empty() { 0 } else { 3 }
+
   outcome.print(verb)
   warnings = outcome.warnings()
   summary.warn(warnings)

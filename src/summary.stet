@@ -33,7 +33,18 @@ fn Summary.line(self) -> Text {
 }
 
 pub fn Summary.warnings(self) -> List<Text> {
-  claim if @excess > 0 or @treasured > @budget { not result.is_empty() }
+  claim result.is_empty()
+    == (@excess <= 0 and @treasured <= @budget and @troubles.is_empty() and not @is_disk_full)
+  claim every trouble in @troubles { result.has(trouble) }
+  claim if @treasured > @budget {
+    result.last()
+      == "favorites and protected frames alone exceed the budget of {size_text(@budget)}"
+  } else if @excess > 0 {
+    result.last()
+      == "the budget of {size_text(@budget)} can't be met: the gap limits allow no more thinning"
+  } else {
+    result.size == @troubles.size + if @is_disk_full { 1 } else { 0 }
+  }
 
   var all = copy @troubles
   if @is_disk_full {

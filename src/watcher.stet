@@ -33,6 +33,12 @@ pub fn run(sky: Path, take archive: Archive, interval: Duration) {
 
 // Returns the warnings that now apply.
 fn pass(edit archive: Archive, always_reports: Bool) -> List<Text> {
+  claim if Archive.refresh failed _ {
+    not result.is_empty()
+  } else {
+    last Archive.tend returned outcome and result == outcome.warnings()
+  }
+
   now = Clock.now()
   archive.refresh(now) catch e { return ["nothing is being thinned: {e.unquoted()}"] }
   outcome = archive.tend(now)
