@@ -61,6 +61,10 @@ pub fn Archive.refresh(edit self, now: Moment) {
 // Judges, records and thins until the frames fit the budget or no more may go.
 pub fn Archive.tend(edit self, now: Moment) -> Summary {
   claim @is_told_by(result, freed: 0)
+  claim last thinning.plan(timeline, _, _, _, needed) returned plan
+    and timeline == @timeline
+    and needed == result.excess
+    and plan.stretches.is_empty()
 
   // Only the frames inside the latest plan's stretches are deleted.
   claim before deleting.delete_unless_favorite(_, frame) {

@@ -41,9 +41,18 @@ pub fn plan(
     }
   }
 
+  // It only comes up empty when every frame has to be kept, or would leave too wide a gap.
+  claim if needed > 0 and result.stretches.is_empty() {
+    every at in 1..timeline.frames.size {
+      if may_be_thinned(timeline.frames, events, at) { is_bridge(timeline.frames, limits, now, at) }
+    }
+  }
+
   holds = keeping.holds(timeline, events)
   var too_light = -1, enough = 100
   while too_light + 1 < enough {
+    invariant enough == 100 or sweep(timeline, holds, limits, now, needed, enough).freed >= needed
+
     percent = (too_light + enough) / 2
     trial = sweep(timeline, holds, limits, now, needed, percent)
     if trial.freed >= needed { enough = percent } else { too_light = percent }
@@ -69,11 +78,26 @@ fn sweep(
   }
 
   claim are_apart(result.stretches)
+  claim if result.stretches.is_empty() { result.freed == 0 }
+  claim if needed > 0 and percent == 100 and result.stretches.is_empty() {
+    every at in 1..timeline.frames.size - 1 {
+      holds[at] is not none or is_bridge(timeline.frames, limits, now, at)
+    }
+  }
 
   var stretches = List<Stretch>(), freed = 0, before = 0
   while before + 2 < timeline.frames.size and freed < needed {
+    invariant if stretches.is_empty() { freed == 0 }
+    invariant if percent == 100 and stretches.is_empty() {
+      every at in 1..min(before + 1, timeline.frames.size - 1) {
+        holds[at] is not none or is_bridge(timeline.frames, limits, now, at)
+      }
+    }
+
     var after = before + 1
     while after + 1 < timeline.frames.size and holds[after] is none and freed < needed {
+      invariant if stretches.is_empty() and after == before + 1 { freed == 0 }
+
       later = timeline.frames[after + 1].name.time
       gap = later - timeline.frames[before].name.time
       limit = limits.at(now - later)
@@ -91,6 +115,12 @@ fn sweep(
 
 spec fn width(frames: [Frame], stretch: Stretch) -> Duration {
   frames[stretch.after].name.time - frames[stretch.before].name.time
+}
+
+// Without this frame, the gap between its neighbors would be over the limit.
+spec fn is_bridge(frames: [Frame], limits: GapLimits, now: Moment, at: Int) -> Bool {
+  later = frames[at + 1].name.time
+  later - frames[at - 1].name.time > limits.at(now - later)
 }
 
 spec fn is_allowed(
