@@ -4,6 +4,7 @@
 - **Should dull frames be thinned while the budget still has room?** The spec can be read either way. A deletion can't be undone, so nothing is deleted until the budget is exceeded, and then only as much as it needs.
 - **What gives way when the budget and the gap limits disagree?** The budget, since the spec says "never" of the gaps. The watcher warns.
 - **Is a sudden change of the whole sky an event?** The spec names streaks, but also "sudden changes". Lightning or a floodlight is protected as a streak is. A small light that comes on and stays on is not.
+- **How long is "brief"?** The spec doesn't say. A streak may stay in one place for up to three frames, which is as many as are compared on each side. One that stays for four or more is taken for a light that came on, so there's no event, and its frames may be thinned. Mark them as favorites to keep them.
 - **What does the camera write?** The spec doesn't say. README.md gives the names and the format that were chosen, and any other file is left alone.
 
 ## Rules that must always hold
@@ -11,7 +12,7 @@
 2. An event's frame and the frames around it are never deleted.
 3. No frame is thinned before it and its following neighbors have been judged.
 4. Thinning never opens a gap wider than the limit for that age.
-5. A brief local streak is an event, and a gradual change such as moonrise is not.
+5. A brief local streak, which stays in one place for at most three frames, is an event, and a gradual change such as moonrise is not.
 6. After each pass the frames are within the budget, or else the watcher warns. It says so if favorites and protected frames alone exceed it.
 7. The watcher deletes nothing but dull frames and its own files, and being stopped at any moment breaks none of these rules.
 
@@ -23,6 +24,8 @@
 - A frame is finished once it's a whole picture and nobody has it open for writing. Where Linux can't tell that, as for another user's file, it has to be unchanged for 10 s.
 - A frame that's unfinished, unreadable or damaged is kept, and so are the three on each side. Removing it by hand releases them.
 - Frames are compared only if they have the same shape and are at most 15 minutes apart. A frame with nothing to compare it with is kept for good.
+- A streak that's already there in a night's first frame, or still there in its last, is brief for only two frames, since it may have lasted longer.
+- An event protects only those of its six neighbors that are at most 15 minutes away.
 - A night's last three frames are judged once later frames exist and they've been on the disk for 15 minutes. So its last six wait for the next night.
 - A verdict is final, whatever the later settings, unless the frame's contents change. An event protects its span even after its own frame is removed. To have a night judged afresh, remove its verdicts.bin.
 - A night whose verdicts.bin is damaged, or that can't be written to, isn't thinned, and gets a warning. If a night can't even be listed, nothing is thinned until it can.

@@ -17,6 +17,13 @@ pub data Sensitivity { threshold: u16, streak_cells: Int }
 pub fn judge(before: [Grid], frame: Grid, after: [Grid], sensitivity: Sensitivity) -> Verdict {
   require before.all(other => other.has_shape_of(frame))
   require after.all(other => other.has_shape_of(frame))
+  claim (result is :alone) == (before.is_empty() and after.is_empty())
+
+  // A sky in which nothing fades afterward, or nothing has brightened, has no streak.
+  claim if sensitivity.streak_cells >= 1
+      and (never_outshines(frame, before) or never_outshines(frame, after)) {
+    result is not :streak
+  }
 
   if before.is_empty() and after.is_empty() { return :alone }
   threshold = Int(sensitivity.threshold)
@@ -32,9 +39,20 @@ pub fn judge(before: [Grid], frame: Grid, after: [Grid], sensitivity: Sensitivit
   if drift > threshold / 32 { :gradual } else { :quiet }
 }
 
+spec fn never_outshines(frame: Grid, side: [Grid]) -> Bool {
+  not side.is_empty() and every other in side {
+    other.cells.size == frame.cells.size
+      and every cell, brightness in frame.cells { brightness <= other.cells[cell] }
+  }
+}
+
 // Returns the cells that are brighter than they were before and than they are after. A cell that's
 // steadily brightening or fading never is, however quickly it changes.
 fn lit_cells(before: [Grid], frame: Grid, after: [Grid], threshold: Int) -> Set<Int> {
+  claim if threshold >= 0 and (never_outshines(frame, before) or never_outshines(frame, after)) {
+    result.is_empty()
+  }
+
   var lit = Set<Int>()
   for cell, brightness in frame.cells {
     limit = Int(brightness) - threshold
@@ -51,10 +69,18 @@ fn background(before: [Grid], after: [Grid], cell: Int) -> Int {
   max(usual_brightness(before, cell), usual_brightness(after, cell))
 }
 
-// Ignores the brightest of several frames, so that a streak that lingers doesn't hide itself.
+// Ignores the brightest of several frames, so that a streak that lingers doesn't hide itself. So a
+// streak may stay in one place for three frames, and the middle one still shows it.
 fn usual_brightness(side: [Grid], cell: Int) -> Int {
+  claim side.is_empty()
+    or any other in side { other.cells.get(cell) is some(level) and level <= result }
+
   var brightest = 0, second = 0
-  for other in side {
+  for done, other in side {
+    invariant done == 0 or (0 <= cell < side[0].cells.size and side[0].cells[cell] <= brightest)
+    invariant done <= 1
+      or (cell < side[1].cells.size and min(side[0].cells[cell], side[1].cells[cell]) <= second)
+
     brightness = Int(other.cells[cell])
     second = max(second, min(brightest, brightness))
     brightest = max(brightest, brightness)
@@ -81,6 +107,8 @@ fn median(values: [Int]) -> Int { values.sorted()[(values.size - 1) / 2] }
 
 // Returns the number of cells in the largest group of lit cells that touch.
 fn largest_patch(frame: Grid, lit: Set<Int>) -> Int {
+  claim if lit.is_empty() { result == 0 }
+
   var seen = Set<Int>(), largest = 0
   for start in lit {
     if not seen.add(start) { continue }

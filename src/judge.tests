@@ -2,10 +2,10 @@ import random
 
 const side = 16
 
-// Draws seven frames, from a function of the frame's number, the column and the row that gives a
+// Draws frames, from a function of the frame's number, the column and the row that gives a
 // brightness from 0 to 255.
-fn film(brightness: fn(Int, Int, Int) -> Int) -> List<Grid> {
-  List.filled_by(7, t => Grid {
+fn film(brightness: fn(Int, Int, Int) -> Int, count: Int = 7) -> List<Grid> {
+  List.filled_by(count, t => Grid {
     width: side,
     cells: List.filled_by(side * side, i => u16(brightness(t, i % side, i / side) * 257)),
   })
@@ -13,7 +13,7 @@ fn film(brightness: fn(Int, Int, Int) -> Int) -> List<Grid> {
 
 fn verdict_at(frames: [Grid], at: Int) -> Verdict {
   sensitivity = Sensitivity { threshold: 20 * 257, streak_cells: 3 }
-  judge(frames[..at], frames[at], frames[at + 1..], sensitivity)
+  judge(frames[..at].last_items(3), frames[at], frames[at + 1..].first_items(3), sensitivity)
 }
 
 fn verdict(brightness: fn(Int, Int, Int) -> Int) -> Verdict { verdict_at(film(brightness), 3) }
@@ -52,6 +52,50 @@ test "scattered hot cells are no streak, even at the two ends of a row" {
 test "a streak that lingers or moves on is still found" {
   expect verdict((t, x, y) => light(2 <= t <= 4 and y == 5 and x < 6)) == :streak
   expect verdict((t, x, y) => light(y == 5 and x / 5 == t - 2)) == :streak
+}
+
+// Returns whether any frame is an event, when `is_lit` says which of a long film's have a line.
+fn has_event(is_lit: fn(Int) -> Bool) -> Bool {
+  frames = film((t, x, y) => 10 + light(is_lit(t) and 5 <= y <= 6 and x < 10), count: 16)
+  List.filled_by(16, at => verdict_at(frames, at)).any(verdict => verdict.is_event)
+}
+
+test "a line that stays in one place is brief for up to three frames" {
+  length = each(1..=8)
+  expect has_event(t => 4 <= t < 4 + length) == (length <= 3)
+}
+
+test "it's up to two frames if the line is there when the night begins or ends" {
+  length = each(1..=4)
+  expect has_event(t => t < length) == (length <= 2)
+  expect has_event(t => t >= 16 - length) == (length <= 2)
+}
+
+type Place = Int where 0 <= it < side
+type Length = Int where 3 <= it <= side
+type Stay = Int where 1 <= it <= 3
+type Direction = Int where -1 <= it <= 1
+type Moonrise = Int where -2 <= it <= 2
+
+test "any brief line is an event, in a noisy sky that's brightening or fading" (
+  start: (Place, Place),
+  direction: (Direction, Direction),
+  length: Length,
+  stay: Stay,
+  rate: Moonrise,
+  seed: u8,
+) {
+  cells = List.filled_by(length, i => (start.0 + i * direction.0, start.1 + i * direction.1))
+  line = Set.of(cells.filter(((x, y)) => 0 <= x < side and 0 <= y < side))
+  var rng = random.new(Int(seed))
+  frames = film(
+    (t, x, y) => 40 + rate * t + rng.below(5) + light(4 <= t < 4 + stay and line.has((x, y)), 40),
+    count: 11,
+  )
+
+  events = List.filled_by(11, at => at).filter(at => verdict_at(frames, at).is_event)
+  expect events.is_empty() == (line.size < 3)
+  expect events.all(at => 4 <= at < 4 + stay)
 }
 
 test "a streak is found during moonrise, and at either end of the night" {
