@@ -30,9 +30,9 @@ fn path_of(number: Int) -> Text { "sky/{time.date(taken(number) - 12h)}/{file_na
 // A picture of 64 by 63 cells, which fills one block of the disk.
 fn picture(level: u8 = 10) -> List<u8> { concat(["P5 64 63 255\n", List.filled(64 * 63, level)]) }
 
-fn meteor() -> List<u8> {
+fn meteor(column: Int = 27) -> List<u8> {
   var file = picture()
-  for i in 0..5 { file[1000 + 65 * i] = 110 }
+  for i in 0..5 { file[973 + column + 65 * i] = 110 }
   file
 }
 
@@ -441,6 +441,98 @@ test "a judged frame that can no longer be read as a neighbor gets a warning" wi
     film(8, 10)
     result = run_command("thin sky --budget 1M")
     expect result.exit_code == 3 and result.stderr.contains(file_name(4))
+  })
+}
+
+// A plain record of all that the camera and the rangers did, which knows nothing of the program.
+data History { end: Int, meteors: List<Int> = [], favorites: List<Int> = [], limit: Duration = 1m }
+
+const first_filmed = 5020  // The folders change twenty frames later.
+
+type Few = Int where 0 <= it <= 12
+type Blocks = Int where 0 <= it <= 40
+type Step = dull(Few) | meteor | favorite(back: Few) | age | thin(Blocks) | power_cut
+type Steps = List<Step> where it.size <= 12
+
+fn History.filmed(self) -> List<Int> { List.filled_by(@end - first_filmed, i => first_filmed + i) }
+
+fn History.left(self) -> List<Int> {
+  @filmed().filter(number => read_file_bytes(path_of(number)) is not none)
+}
+
+fn History.treasures(self, meteors: [Int]) -> List<Int> {
+  @filmed().filter(n => @favorites.has(n) or meteors.any(meteor => (meteor - n).abs() <= 3))
+}
+
+fn History.take_step(edit self, step: Step) {
+  match step {
+    :dull(count) => {
+      film(@end, @end + count)
+      @end += count
+    }
+    :meteor => {
+      write_file(path_of(@end), meteor(column: 4 * (@end % 8)))
+      @meteors.push(@end)
+      @end += 1
+    }
+    :favorite(back) => {
+      number = @end - 1 - back
+      is_there = @left().has(number)
+      expect (run_command("favorite sky {file_name(number)}").exit_code == 0) == is_there
+      if is_there { @favorites.push(number) }
+    }
+    :age => if @limit == 1m {
+      scenarios.move_clock(24h)
+      @limit = 5m
+    }
+    :thin(blocks) => @expect_thinning_to(blocks)
+    :power_cut => scenarios.power_loss()
+  }
+}
+
+// A frame takes one block.
+fn History.expect_thinning_to(self, blocks: Int) {
+  result = run_command("thin sky --budget {4 * blocks}K")
+  expect result.exit_code == if result.stderr.is_empty() { 0 } else { 3 }
+  expect @left().size <= blocks or result.exit_code == 3
+
+  judged = @meteors.filter(number => number + 3 < @end)
+  expect result.stdout.contains(" {judged.size.with_noun("event", "events")};")
+  expect result.stderr.contains("alone exceed") == (@treasures(judged).size > blocks)
+}
+
+// A meteor's earlier neighbors have to be there, though they may have been through a pass before it
+// was filmed.
+fn History.expect_nothing_lost(self) {
+  left = @left()
+  expect (@treasures(@meteors) + [first_filmed] + @filmed().last_items(6)).all(n => left.has(n))
+  for i in 1..left.size { expect taken(left[i]) - taken(left[i - 1]) <= @limit }
+}
+
+test "no history of filming, marking, aging and thinning breaks a rule" (
+  steps: Steps,
+  is_watched: Bool,
+) with scenarios {
+  at_dawn(() => {
+    scenarios.move_clock(7h)
+    var history = History { end: first_filmed }
+    history.take_step(:dull(12))
+    var watching: scenarios.HostProcess? = none
+    for step in steps + [Step.thin(0)] + steps {
+      if step is :thin(_) | :power_cut and watching.take() is some(process) {
+        process.signal(:kill)
+        _ = process.wait_for_exit(1s)
+      }
+
+      history.take_step(step)
+      if is_watched {
+        if watching is none { watching = start_command("watch sky --budget 80K") }
+        wait(1m)
+        expect history.left().size <= 20 or watching?.stderr() != ""
+      }
+
+      history.expect_nothing_lost()
+    }
   })
 }
 
