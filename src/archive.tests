@@ -93,3 +93,24 @@ test "a night whose frames can't be synced isn't thinned, even if the disk is fu
   thin_to(0)
   for number in 0..14 { expect Fs.files.has(path_of(number)) }
 }
+
+test "a night with an unfinished frame or a fault is read again, with no word of a change" {
+  for number in 0..14 { Fs.write_file(path_of(number), dull) }
+  ledger = "sky/{frame_at(0).night}/verdicts.bin"
+  is_ledger_damaged = each(true, false)
+  if is_ledger_damaged { Fs.write_file(ledger, "rubbish") } else { Fs.write_file(path_of(2), "P5") }
+  var archive = open_archive(budget: 0)
+  archive.refresh(Clock.now())
+  _ = archive.tend(Clock.now())
+  expect Fs.files.has(path_of(1))
+
+  if is_ledger_damaged {
+    io.remove(system.any_path(ledger))
+  } else {
+    Fs.write_file(path_of(2), dull)
+  }
+
+  archive.refresh(Clock.now())
+  _ = archive.tend(Clock.now())
+  expect not Fs.files.has(path_of(1))
+}

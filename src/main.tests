@@ -102,6 +102,15 @@ test "a favorite is marked by its name or its path, and the mark survives a powe
   })
 }
 
+test "a frame that's in two folders is marked in both" with scenarios {
+  at_dawn(() => {
+    folders = ["sky/2027-01-06", "sky/2027-01-07"]
+    for folder in folders { write_file("{folder}/{file_name(0)}", picture()) }
+    expect run_command("favorite sky {file_name(0)}") == CommandResult {}
+    expect run_command("status sky --budget 1M").stdout.contains("8.0 KiB by favorites")
+  })
+}
+
 test "a frame that isn't there is reported, and the others are still marked" with scenarios {
   at_dawn(() => {
     film(0, 2)
@@ -214,6 +223,16 @@ test "a night whose verdicts are damaged is left alone, and the others are thinn
   })
 }
 
+test "so is a night whose verdicts can't be read, whatever the threshold now is" with scenarios {
+  at_dawn(() => {
+    film_a_night()
+    _ = run_command("thin sky --budget 1M")
+    set_mode("sky/2027-01-07/verdicts.bin", 0o200)
+    result = run_command("thin sky --budget 0 --threshold 90")
+    expect result.stderr.contains("2027-01-07 isn't being thinned") and kept(40).size == 40
+  })
+}
+
 test "a link or a folder with a frame's name is no frame, and a link is no night" with scenarios {
   at_dawn(() => {
     film(0, 20)
@@ -281,14 +300,28 @@ test "a night that's thinned to nothing is removed, unless someone else's file i
   })
 }
 
-test "tonight's folder stays for the camera, even if a ranger removes all its frames"
+test "a folder stays two days for the camera, even if a ranger removes all its frames"
     with scenarios {
   at_dawn(() => {
     film(0, 8)
     _ = run_command("thin sky --budget 1M")
     for number in 0..8 { scenarios.remove_file(path_of(number)) }
+    for _ in 0..2 {
+      _ = run_command("thin sky --budget 1M")
+      expect index().contains("0 frames kept")
+      scenarios.move_clock(24h)
+    }
+
     _ = run_command("thin sky --budget 1M")
-    expect index().contains("0 frames kept")
+    expect not main_host().edit_disk(disk => disk.is_folder("sky/2027-01-07"))
+  })
+}
+
+test "the room that a pass reports includes the files that it has written" with scenarios {
+  at_dawn(() => {
+    film_a_night()
+    expect run_command("thin sky --budget 1M").stdout
+      == run_command("status sky --budget 1M").stdout
   })
 }
 
@@ -355,6 +388,35 @@ test "while a night's lock is held, marking waits and thinning gives way" with s
   })
 }
 
+// Returns whether someone else holds this folder's lock.
+fn is_locked(folder: Str) -> Bool {
+  main_host().run_function(() => {
+    _lock = io.lock(system.any_path(folder), 0s) catch e { return e.reason is :busy }
+    false
+  })
+}
+
+test "a night stays locked until the mark is made" with scenarios {
+  at_dawn(() => {
+    film(0, 10)
+    scenarios.set_disk_fault(:slow(1s))
+    marking = start_command("favorite sky {file_name(2)}")
+    wait(500ms)
+    expect marking.exit_code() is none and is_locked("sky/2027-01-07/")
+    expect marking.wait_for_exit(1m) == 0 and not is_locked("sky/2027-01-07/")
+  })
+}
+
+test "the sky folder stays locked until a pass ends" with scenarios {
+  at_dawn(() => {
+    film(0, 10)
+    _lock = main_host().run_function(() => io.lock("sky/2027-01-07/") catch e { panic("{e}") })
+    _ = start_command("thin sky --budget 0")
+    wait(1s)
+    expect run_command("thin sky --budget 0").stderr.contains("already thinning")
+  })
+}
+
 // The camera writes each frame at its time, with a meteor in frame 20.
 fn film_live(first: Int, end: Int) {
   scenarios.move_clock(taken(first) - Moment.from_ms(checkpoint().at))
@@ -406,6 +468,20 @@ test "the watcher thins nothing while a night can't be listed, and then goes on"
     set_mode("sky/2027-01-06", 0o755)
     wait(1m)
     expect kept(40) == essentials
+  })
+}
+
+test "a warning that has stopped applying is given again when it next does" with scenarios {
+  at_dawn(() => {
+    film(0, 3)
+    watching = start_command("watch sky --budget 20K")
+    for count in 1..=2 {
+      write_file("sky/2027-01-07/log.txt", List.filled(20_000, u8(0)))
+      wait(1m)
+      expect watching.stderr().count("can't be met") == count
+      scenarios.remove_file("sky/2027-01-07/log.txt")
+      wait(1m)
+    }
   })
 }
 
