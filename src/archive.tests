@@ -76,6 +76,14 @@ test "frames that others were deleted for survive a power cut, though the camera
   expect_bridges_after_power_cut()
 }
 
+test "they survive a cut at any point after the first deletion" {
+  io.make_folders("sky")
+  film_unsynced()
+  Disk.power_loss_after = each(1..60)
+  thin_to(0)
+  if not Fs.files.has(path_of(1)) { expect_bridges_after_power_cut() }
+}
+
 test "so do judged frames that have been copied in again" {
   io.make_folders("sky/{frame_at(0).night}")
   film_unsynced()

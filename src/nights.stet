@@ -184,6 +184,9 @@ pub fn Night.sync_frames(edit self, sky: io.Folder) {
 pub fn Night.save_ledger(edit self, sky: io.Folder, frames: [Frame]) {
   proved require @unsynced.is_empty()
 
+  // Such a night's events and verdicts may not be in memory, so saving would lose them.
+  proved require not @is_off_limits
+
   folder = sky.subfolder("{@date}")
   entries = frames.filter_map(frame => {
     :judged(verdict) = frame.state else return none
@@ -196,6 +199,8 @@ pub fn Night.save_ledger(edit self, sky: io.Folder, frames: [Frame]) {
 }
 
 pub fn Night.save_index(edit self, sky: io.Folder, page: Str) {
+  proved require not @is_off_limits and not @has_unsaved_changes
+
   if @index == page { return }
   folder = sky.subfolder("{@date}")
   saved = folder.read(index_file) catch io.Error { reason: :missing, .. } { [] }
@@ -209,6 +214,7 @@ pub fn Night.save_index(edit self, sky: io.Folder, page: Str) {
 // Removes a night that has been thinned to nothing, and returns whether it did. An endless stream
 // would otherwise fill the budget with empty folders.
 pub fn Night.remove_if_spent(self, sky: io.Folder, now: Moment) -> Bool {
+  proved require not @is_off_limits
   claim before io.Folder.remove(_, file, _) { own_files.has(file) }
 
   // An event may protect frames in the next folder, and only this night's ledger records it.
