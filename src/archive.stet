@@ -97,6 +97,8 @@ pub fn Archive.tend(edit self, now: Moment) -> Summary {
     invariant keeps_events(judged, @nights)
 
     @update_folders(now)
+
+    // The events that were there after judging, old and new, are all still there.
     prove keeps_events(judged, @nights)
     prove keeps_events(old @nights, @nights)
     prove last survey.judge_due_frames returned findings and are_recorded(findings, @nights)
@@ -130,12 +132,7 @@ fn Archive.carry_out(edit self, plan: Plan) -> Int {
   claim keeps_events(old @nights, @nights)
 
   var deleted = Set<Int>()
-  for stretch in plan.stretches {
-    invariant are_same_files(old @timeline.frames, @timeline.frames)
-    invariant keeps_events(old @nights, @nights)
-
-    @delete_between(stretch, edit deleted)
-  }
+  for stretch in plan.stretches { @delete_between(stretch, edit deleted) }
 
   @timeline = @timeline.without(deleted)
   deleted.size
@@ -162,11 +159,6 @@ fn Archive.delete_between(edit self, stretch: Stretch, edit deleted: Set<Int>) {
   // The gap would be too wide if someone had just removed one of its ends, and a neighbor that has
   // just been rewritten may be an event.
   for at in @timeline.window(stretch.before + 1).0..@timeline.window(stretch.after - 1).1 {
-    invariant @timeline.frames == old @timeline.frames
-    invariant every done in max(stretch.before - 2, 0)..at {
-      deleted.has(done) or was_confirmed(@timeline.frames[done])
-    }
-
     if not deleted.has(at) and not @confirm(at) { return }
   }
 
@@ -211,9 +203,8 @@ fn Archive.judge(edit self, now: Moment) {
     @nights[frame.night].read_grid(@sky, frame)
   })
 
-  for done, finding in findings {
+  for finding in findings {
     invariant keeps_events(old @nights, @nights)
-    invariant are_recorded(findings[..done], @nights)
 
     edit night = @night(finding.night)
     night.note_judged(finding.name)

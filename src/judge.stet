@@ -77,7 +77,10 @@ fn usual_brightness(side: [Grid], cell: Int) -> Int {
 
   var brightest = 0, second = 0
   for done, other in side {
+    // `brightest` is at least the first frame's level,
     invariant done == 0 or (0 <= cell < side[0].cells.size and side[0].cells[cell] <= brightest)
+
+    // and `second` at least the dimmer of the first two.
     invariant done <= 1
       or (cell < side[1].cells.size and min(side[0].cells[cell], side[1].cells[cell]) <= second)
 

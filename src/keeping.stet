@@ -32,12 +32,6 @@ pub fn treasured_bytes(timeline: Timeline, events: [Event]) -> Int {
 
   var total = 0
   for at, reason in holds(timeline, events) {
-    invariant total == timeline.frames[..at].sum(frame => if is_treasured(frame, events) {
-      frame.bytes
-    } else {
-      0
-    })
-
     if reason is some(:favorite | :protected(_)) { total += timeline.frames[at].bytes }
   }
 

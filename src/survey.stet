@@ -79,8 +79,6 @@ pub fn judge_due_frames(
       }
     }
 
-    invariant every i in 0..at { not can_be_judged(timeline.frames, i, now) }
-
     if not is_due(timeline, at, now) { continue }
     grids.retain((position, _) => position >= at - neighbor_count)
     near = within_reach(timeline, at)

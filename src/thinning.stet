@@ -87,17 +87,8 @@ fn sweep(
 
   var stretches = List<Stretch>(), freed = 0, before = 0
   while before + 2 < timeline.frames.size and freed < needed {
-    invariant if stretches.is_empty() { freed == 0 }
-    invariant if percent == 100 and stretches.is_empty() {
-      every at in 1..min(before + 1, timeline.frames.size - 1) {
-        holds[at] is not none or is_bridge(timeline.frames, limits, now, at)
-      }
-    }
-
     var after = before + 1
     while after + 1 < timeline.frames.size and holds[after] is none and freed < needed {
-      invariant if stretches.is_empty() and after == before + 1 { freed == 0 }
-
       later = timeline.frames[after + 1].name.time
       gap = later - timeline.frames[before].name.time
       limit = limits.at(now - later)
