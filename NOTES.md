@@ -28,7 +28,7 @@
 - An event protects only those of its six neighbors that are at most 15 minutes away.
 - A night's last three frames are judged once later frames exist and they've been on the disk for 15 minutes. So its last six wait for the next night.
 - A verdict is final, whatever the later settings, unless the frame's contents change. An event protects its span even after its own frame is removed. To have a night judged afresh, remove its verdicts.bin.
-- A night whose verdicts.bin is damaged, or that can't be written to, isn't thinned, and gets a warning. If a night can't even be listed, nothing is thinned until it can.
+- A night whose verdicts.bin is damaged, or that can't be written to, isn't thinned, and gets a warning. If its verdicts.bin can't be read and it has no frames left, the nights before and after it aren't thinned either, since its events may protect their frames. If a night can't even be listed, nothing is thinned until it can.
 - On a full disk, thinning goes ahead before the verdicts can be saved, but not in a night whose frames can't be synced.
 - A night's folder is removed once it has lost all its frames, if it's over two days old and has no events and nobody else's files.
 - Symbolic links below the sky folder aren't followed.

@@ -56,6 +56,20 @@ pub fn Archive.refresh(edit self, now: Moment) {
   @timeline = Timeline.of(all)
   @nights = current
   @changed.clear()
+  @spare_neighbors_of_unknown_events()
+}
+
+// The events in a ledger that can't be read may reach into the next folder. Normally the night's
+// own frames hold their neighbors there, but a ranger may have removed them all.
+fn Archive.spare_neighbors_of_unknown_events(edit self) {
+  for unknown in @nights.keys().filter(date => @nights[date].is_off_limits) {
+    if @timeline.frames.any(frame => frame.night == unknown) { continue }
+    for date in @nights.keys() {
+      if time.days_between(unknown, date).abs() == 1 and not @nights[date].is_off_limits {
+        @set_aside(date, "the events of {unknown} may protect some of its frames")
+      }
+    }
+  }
 }
 
 // Judges, records and thins until the frames fit the budget or no more may go.
@@ -225,6 +239,8 @@ fn Archive.remove_spent_nights(edit self, now: Moment) {
 
   in_use = Set.of(@timeline.frames.map(frame => frame.night))
   for date in @nights.keys() {
+    invariant keeps_events(old @nights, @nights)
+
     if in_use.has(date) or @nights[date].is_off_limits { continue }
     is_removed = @nights[date].remove_if_spent(@sky, now) catch e {
       @give_up_on(date, e)
@@ -275,7 +291,14 @@ fn Archive.note_failure(edit self, date: Date, failure: io.Error) {
 }
 
 fn Archive.give_up_on(edit self, date: Date, failure: io.Error) {
-  @night(date).give_up(failure.unquoted())
+  @set_aside(date, failure.unquoted())
+}
+
+fn Archive.set_aside(edit self, date: Date, reason: Str) {
+  claim keeps_events(old @nights, @nights)
+  claim frames.differ_only_in_state(old @timeline.frames, @timeline.frames)
+
+  @night(date).give_up(reason)
   for at in 0..@timeline.frames.size {
     if @timeline.frames[at].night == date { @timeline.set_state(at, :inaccessible) }
   }

@@ -193,7 +193,10 @@ test "a night with an event stays when its frames are gone, and still protects t
     _ = run_command("thin sky --budget 1M")
     for number in 5030..5040 { scenarios.remove_file(path_of(number)) }
     scenarios.move_clock(24h * 10)
-    for _ in 0..2 { _ = run_command("thin sky --budget 0") }
+    set_mode("sky/2027-01-07/verdicts.bin", each(0o644, 0o200))
+    _ = run_command("thin sky --budget 0")
+    set_mode("sky/2027-01-07/verdicts.bin", 0o644)
+    _ = run_command("thin sky --budget 0")
     expect kept(5050) == [5040, 5041, 5042, 5049]
     expect index().contains("a streak at 11:59:50")
   })
@@ -203,11 +206,11 @@ test "an old night with no frames stays if its verdicts are damaged, or it never
     with scenarios {
   at_dawn(() => {
     write_file("sky/2027-01-07/verdicts.bin", "rubbish")
-    main_host().edit_disk(disk => disk.folders["sky/2027-01-06"] = true)
+    main_host().edit_disk(disk => disk.folders["sky/2027-01-04"] = true)
     scenarios.move_clock(24h * 10)
     _ = run_command("thin sky --budget 0")
     expect read_file_bytes("sky/2027-01-07/verdicts.bin") == "rubbish".bytes
-    expect main_host().edit_disk(disk => disk.is_folder("sky/2027-01-06"))
+    expect main_host().edit_disk(disk => disk.is_folder("sky/2027-01-04"))
   })
 }
 
