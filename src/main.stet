@@ -11,6 +11,7 @@ import ./grid
 import ./judge { Sensitivity }
 import ./nights
 import ./summary { Summary }
+import ./thinning
 import ./watcher
 
 // These are all the ways in which a file can be changed or lost.
@@ -31,6 +32,8 @@ claim never uses files except [
 
 claim before io.Folder.save(_, file) { file == "verdicts.bin" or file == "index.txt" }
 claim never uses deleting.delete_unless_favorite except [Archive.tend]
+claim never uses thinning.plan except [Archive.plan]
+claim never uses io.Folder.save except [nights.Night.save_ledger, nights.Night.save_index]
 claim never uses io.Folder.open_to_write except [favorites.set]
 claim never uses io.Folder.remove_folder_if_empty except [nights.Night.remove_if_spent]
 

@@ -200,6 +200,7 @@ pub fn Night.save_ledger(edit self, sky: io.Folder, frames: [Frame]) {
 
 pub fn Night.save_index(edit self, sky: io.Folder, page: Str) {
   proved require not @is_off_limits and not @has_unsaved_changes
+  claim before io.Folder.save(_, file) { file == index_file }
 
   if @index == page { return }
   folder = sky.subfolder("{@date}")
