@@ -145,14 +145,20 @@ fn Archive.carry_out(edit self, plan: Plan) -> Int {
 
   claim keeps_events(old @nights, @nights)
 
-  var deleted = Set<Int>()
-  for stretch in plan.stretches { @delete_between(stretch, edit deleted) }
+  var confirmed = Set<Int>(), deleted = Set<Int>()
+  for stretch in plan.stretches { @delete_between(stretch, edit confirmed, edit deleted) }
 
   @timeline = @timeline.without(deleted)
   deleted.size
 }
 
-fn Archive.delete_between(edit self, stretch: Stretch, edit deleted: Set<Int>) {
+// Stretches share neighbors, so `confirmed` has those that this plan has already looked at.
+fn Archive.delete_between(
+  edit self,
+  stretch: Stretch,
+  edit confirmed: Set<Int>,
+  edit deleted: Set<Int>,
+) {
   claim before deleting.delete_unless_favorite(_, frame) {
     is_inside(frame, old @timeline.frames, stretch)
   }
@@ -164,8 +170,13 @@ fn Archive.delete_between(edit self, stretch: Stretch, edit deleted: Set<Int>) {
   claim before deleting.delete_unless_favorite(_, _) {
     all = old @timeline.frames
     every at in max(stretch.before - 2, 0)..min(stretch.after + 3, all.size) {
-      (old deleted).has(at) or was_confirmed(all[at])
+      (old confirmed).has(at) or was_confirmed(all[at])
     }
+  }
+
+  claim every at in confirmed {
+    (old confirmed).has(at)
+      or ((old @timeline.frames).get(at) is some(frame) and was_confirmed(frame))
   }
 
   claim keeps_events(old @nights, @nights)
@@ -173,7 +184,9 @@ fn Archive.delete_between(edit self, stretch: Stretch, edit deleted: Set<Int>) {
   // The gap would be too wide if someone had just removed one of its ends, and a neighbor that has
   // just been rewritten may be an event.
   for at in @timeline.window(stretch.before + 1).0..@timeline.window(stretch.after - 1).1 {
-    if not deleted.has(at) and not @confirm(at) { return }
+    if @timeline.frames[at].state is not :judged(_) { return }
+    if not confirmed.has(at) and not @confirm(at) { return }
+    confirmed.add(at)
   }
 
   for at in stretch.before + 1..stretch.after {
@@ -199,7 +212,6 @@ fn Archive.confirm(edit self, at: Int) -> Bool {
   claim keeps_events(old @nights, @nights)
 
   frame = copy @timeline.frames[at]
-  if frame.state is not :judged(_) { return false }
   is_unchanged = deleting.is_unchanged(@sky, frame) catch e {
     @give_up_on(frame.night, e)
     return false
