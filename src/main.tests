@@ -171,6 +171,19 @@ test "with no budget at all, what has to be kept is kept" with scenarios {
   })
 }
 
+test "a meteor that passes a bright star is protected" with scenarios {
+  at_dawn(() => {
+    for number in 0..40 {
+      var file = if number == 20 { meteor() } else { picture() }
+      file[1131] = 120  // This cell touches the middle of the meteor.
+      write_file(path_of(number), file)
+    }
+
+    _ = run_command("thin sky --budget 0")
+    expect kept(30) == [0, 6, 12, 17, 18, 19, 20, 21, 22, 23, 29]
+  })
+}
+
 test "an event protects frames in the next folder, even once its own frame is removed"
     with scenarios {
   at_dawn(() => {
