@@ -76,22 +76,26 @@ type Length = Int where 3 <= it <= side
 type Stay = Int where 1 <= it <= 3
 type Direction = Int where -1 <= it <= 1
 type Moonrise = Int where -2 <= it <= 2
+type Contrast = Int where 0 <= it <= 150
 
-test "any brief line is an event, in a noisy sky that's brightening or fading" (
+// The scenery stands for stars, the moon and the horizon: any cell may be steadily bright.
+test "any brief line is an event, on any scenery, in a noisy sky that's brightening or fading" (
   start: (Place, Place),
   direction: (Direction, Direction),
   length: Length,
   stay: Stay,
   rate: Moonrise,
+  contrast: Contrast,
   seed: u8,
 ) {
   cells = List.filled_by(length, i => (start.0 + i * direction.0, start.1 + i * direction.1))
   line = Set.of(cells.filter(((x, y)) => 0 <= x < side and 0 <= y < side))
   var rng = random.new(Int(seed))
-  frames = film(
-    (t, x, y) => 40 + rate * t + rng.below(5) + light(4 <= t < 4 + stay and line.has((x, y)), 40),
-    count: 11,
-  )
+  scenery = List.filled_by(side * side, _ => rng.below(contrast + 1))
+  frames = film(count: 11, (t, x, y) => {
+    sky = 40 + scenery[y * side + x] + rate * t + rng.below(5)
+    sky + light(4 <= t < 4 + stay and line.has((x, y)), 40)
+  })
 
   events = List.filled_by(11, at => at).filter(at => verdict_at(frames, at).is_event)
   expect events.is_empty() == (line.size < 3)
@@ -123,6 +127,15 @@ test "cells that only ever brighten make no streak" (seed: u8) {
 
 test "a row of stars that shakes by a cell is no streak" {
   expect verdict((t, x, y) => light(x < 6 and y == if t == 3 { 8 } else { 7 })) == :quiet
+}
+
+test "nor is a moon that shakes by a cell, or by part of one, in any direction" {
+  (dx, dy, halves, radius) = (each(-1..=1), each(-1..=1), each(1, 2), each(1, 3, 6))
+  expect verdict((t, x, y) => {
+    resting = light((x - 8).pow(2) + (y - 8).pow(2) <= radius.pow(2))
+    shaken = light((x - 8 - dx).pow(2) + (y - 8 - dy).pow(2) <= radius.pow(2))
+    if t == 3 { resting + (shaken - resting) * halves / 2 } else { resting }
+  }) == :quiet
 }
 
 test "lightning is one sudden change" {
