@@ -24,6 +24,7 @@
 - A frame is finished once it's a whole picture and nobody has it open for writing. Where Linux can't tell that, as for another user's file, it has to be unchanged for 10 s.
 - A frame that's unfinished, unreadable or damaged is kept, and so are the three on each side. Removing it by hand releases them.
 - Frames are compared only if they have the same shape and are at most 15 minutes apart. A frame with nothing to compare it with is kept for good.
+- A cell that brightens beside a light is no part of a streak if that light dims in the same frame, by more than the threshold and by over half as much, since the light has only moved. Stars that twinkle by more than the threshold can hide a streak in that way, or be taken for one. A light that shakes is taken for a streak if it's over 16 cells wide or runs off the frame.
 - A streak that's already there in a night's first frame, or still there in its last, is brief for only two frames, since it may have lasted longer.
 - An event protects only those of its six neighbors that are at most 15 minutes away.
 - A night's last three frames are judged once later frames exist and they've been on the disk for 15 minutes. So its last six wait for the next night.

@@ -48,3 +48,9 @@ test "a cell's surroundings stop at the edges" {
   expect grid.around(5) == [1, 2, 4, 5, 7, 8]
   expect grid.around(4).size == 9
 }
+
+test "so do steps from a cell" {
+  grid = Grid { width: 3, cells: List.filled(9, u16(0)) }
+  expect directions.filter_map(direction => grid.cell_from(5, direction, 1)) == [1, 2, 4, 7, 8]
+  expect directions.filter_map(direction => grid.cell_from(2, direction, 2)) == [0, 6, 8]
+}

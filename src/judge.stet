@@ -1,6 +1,10 @@
 // Decides what a frame shows, by comparing it with its neighbors in time.
 import ./grid { Grid }
 
+// How many cells across a light can be, and still be seen to have moved. A wider one that shakes is
+// taken for a streak, which only costs room.
+const widest_moon = 16
+
 // A frame is `alone` if there was nothing to compare it with, so nobody knows what it shows.
 pub table Verdict | is_event: Bool | is_dull: Bool {
   quiet           | false          | true
@@ -55,14 +59,28 @@ fn lit_cells(before: [Grid], frame: Grid, after: [Grid], threshold: Int) -> Set<
 
   var lit = Set<Int>()
   for cell, brightness in frame.cells {
-    limit = Int(brightness) - threshold
-    if background(before, after, cell) >= limit { continue }
-
-    // A star that has moved by one cell is no new light.
-    if frame.around(cell).all(near => background(before, after, near) < limit) { lit.add(cell) }
+    if Int(brightness) - background(before, after, cell) <= threshold { continue }
+    if not has_moved_here(before, frame, after, cell, threshold) { lit.add(cell) }
   }
 
   lit
+}
+
+// A star or the moon that has moved by one cell is no new light. It's told from a streak that only
+// passes it by the cell on its far side, which has lost much of what this one has gained.
+fn has_moved_here(before: [Grid], frame: Grid, after: [Grid], cell: Int, threshold: Int) -> Bool {
+  brightness = Int(frame.cells[cell])
+  least_loss = max(threshold, (brightness - background(before, after, cell)) / 2)
+  for direction in grid.directions {
+    for distance in 1..=widest_moon {
+      other = frame.cell_from(cell, direction, distance) else break
+      usual = background(before, after, other)
+      if usual < brightness - threshold { break }
+      if usual - frame.cells[other] > least_loss { return true }
+    }
+  }
+
+  false
 }
 
 fn background(before: [Grid], after: [Grid], cell: Int) -> Int {

@@ -138,6 +138,13 @@ test "nor is a moon that shakes by a cell, or by part of one, in any direction" 
   }) == :quiet
 }
 
+test "a star that twinkles doesn't hide a streak that's beside it" {
+  (amount, dip) = each((25, 20), (100, 50))
+  expect verdict((t, x, y) => {
+    light((x, y) == (1, 1), 200 - light(t == 3, dip)) + light(t == 3 and y == 0 and x < 3, amount)
+  }) == :streak
+}
+
 test "lightning is one sudden change" {
   frames = film((t, _, _) => 10 + light(t == 3))
   expect verdict_at(frames, 3) == :sudden
