@@ -184,6 +184,19 @@ test "a meteor that passes a bright star is protected" with scenarios {
   })
 }
 
+test "a meteor isn't lost when its night has been copied under another date" with scenarios {
+  at_dawn(() => {
+    for number in 0..40 {
+      file = if number is 20 | 21 { meteor() } else { picture() }
+      write_file(path_of(number), file)
+      write_file("sky/2027-01-08/{file_name(number)}", file)
+    }
+
+    _ = run_command("thin sky --budget 0")
+    expect kept(25).last_items(8) == [17, 18, 19, 20, 21, 22, 23, 24]
+  })
+}
+
 test "an event protects frames in the next folder, even once its own frame is removed"
     with scenarios {
   at_dawn(() => {
