@@ -79,6 +79,13 @@ pub spec fn differ_only_in_state(these: [Frame], those: [Frame]) -> Bool {
     and every at, frame in those { frame == Frame { ..these[at], state: frame.state } }
 }
 
+// This frame and its neighbors were all taken at different times, so none is a copy of another.
+pub spec fn are_separate_moments(frames: [Frame], at: Int) -> Bool {
+  every later in max(at - 3, 0)..min(at + 4, frames.size) {
+    every earlier in max(at - 3, 0)..later { frames[earlier].name.time != frames[later].name.time }
+  }
+}
+
 pub fn Timeline.set_state(edit self, at: Int, state: State) { @frames[at].state = state }
 
 pub fn Timeline.mark_favorite(edit self, at: Int) { @frames[at].is_favorite = true }

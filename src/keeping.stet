@@ -1,5 +1,5 @@
 // Which frames have to be kept, whatever the budget.
-import ./frames { Event, Frame, Timeline, neighbor_count }
+import ./frames { Event, Frame, Timeline, are_separate_moments, neighbor_count }
 
 pub type Hold =
   | favorite
@@ -14,6 +14,7 @@ pub spec fn may_be_thinned(frames: [Frame], events: [Event], at: Int) -> Bool {
     and not frames[at].is_favorite
     and not is_near_event(frames[at], events)
     and frames[at].state is :judged(:quiet | :gradual)
+    and are_separate_moments(frames, at)
     and every near in max(at - 3, 0)..at + 4 { frames[near].state is :judged(_) }
 }
 

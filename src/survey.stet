@@ -1,6 +1,6 @@
 // Goes along the timeline, and judges each frame whose neighbors are there to compare it with.
 import time { Date }
-import ./frames { Event, Frame, Name, Timeline, neighbor_count }
+import ./frames { Event, Frame, Name, Timeline, are_separate_moments, neighbor_count }
 import ./grid { Grid }
 import ./judge { Sensitivity, Verdict }
 
@@ -16,6 +16,7 @@ pub spec fn can_be_judged(frames: [Frame], at: Int, now: Moment) -> Bool {
   0 <= at
     and at + 3 < frames.size
     and frames[at].state is :ready
+    and are_separate_moments(frames, at)
     and (frames[at + 3].name.time - frames[at].name.time <= 15m or now - frames[at].arrived >= 15m)
     and every near in max(at - 3, 0)..at + 4 { is_finished(frames[near]) }
 }
