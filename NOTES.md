@@ -23,6 +23,7 @@
 - Thinning can't bring frames back to space them better, so the gaps may be as little as half the limit when the watcher warns that no more may go.
 - A frame is finished once it's a whole picture and nobody has it open for writing. Where Linux can't tell that, as for another user's file, it has to be unchanged for 10 s.
 - A frame that's unfinished, unreadable or damaged is kept, and so are the three on each side. Removing it by hand releases them.
+- Two frames of the same time, as when a night is copied under another date, are both kept, with up to five on each side. Neither is judged until the other is removed.
 - Frames are compared only if they have the same shape and are at most 15 minutes apart. A frame with nothing to compare it with is kept for good.
 - A cell that brightens beside a light is no part of a streak if that light dims in the same frame, by more than the threshold and by over half as much, since the light has only moved. Stars that twinkle by more than the threshold can hide a streak in that way, or be taken for one. A light that shakes is taken for a streak if it's over 16 cells wide or runs off the frame.
 - A streak that's already there in a night's first frame, or still there in its last, is brief for only two frames, since it may have lasted longer.

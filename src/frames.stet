@@ -103,3 +103,18 @@ pub fn Timeline.without(self, positions: Set<Int>) -> Timeline {
 pub fn Timeline.window(self, at: Int) -> (Int, Int) {
   (max(at - neighbor_count, 0), min(at + neighbor_count + 1, @frames.size))
 }
+
+// Whether another frame has the same time, as when a night is copied under another date.
+pub fn Timeline.has_twin(self, at: Int) -> Bool {
+  taken = @frames[at].name.time
+  @frames.get(at - 1)?.name.time == taken or @frames.get(at + 1)?.name.time == taken
+}
+
+// Twins make a brief streak look longer, and crowd true neighbors out of a frame's window.
+pub fn Timeline.has_twins_in_window(self, at: Int) -> Bool {
+  require 0 <= at < @frames.size
+  claim result == not are_separate_moments(@frames, at)
+
+  (start, end) = @window(at)
+  any near in start + 1..end { @frames[near - 1].name.time == @frames[near].name.time }
+}

@@ -9,6 +9,7 @@ type Reason =
   | event(Event)
   | near(Event)
   | not_known_dull(State)
+  | twin
   | waiting
   | dull(gap_limit: Duration)
 
@@ -39,6 +40,7 @@ pub fn runs_by_night(
         if events_by_name.get(frame.name) is some(own) { :event(own) } else { :near(events[by]) }
       }
       some(:not_known_dull) => :not_known_dull(frame.state)
+      some(:twin) => :twin
       some(:waiting) => :waiting
       none => :dull(limits.at(now - frame.name.time))
     }
@@ -100,6 +102,7 @@ fn Run.why(self) -> Text {
     :favorite => "FAVORITE"
     :event(event) => "EVENT: {what_happened(event)}"
     :near(event) => "protected: around {what_happened(event)}"
+    :twin => "another frame has the same time, so remove one of them"
     :waiting => "waiting for neighbors to be judged"
     :not_known_dull(:unfinished) => "still being written"
     :not_known_dull(:damaged) => "not judged: not a whole PGM picture of up to 16 MiB"

@@ -5,6 +5,7 @@ pub type Hold =
   | favorite
   | protected(by: Size)  // It holds the position of an event in the list.
   | not_known_dull
+  | twin     // Another frame has the same time.
   | waiting  // A neighbor is still to come or to be judged, and may be an event.
 
 // Rules 1 to 3 of NOTES.md.
@@ -60,6 +61,7 @@ fn hold(timeline: Timeline, at: Int, protector: Size?) -> Hold? {
   if protector is some(event) { return :protected(event) }
   if frame.state is :unfinished | :inaccessible | :damaged { return :not_known_dull }
   if frame.state is :judged(verdict) and not verdict.is_dull { return :not_known_dull }
+  if timeline.has_twin(at) { return :twin }
   if is_settled(timeline, at) { none } else { :waiting }
 }
 
@@ -67,6 +69,7 @@ fn hold(timeline: Timeline, at: Int, protector: Size?) -> Hold? {
 fn is_settled(timeline: Timeline, at: Int) -> Bool {
   (start, end) = timeline.window(at)
   at + neighbor_count < timeline.frames.size
+    and not timeline.has_twins_in_window(at)
     and every near in start..end { timeline.frames[near].state is :judged(_) }
 }
 

@@ -1,11 +1,14 @@
-import ./samples { event_between, sketch }
+import ./samples { event_between, frame_at, sketch }
 
-fn held(picture: Str, events: [Event] = []) -> Text {
-  letters = holds(sketch(picture), events).map(reason => match reason {
+fn held(picture: Str, events: [Event] = []) -> Text { held_in(sketch(picture), events) }
+
+fn held_in(timeline: Timeline, events: [Event] = []) -> Text {
+  letters = holds(timeline, events).map(reason => match reason {
     none => "."
     some(:favorite) => "F"
     some(:protected(_)) => "P"
     some(:not_known_dull) => "N"
+    some(:twin) => "T"
     some(:waiting) => "w"
   })
 
@@ -30,4 +33,8 @@ test "favorites, and frames that had nothing to be compared with, are held" {
 test "events protect both ends of their spans, in any order" {
   events = [event_between(70, 80), event_between(10, 30), event_between(25, 45)]
   expect held(".............", events) == ".PPPP..PP.www"
+}
+
+test "two frames of the same time are held, with those that would count both as neighbors" {
+  expect held_in(Timeline.of(sketch(".............").frames + [frame_at(50)])) == "...wwTTww..www"
 }

@@ -194,6 +194,11 @@ test "a meteor isn't lost when its night has been copied under another date" wit
 
     _ = run_command("thin sky --budget 0")
     expect kept(25).last_items(8) == [17, 18, 19, 20, 21, 22, 23, 24]
+    expect index().contains("40  another frame has the same time")
+
+    for number in 0..40 { scenarios.remove_file("sky/2027-01-08/{file_name(number)}") }
+    _ = run_command("thin sky --budget 0")
+    expect kept(25) == [0, 6, 12, 17, 18, 19, 20, 21, 22, 23, 24]
   })
 }
 

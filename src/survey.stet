@@ -106,7 +106,7 @@ fn is_due(timeline: Timeline, at: Int, now: Moment) -> Bool {
   claim result == can_be_judged(timeline.frames, at, now)
 
   frame = timeline.frames[at]
-  if frame.state is not :ready { return false }
+  if frame.state is not :ready or timeline.has_twins_in_window(at) { return false }
   last_neighbor = timeline.frames.get(at + neighbor_count) else return false
   (start, end) = timeline.window(at)
   if timeline.frames[start..end].any(near => near.state is :unfinished | :inaccessible) {
