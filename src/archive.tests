@@ -122,3 +122,34 @@ test "a night with an unfinished frame or a fault is read again, with no word of
   _ = archive.tend(Clock.now())
   expect not Fs.files.has(path_of(1))
 }
+
+// The camera changes folders at frame 20.
+fn path_across_nights(number: Int) -> Text {
+  night = if number < 20 { "2027-01-14" } else { "2027-01-15" }
+  "sky/{night}/{frame_at(10 * number).name.file()}"
+}
+
+fn film_across_nights(first: Int, end: Int, flash: Int) {
+  for number in first..end {
+    Fs.write_file(path_across_nights(number), if number == flash { "P5 2 1 255\nzz" } else { dull })
+  }
+}
+
+fn Archive.pass(edit self) {
+  @refresh(at_second(500))
+  _ = @tend(at_second(500))
+}
+
+fn expect_protected(flash: Int) {
+  for number in flash - 3..=flash + 3 { expect Fs.files.has(path_across_nights(number)) }
+}
+
+test "a night's last frames are seen before the next night is thinned, with no word of a change" {
+  film_across_nights(0, 19, flash: 19)
+  var archive = open_archive(budget: 0)
+  archive.pass()
+  _ = tasks.sleep(30s)
+  film_across_nights(19, 40, flash: 19)
+  archive.pass()
+  expect_protected(flash: 19)
+}
