@@ -1,6 +1,7 @@
 // These tests run the real main on a simulated machine.
 import file_details
 import io
+import sim
 import system
 import tasks
 import time
@@ -407,6 +408,31 @@ test "marking at any point of a pass acts as if it came before or after" with sc
     film(0, 10)
     marking = "favorite sky {file_name(2)}"
     scenarios.check_concurrent("thin sky --budget 0", marking, reads: ["status sky --budget 1M"])
+  })
+}
+
+test "a camera that changes folders at any point of a pass loses nothing around a meteor"
+    with scenarios {
+  at_dawn(() => {
+    scenarios.move_clock(7h)
+    (event, operation) = (each(5039, 5040), each(1..=120))  // The folders change at frame 5040.
+    film(5031, 5039)
+    if each(true, false) {
+      main_host().edit_disk(disk => disk.folders["sky/2027-01-08"] = true)
+    }
+
+    (_, filmed) = sim.pause_at_file_operation(
+      operation,
+      1m,
+      () => run_command("thin sky --budget 0"),
+      _ => for number in 5039..5052 {
+        write_file(path_of(number), if number == event { meteor() } else { picture() })
+      },
+    )
+
+    if operation == 120 { expect filmed is none }  // So no operation was left out.
+    if filmed is none { return }
+    for number in event - 3..=event + 3 { expect read_file_bytes(path_of(number)) is not none }
   })
 }
 
