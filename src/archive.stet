@@ -20,6 +20,8 @@ pub type Archive {
   nights: Map<Date, Night> = Map(),
   timeline: Timeline = Timeline.of([]),
   changed: Set<Date> = Set(),
+  // How the nights' folders looked just before they were read. Some disks report no changes.
+  folders: Map<Date, io.Stat> = Map(),
   is_disk_full: Bool = false,
 }
 
@@ -41,7 +43,12 @@ pub fn Archive.refresh(edit self, now: Moment) {
   }
 
   var current = Map<Date, Night>(), unchanged = Set<Date>(), all = List<Frame>()
-  for date in nights.list(@sky) {
+  folders = nights.list(@sky)
+
+  // The camera goes on writing. With the newest night first, each of its frames that's older than
+  // one that has been seen is seen too.
+  for (date, folder) in folders.reversed() {
+    if @folders.get(date) != folder { @changed.add(date) }
     if @nights.get(date) is some(known) and not @changed.has(date) {
       current[date] = known
       unchanged.add(date)
@@ -55,6 +62,7 @@ pub fn Archive.refresh(edit self, now: Moment) {
   all.append(@timeline.frames.filter(frame => unchanged.has(frame.night)))
   @timeline = Timeline.of(all)
   @nights = current
+  @folders = Map.of_pairs(folders)
   @changed.clear()
   @spare_neighbors_of_unknown_events()
 }

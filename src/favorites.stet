@@ -17,7 +17,7 @@ pub fn set(sky: io.Folder, path: Str, is_favorite: Bool) {
 
   name = Name.parse(path.cut_last('/').1 else path) else fail NoSuchFrame { name: path }
   var is_found = false
-  for date in nights.list(sky) {
+  for (date, _) in nights.list(sky) {
     folder = sky.subfolder("{date}")
 
     // Thinning holds this lock from its last look for a mark until the frame is deleted.

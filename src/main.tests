@@ -415,7 +415,7 @@ test "a camera that changes folders at any point of a pass loses nothing around 
     with scenarios {
   at_dawn(() => {
     scenarios.move_clock(7h)
-    (event, operation) = (each(5039, 5040), each(1..=120))  // The folders change at frame 5040.
+    (event, operation) = (each(5039, 5040), each(1..=200))  // The folders change at frame 5040.
     film(5031, 5039)
     if each(true, false) {
       main_host().edit_disk(disk => disk.folders["sky/2027-01-08"] = true)
@@ -430,7 +430,7 @@ test "a camera that changes folders at any point of a pass loses nothing around 
       },
     )
 
-    if operation == 120 { expect filmed is none }  // So no operation was left out.
+    if operation == 200 { expect filmed is none }  // So no operation was left out.
     if filmed is none { return }
     for number in event - 3..=event + 3 { expect read_file_bytes(path_of(number)) is not none }
   })

@@ -41,8 +41,10 @@ pub fn date_of(folder_name: Str) -> Date? {
   if "{date}" == folder_name { date } else { none }
 }
 
-pub fn list(sky: io.Folder) -> List<Date> {
-  sky.list().filter(entry => entry.stat.kind is :folder).filter_map(entry => date_of(entry.name))
+// Returns the nights, oldest first. A folder's Stat changes when a file is added or removed.
+pub fn list(sky: io.Folder) -> List<(Date, io.Stat)> {
+  folders = sky.list().filter(entry => entry.stat.kind is :folder)
+  folders.filter_map(entry => (try date_of(entry.name), entry.stat))
 }
 
 pub fn load(sky: io.Folder, date: Date, now: Moment) -> (Night, List<Frame>) {
