@@ -531,6 +531,26 @@ test "the watcher thins nothing while a night can't be listed, and then goes on"
   })
 }
 
+fn move(from: Str, to: Str) {
+  main_host().run_function(() => {
+    io.rename(system.any_path(from), system.any_path(to)) catch e { panic("{e}") }
+  })
+}
+
+test "the watcher stops when its path leads to another folder" with scenarios {
+  at_dawn(() => {
+    write_file("park/sky/about.txt", "")
+    watching = start_command("watch park/sky --budget 0")
+    wait(1m)
+    move("park", "old")
+    write_file("park/{path_of(0)}", picture())
+    wait(1m)
+    expect watching.exit_code() == 1
+    expect watching.stderr()
+      == "skythin: \"park/sky\" is no longer the folder that was being watched\n"
+  })
+}
+
 test "a warning that has stopped applying is given again when it next does" with scenarios {
   at_dawn(() => {
     film(0, 3)
