@@ -551,6 +551,38 @@ test "the watcher stops when its path leads to another folder" with scenarios {
   })
 }
 
+// Each name in park/east/sky is a link to a folder beside it.
+fn make_linked_path() {
+  write_file("park1/east1/sky1/about.txt", "")
+  link("park1", at: "park")
+  link("east1", at: "park1/east")
+  link("sky1", at: "park1/east1/sky")
+}
+
+test "whichever folder or link on its path is replaced, the watcher doesn't go on blindly"
+    with scenarios {
+  at_dawn(() => {
+    make_linked_path()
+    watching = start_command("watch park/east/sky --budget 0")
+    wait(1m)
+    expect watching.exit_code() is none
+
+    (replaced, below) = each(
+      ("park", "east/sky/"),
+      ("park1", "east/sky/"),
+      ("park1/east", "sky/"),
+      ("park1/east1", "sky/"),
+      ("park1/east1/sky", ""),
+      ("park1/east1/sky1", ""),
+    )
+
+    move(replaced, "old")
+    write_file("{replaced}/{below}2027-01-07/{file_name(0)}", picture())
+    wait(1m)
+    expect watching.exit_code() == 1 and watching.stderr().contains("park/east/sky")
+  })
+}
+
 test "a warning that has stopped applying is given again when it next does" with scenarios {
   at_dawn(() => {
     film(0, 3)
