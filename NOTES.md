@@ -35,4 +35,4 @@
 - A night's folder is removed once it has lost all its frames, if it's over two days old and has no events and nobody else's files.
 - Symbolic links below the sky folder aren't followed.
 - The watcher gives a warning when it first applies, and again each hour. On a disk that reports no changes, such as NFS, it sees new frames by their folder's time, but may take that hour to see that one was rewritten.
-- Only one `watch` or `thin` runs in a sky folder at a time. The watcher exits with 1 if that folder is moved or removed.
+- Only one `watch` or `thin` runs in a sky folder at a time. The watcher exits with 1 if that folder is moved or removed, or its path comes to lead elsewhere.

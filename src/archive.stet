@@ -27,6 +27,11 @@ pub type Archive {
 
 pub fn Archive.new(take sky: io.Folder, settings: Settings) -> Archive { Archive { sky, settings } }
 
+// Whether this path still leads to the sky folder.
+pub fn Archive.is_at(self, path: Path) -> Bool {
+  io.stat(path) is some(named) and @sky.stat() is some(held) and named.is_same_file(held)
+}
+
 pub fn Archive.note_changed(edit self, date: Date) { @changed.add(date) }
 
 pub fn Archive.note_all_changed(edit self) { @changed.extend(@nights.keys()) }

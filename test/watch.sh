@@ -59,4 +59,4 @@ mv sky elsewhere
 code=0
 wait "$watcher" || code=$?
 [ "$code" = 1 ]
-grep -q '"sky": no such file or folder' err
+grep -q '"sky" is no longer the folder that was being watched' err
