@@ -71,3 +71,12 @@ test "every night is read again when the watch has lost events" {
     expect kept() == all_thinned
   })
 }
+
+test "the watcher goes on when Linux has no watch left for a new night" {
+  after_unseen_frames(() => {
+    for _ in 0..2 { Watch.add.answer_next(:failed(:too_many)) }  // The library tries twice.
+    io.make_folders("sky/2027-01-16") catch e { panic("{e}") }
+    wait(1h)
+    expect kept() == all_thinned
+  })
+}
