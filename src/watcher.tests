@@ -1,5 +1,5 @@
 // These tests hide changes from the watch, as NFS or an overflowing queue of events does.
-import system { Disks, FakeDisk, FakeLog }
+import system { Disks, FakeDisk, FakeLog, FsError }
 import unix { FakeWatch }
 import ./archive { Settings }
 import ./gaps { GapLimits }
@@ -9,11 +9,13 @@ import ./samples { frame_at }
 with Fs, Disk, Disks, FileInfo, FileControl = FakeDisk.new(), Watch = FakeWatch.new()
 with Log = FakeLog {}
 
+const dull = "P5 2 1 255\nab"
+
 fn path_of(number: Int) -> Text { "sky/{frame_at(10 * number).path()}" }
 
 // The watch isn't told of a file that's put in `files`.
 fn film_unseen(first: Int, end: Int) {
-  for number in first..end { Fs.files[path_of(number)] = copy "P5 2 1 255\nab".bytes }
+  for number in first..end { Fs.files[path_of(number)] = copy dull.bytes }
 }
 
 fn kept() -> List<Int> {
@@ -22,24 +24,25 @@ fn kept() -> List<Int> {
 
 fn wait(time: Duration) { _ = tasks.sleep(time) }
 
-// Starts the watcher on ten frames, and once it has settled, adds ten more that it isn't told of.
-fn after_unseen_frames(scene: concurrent fn()) {
-  film_unseen(0, 10)
+fn while_watching(scene: concurrent fn()) {
   settings = Settings {
     budget: 0,
     sensitivity: Sensitivity { threshold: 5000, streak_cells: 3 },
     gap_limits: GapLimits.standard(),
   }
 
-  _ = tasks.race(
-    () => run("sky", Archive.new(io.Folder.open_to_edit("sky"), settings), 30s),
-    () => {
-      wait(5m)
-      expect kept() == [0, 4, 5, 6, 7, 8, 9]
-      film_unseen(10, 20)
-      scene()
-    },
-  )
+  _ = tasks.race(() => run("sky", Archive.new(io.Folder.open_to_edit("sky"), settings), 30s), scene)
+}
+
+// Starts the watcher on ten frames, and once it has settled, adds ten more that it isn't told of.
+fn after_unseen_frames(scene: concurrent fn()) {
+  film_unseen(0, 10)
+  while_watching(() => {
+    wait(5m)
+    expect kept() == [0, 4, 5, 6, 7, 8, 9]
+    film_unseen(10, 20)
+    scene()
+  })
 }
 
 const all_thinned: List<Int> = [0, 14, 15, 16, 17, 18, 19]
@@ -79,4 +82,30 @@ test "the watcher goes on when Linux has no watch left for a new night" {
     wait(1h)
     expect kept() == all_thinned
   })
+}
+
+test "however the watch fails, and for however long, new frames are thinned at the next pass" {
+  (operation, reason) = (each("open", "add", "read"), each(FsError.too_many, FsError.full))
+  (failures, first_faulty_night) = (each(1, 2, 5), each(0, 1))
+  io.make_folders("sky")
+  if first_faulty_night == 0 { break_watch(operation, reason, failures) }
+  while_watching(
+    () => for night in 1..=6 {
+      if night == first_faulty_night { break_watch(operation, reason, failures) }
+      first = 8640 * (night - 7)
+      for number in first..first + 10 { Fs.write_file(path_of(number), dull) }
+      wait(31s)
+      expect not Fs.files.has(path_of(first + 3))
+    }
+  )
+}
+
+fn break_watch(operation: Str, reason: FsError, failures: Int) {
+  for _ in 0..failures {
+    match operation {
+      "open" => Watch.open.answer_next(:failed(reason))
+      "add" => Watch.add.answer_next(:failed(reason))
+      else => Watch.read.answer_next(:failed(reason))
+    }
+  }
 }
