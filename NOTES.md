@@ -34,5 +34,5 @@
 - On a full disk, thinning goes ahead before the verdicts can be saved, but not in a night whose frames can't be synced.
 - A night's folder is removed once it has lost all its frames, if it's over two days old and has no events and nobody else's files.
 - Symbolic links below the sky folder aren't followed.
-- The watcher gives a warning when it first applies, and again each hour. On a disk that reports no changes, such as NFS, it sees new frames by their folder's time, but may take that hour to see that one was rewritten.
+- The watcher gives a warning when it first applies, and again each hour. On a disk that reports no changes, such as NFS, it sees new frames by their folder's time, but may take that hour to see that one was rewritten. So it does, with a warning, while Linux has no inotify watch to give it.
 - Only one `watch` or `thin` runs in a sky folder at a time. The watcher exits with 1 if that folder is moved or removed, or its path comes to lead elsewhere.

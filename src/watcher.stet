@@ -17,8 +17,7 @@ Replaced is Shown {
 }
 
 pub fn run(sky: Path, take archive: Archive, interval: Duration) {
-  // The watch begins before the first listing, so that no frame can arrive unseen between the two.
-  var watch = file_watch.watch_tree(sky, [])
+  var watch: TreeWatch? = none
   var next_full_pass = Clock.monotonic(), warned = List<Text>()
   while not tasks.is_canceled() {
     // Linux doesn't report a change to a folder or a link on the way. A disk that doesn't answer
@@ -33,13 +32,33 @@ pub fn run(sky: Path, take archive: Archive, interval: Duration) {
       warned.clear()
     }
 
-    warnings = pass(edit archive, always_reports: is_full_pass)
+    var warnings = List<Text>()
+    if watch is none {
+      watch = begin_watch(sky, edit archive) catch e {
+        warnings.push(
+          "without inotify, a rewritten frame may go unseen for an hour: {e.unquoted()}"
+        )
+        none
+      }
+    }
+
+    warnings.append(pass(edit archive, always_reports: is_full_pass))
     summary.warn(warnings.filter(warning => not warned.has(warning)))
     warned = warnings
 
     // A pass rewrites the night's ledger, so frames are taken in batches to spare the disk.
-    tasks.limit_waits(interval, () => note_changes(sky, edit watch, edit archive))
+    tasks.limit_waits(interval, () => {
+      if edit watch is some(active) and not note_changes(edit active, edit archive) { watch = none }
+      _ = tasks.sleep(forever)
+    })
   }
+}
+
+// Every night is read after the watch has begun, so that no change can fall between the two.
+fn begin_watch(sky: Path, edit archive: Archive) -> TreeWatch {
+  watch = file_watch.watch_tree(sky, [])
+  archive.note_all_changed()
+  watch
 }
 
 // Returns the warnings that now apply.
@@ -57,11 +76,12 @@ fn pass(edit archive: Archive, always_reports: Bool) -> List<Text> {
   outcome.warnings()
 }
 
-// Returns when the task's time limit is reached.
-fn note_changes(sky: Path, edit watch: TreeWatch, edit archive: Archive) {
-  while watch.next() is some(changes) {
+// Returns true when the task's time limit is reached, or false as soon as the watch stops working.
+fn note_changes(edit watch: TreeWatch, edit archive: Archive) -> Bool {
+  loop {
+    changes = (watch.next() catch _ { return false }) else return true
     for change in changes {
-      if change.kind is :watch_ended { fail Replaced { sky: "{sky}" } }
+      if change.kind is :watch_ended { return false }
       if change.kind is :events_lost { archive.note_all_changed() }
       path = system.decode_file_name(change.name)
       if nights.date_of(path.cut('/').0) is some(date) { archive.note_changed(date) }

@@ -109,3 +109,12 @@ fn break_watch(operation: Str, reason: FsError, failures: Int) {
     }
   }
 }
+
+test "the watcher warns that it has no watch, and reads every night again once it has one" {
+  break_watch("open", :too_many, failures: 12)  // That's six minutes of passes.
+  after_unseen_frames(() => {
+    expect Log.lines.count(line => line.contains("without inotify")) == 1
+    wait(2m)
+    expect kept() == all_thinned
+  })
+}
