@@ -185,6 +185,15 @@ test "a meteor that passes a bright star is protected" with scenarios {
   })
 }
 
+test "a streak that flares twice in one place is protected" with scenarios {
+  at_dawn(() => {
+    film(0, 40)
+    for number in [18, 19, 21, 22] { write_file(path_of(number), meteor()) }
+    _ = run_command("thin sky --budget 0")
+    expect kept(30) == [0, 6, 12, 15, 16, 17, 18, 19, 20, 21, 22, 23, 24, 25]
+  })
+}
+
 test "a meteor isn't lost when its night has been copied under another date" with scenarios {
   at_dawn(() => {
     for number in 0..40 {
