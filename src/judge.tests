@@ -65,6 +65,15 @@ test "a line that stays in one place is brief for up to three frames" {
   expect has_event(t => 4 <= t < 4 + length) == (length <= 3)
 }
 
+test "however a line comes and goes, each stay is an event exactly if it's brief" {
+  pattern = each(0..1 << 9) << 3
+  is_lit = List.filled_by(15, t => (pattern >> t) & 1 == 1)
+  frames = film((t, x, y) => 10 + light(is_lit[t] and y == 5 and x < 6), count: 15)
+  for stay in List.filled_by(15, t => t).chunks_by(t => is_lit[t]) {
+    expect stay.any(at => verdict_at(frames, at).is_event) == (is_lit[stay[0]] and stay.size <= 3)
+  }
+}
+
 test "it's up to two frames if the line is there when the night begins or ends" {
   length = each(1..=4)
   expect has_event(t => t < length) == (length <= 2)
