@@ -59,7 +59,10 @@ fn lit_cells(before: [Grid], frame: Grid, after: [Grid], threshold: Int) -> Set<
 
   var lit = Set<Int>()
   for cell, brightness in frame.cells {
-    if Int(brightness) - background(before, after, cell) <= threshold { continue }
+    earlier = resting_brightness(before, before.last_items(2), cell, threshold)
+    if Int(brightness) - earlier <= threshold { continue }
+    later = resting_brightness(after, after.first_items(2), cell, threshold)
+    if Int(brightness) - later <= threshold { continue }
     if not has_moved_here(before, frame, after, cell, threshold) { lit.add(cell) }
   }
 
@@ -85,6 +88,14 @@ fn has_moved_here(before: [Grid], frame: Grid, after: [Grid], cell: Int, thresho
 
 fn background(before: [Grid], after: [Grid], cell: Int) -> Int {
   max(usual_brightness(before, cell), usual_brightness(after, cell))
+}
+
+// A light that goes out in one of the two `nearest` frames is over, even if another follows it. A
+// smaller dip than the threshold is only noise.
+fn resting_brightness(side: [Grid], nearest: [Grid], cell: Int, threshold: Int) -> Int {
+  usual = usual_brightness(side, cell)
+  dip = usual_brightness(nearest, cell)
+  if usual - dip > threshold { dip } else { usual }
 }
 
 // Ignores the brightest of several frames, so that a streak that lingers doesn't hide itself. So a
