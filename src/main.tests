@@ -194,6 +194,19 @@ test "a streak that flares twice in one place is protected" with scenarios {
   })
 }
 
+test "dusk and dawn are no events, though the night begins and ends in them" with scenarios {
+  at_dawn(() => {
+    for number in 0..30 {
+      write_file(path_of(number), picture(u8(10 + 12 * max((number - 15).abs() - 5, 0))))
+    }
+
+    film(8640, 8646)
+    wait(15m)
+    expect run_command("thin sky --budget 1M").stdout.contains("0 events")
+    expect not index().contains("waiting")
+  })
+}
+
 test "a meteor isn't lost when its night has been copied under another date" with scenarios {
   at_dawn(() => {
     for number in 0..40 {
