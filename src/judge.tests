@@ -123,6 +123,23 @@ test "a steady brightening or fading is gradual, however fast" {
   expect verdict((t, _, _) => 255 - rate * t) == :gradual
 }
 
+type Twilight = Int where -25 <= it <= 25
+type FrameCount = Int where 3 <= it <= 7
+
+test "no frame of a steadily changing sky is an event, unless it has a streak" (
+  rate: Twilight,
+  count: FrameCount,
+  seed: u8,
+) {
+  (at, has_streak) = (each(0..count), each(false, true))
+  var rng = random.new(Int(seed))
+  frames = film(count: count, (t, x, y) => {
+    80 + rate * (t - 3) + rng.below(5) + light(has_streak and t == at and x == 2 and y < 5, 80)
+  })
+
+  expect verdict_at(frames, at).is_event == has_streak
+}
+
 test "the moon coming over the horizon is gradual" {
   moon = film((t, x, y) => 10 + light((x - 8).pow(2) + (y + t - 19).pow(2) <= 9, 240))
   expect verdict_at(moon, 3) == :gradual
