@@ -27,6 +27,7 @@
 - Frames are compared only if they have the same shape and are at most 15 minutes apart. A frame with nothing to compare it with is kept for good.
 - A cell that brightens beside a light is no part of a streak if that light dims in the same frame, by more than the threshold and by over half as much, since the light has only moved. Stars that twinkle by more than the threshold can hide a streak in that way, or be taken for one. A light that shakes is taken for a streak if it's over 16 cells wide or runs off the frame.
 - A streak that's already there in a night's first frame, or still there in its last, is brief for only two frames, since it may have lasted longer.
+- If the whole sky fades steadily from a night's first frame, or brightens steadily up to its last, a streak in that frame has to be brighter by two frames' worth of that change. It takes two neighbors to show such a trend.
 - An event protects only those of its six neighbors that are at most 15 minutes away.
 - A night's last three frames are judged once later frames exist and they've been on the disk for 15 minutes. So its last six wait for the next night.
 - A verdict is final, whatever the later settings, unless the frame's contents change. An event protects its span even after its own frame is removed. To have a night judged afresh, remove its verdicts.bin.

@@ -31,11 +31,10 @@ pub fn judge(before: [Grid], frame: Grid, after: [Grid], sensitivity: Sensitivit
 
   if before.is_empty() and after.is_empty() { return :alone }
   threshold = Int(sensitivity.threshold)
-  lit = lit_cells(before, frame, after, threshold)
+  levels = before.map(other => other.mean()) + [frame.mean()] + after.map(other => other.mean())
+  lit = lit_cells(before, frame, after, threshold + twilight(levels, before.size))
   if 4 * lit.size > frame.cells.size { return :sudden }
   if largest_patch(frame, lit) >= sensitivity.streak_cells { return :streak }
-
-  levels = before.map(other => other.mean()) + [frame.mean()] + after.map(other => other.mean())
   if is_jump(levels, before.size, threshold) { return :sudden }
 
   // Noise cancels out in a mean, so a far smaller change shows there than in one cell.
@@ -48,6 +47,19 @@ spec fn never_outshines(frame: Grid, side: [Grid]) -> Bool {
     other.cells.size == frame.cells.size
       and every cell, brightness in frame.cells { brightness <= other.cells[cell] }
   }
+}
+
+// In a steady dusk or dawn, the frame at that end of the night outshines all its neighbors. Returns
+// by how much, over the two frames to the one that gives each cell its usual brightness.
+fn twilight(levels: [Int], at: Int) -> Int {
+  claim result >= 0
+  claim if 0 < at < levels.size - 1 { result == 0 }
+
+  // One step can't be told from a flash.
+  if 0 < at < levels.size - 1 or levels.size < 3 { return 0 }
+  rising = if at == 0 { levels.reversed() } else { copy levels }
+  steps = List.filled_by(rising.size - 1, i => rising[i + 1] - rising[i])
+  2 * max(steps.min() else panic("there are at least two steps"), 0)
 }
 
 // Returns the cells that are brighter than they were before and than they are after. A cell that's
