@@ -44,6 +44,12 @@ test "damaged frames, and those of another shape, are left out of a comparison" 
     == "qqaqq???"
 }
 
+test "any one of a frame's six neighbors is enough to show its streak" {
+  neighbor = each(0, 1, 2, 4, 5, 6)
+  picture = List.filled_by(7, at => if at == 3 or at == neighbor { "?" } else { "x" }).join("")
+  expect surveyed(picture, frame => sky(second_of(frame) == 30))[3] == 's'
+}
+
 test "an event spans three frames on each side, and each frame is loaded once" {
   var timeline = sketch("????????????"), loads = 0
   findings = judge_due_frames(edit timeline, usual, at_second(120), frame => {

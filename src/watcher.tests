@@ -56,6 +56,16 @@ test "frames that were never reported are thinned within the hour" {
   })
 }
 
+test "a frame that's rewritten in place is judged at the next pass, since the watch reports it" {
+  film_unseen(0, 10)
+  while_watching(() => {
+    wait(5m)
+    io.open_to_write(system.any_path(path_of(6))).write_at(11, "zz") catch e { panic("{e}") }
+    wait(31s)
+    expect Fs.files["sky/{frame_at(0).night}/index.txt"].contains("EVENT")
+  })
+}
+
 test "a warning is given once an hour" {
   after_unseen_frames(() => {
     for hour in 1..=3 {
