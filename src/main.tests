@@ -654,6 +654,20 @@ test "a judged frame that can no longer be read as a neighbor gets a warning" wi
   })
 }
 
+test "a frame keeps its verdict if it's touched, and can't be read for a while" with scenarios {
+  at_dawn(() => {
+    for minute in 0..70 { write_file(path_of(6 * minute), picture()) }
+    _ = run_command("thin sky --budget 0 --gaps 0s=20m")
+    for number in [120, 240] { write_file(path_of(number), picture()) }
+    set_mode(path_of(120), 0)
+    _ = run_command("thin sky --budget 1M")
+    set_mode(path_of(120), 0o644)
+    wait(15m)
+    _ = run_command("thin sky --budget 0 --gaps 0s=1h")
+    expect kept(361) == [0, 360]
+  })
+}
+
 // A plain record of all that the camera and the rangers did, which knows nothing of the program.
 data History { end: Int, meteors: List<Int> = [], favorites: List<Int> = [], limit: Duration = 1m }
 
