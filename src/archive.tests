@@ -1,4 +1,5 @@
 // These tests change the disk between the archive's reading and its thinning, or cut the power.
+import file_details
 import system { FakeDisk }
 import tasks
 import ./samples { at_second, frame_at }
@@ -152,4 +153,34 @@ test "a night's last frames are seen before the next night is thinned, with no w
   film_across_nights(19, 40, flash: 19)
   archive.pass()
   expect_protected(flash: 19)
+}
+
+// Only frame 6 differs, by less than the usual threshold. Under a lower one, it would be an event.
+test "no passing fault, before or after a night is read, has a frame judged again" {
+  for number in 0..14 {
+    Fs.write_file(path_of(number), if number == 6 { "P5 2 1 255\nfg" } else { dull })
+  }
+
+  thin_to(1 << 20)
+  Fs.write_file("{path_of(6)}.favorite", "")
+  _ = tasks.sleep(1m)
+  for number in 14..20 { Fs.write_file(path_of(number), dull) }
+
+  (fault, is_early) = (each("none", "open", "unreadable", "cut short"), each(true, false))
+  var archive = open_archive(budget: 0)
+  if not is_early { archive.refresh(Clock.now()) }
+  frame = system.any_path(path_of(6))
+  Fs.write_file(path_of(6), if fault == "cut short" { "P5" } else { "P5 2 1 255\nfg" })
+  writer: io.File? = if fault == "open" { io.open_to_write(frame) } else { none }
+  if fault == "unreadable" { file_details.chmod(frame, 0) }
+  if is_early { archive.refresh(Clock.now()) }
+  _ = archive.tend(at_second(500))
+
+  _ = take writer
+  file_details.chmod(frame, 0o644)
+  Fs.write_file(path_of(6), "P5 2 1 255\nfg")
+  archive.settings.sensitivity.threshold = 500
+  archive.note_all_changed()
+  archive.pass()
+  expect archive.events().is_empty()
 }
