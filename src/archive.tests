@@ -184,3 +184,16 @@ test "no passing fault, before or after a night is read, has a frame judged agai
   archive.pass()
   expect archive.events().is_empty()
 }
+
+test "a neighbor whose contents have changed is judged again, though its size and time haven't" {
+  for number in 0..10 { Fs.write_file(path_of(number), dull) }
+  var archive = open_archive(budget: 1 << 20)
+  archive.pass()
+  modified = archive.timeline.frames[6].version.modified
+  Fs.write_file(path_of(6), "P5 2 1 255\nzz")
+  file_details.set_times(system.any_path(path_of(6)), modified, modified)
+  Fs.write_file(path_of(10), dull)
+  archive.note_all_changed()
+  for _ in 0..2 { archive.pass() }
+  expect archive.events().map(event => event.name) == [frame_at(60).name]
+}

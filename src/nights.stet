@@ -28,6 +28,8 @@ pub data Night {
   has_unsaved_changes: Bool = false,
   // The files that have got their verdicts since the ledger was saved.
   unsynced: List<Text> = [],
+  // The frames whose contents were found to have changed, though their size and time may not have.
+  rewritten: Set<Name> = Set(),
   // What the index file is known to hold.
   index: Text? = none,
   // What went wrong here, if anything did, and whether the whole night has to be left alone.
@@ -159,7 +161,12 @@ pub fn Night.read_grid(edit self, sky: io.Folder, frame: Frame) -> Grid? {
     return none
   }
 
-  if crc.crc32(0, contents) != frame.version.checksum { return none }
+  if crc.crc32(0, contents) != frame.version.checksum {
+    @rewritten.add(frame.name)
+    @has_unsaved_changes = true
+    return none
+  }
+
   grid.parse(contents) catch _ { return none }
 }
 
@@ -190,14 +197,26 @@ pub fn Night.save_ledger(edit self, sky: io.Folder, frames: [Frame]) {
   proved require not @is_off_limits
 
   folder = sky.subfolder("{@date}")
+  standing = @entries_in_doubt(folder, frames)
   entries = frames.filter_map(frame => {
-    :judged(verdict) = frame.state else return none
+    :judged(verdict) = frame.state else return standing.get(frame.name)
     Entry { name: frame.name, version: frame.version, verdict }
   })
 
   folder.save(ledger_file, Ledger { entries, events: @events, gone: @gone }.encode())
   @has_unsaved_changes = false
   @own_bytes = own_bytes(folder)
+}
+
+// Returns the saved verdicts of the frames that can't be looked at just now. They may be unchanged,
+// and their neighbors may be gone.
+fn Night.entries_in_doubt(self, folder: io.Folder, frames: [Frame]) -> Map<Name, Entry> {
+  unseen = frames.filter(frame => frame.state is :unfinished | :inaccessible)
+  names = Set.of(unseen.map(frame => frame.name)).difference(@rewritten)
+  if names.is_empty() { return Map() }
+  file = folder.read(ledger_file) catch io.Error { reason: :missing, .. } { [] }
+  saved = Ledger.decode(file) else return Map()
+  Map.of(saved.entries.filter(entry => names.has(entry.name)), entry => (entry.name, entry))
 }
 
 pub fn Night.save_index(edit self, sky: io.Folder, page: Str) {
