@@ -32,6 +32,7 @@ claim never uses files except [
 
 claim before io.Folder.save(_, file) { file == "verdicts.bin" or file == "index.txt" }
 claim never uses deleting.delete_unless_favorite except [Archive.tend]
+claim never uses favorites.set except [mark]
 claim never uses thinning.plan except [Archive.plan]
 claim never uses io.Folder.save except [nights.Night.save_ledger, nights.Night.save_index]
 claim never uses io.Folder.open_to_write except [favorites.set]
