@@ -5,6 +5,9 @@
 - **What gives way when the budget and the gap limits disagree?** The budget, since the spec says "never" of the gaps. The watcher warns.
 - **Is a sudden change of the whole sky an event?** The spec names streaks, but also "sudden changes". Lightning or a floodlight is protected as a streak is. A small light that comes on and stays on is not.
 - **How long is "brief"?** The spec doesn't say. A streak may stay in one place for up to three frames, which is as many as are compared on each side. One that stays for four or more is taken for a light that came on, so there's no event, and its frames may be thinned. Mark them as favorites to keep them.
+- **Should a streak count if a star breaks it up?** Only touching cells count, so a short streak is missed if a saturated star, or one that dims in that frame, leaves no piece of `--streak-cells` cells. Joining the pieces would also join more hot cells into false events.
+- **Can frames arrive out of order?** They're taken to arrive in order of time. If a night is uploaded in another order while the budget is exceeded, frames beside an event may be thinned before the event arrives. So copy it in under another name, and then rename it. The alternative is to thin nothing until it has been on the disk for a while, and to exceed the budget meanwhile.
+- **Can the camera be slower than one frame in 15 minutes?** Then no frames are compared, so none is thinned, and the watcher warns that the budget can't be met. The alternative is an option for that time.
 - **What does the camera write?** The spec doesn't say. README.md gives the names and the format that were chosen, and any other file is left alone.
 
 ## Rules that must always hold
@@ -26,7 +29,7 @@
 - Two frames of the same time, as when a night is copied under another date, are both kept, with up to five on each side. Neither is judged until the other is removed.
 - Frames are compared only if they have the same shape and are at most 15 minutes apart. A frame with nothing to compare it with is kept for good.
 - A cell that brightens beside a light is no part of a streak if that light dims in the same frame, by more than the threshold and by over half as much, since the light has only moved. Stars that twinkle by more than the threshold can hide a streak in that way, or be taken for one. A light that shakes is taken for a streak if it's over 16 cells wide or runs off the frame.
-- A streak that's already there in a night's first frame, or still there in its last, is brief for only two frames, since it may have lasted longer.
+- A streak that's already there in a night's first frame, or still there in its last, is brief for only two frames, since it may have lasted longer. With just one neighbor in reach on each side, it's brief for only one.
 - If the whole sky fades steadily from a night's first frame, or brightens steadily up to its last, a streak in that frame has to be brighter by two frames' worth of that change. It takes two neighbors to show such a trend.
 - An event protects only those of its six neighbors that are at most 15 minutes away.
 - A night's last three frames are judged once later frames exist and they've been on the disk for 15 minutes. So its last six wait for the next night.
@@ -34,6 +37,9 @@
 - A night whose verdicts.bin is damaged, or that can't be written to, isn't thinned, and gets a warning. If its verdicts.bin can't be read and it has no frames left, the nights before and after it aren't thinned either, since its events may protect their frames. If a night can't even be listed, nothing is thinned until it can.
 - On a full disk, thinning goes ahead before the verdicts can be saved, but not in a night whose frames can't be synced.
 - A night's folder is removed once it has lost all its frames, if it's over two days old and has no events and nobody else's files.
+- `favorite` and `unfavorite` go by a frame's name, in every night that has it, even if they're given a path.
 - Symbolic links below the sky folder aren't followed.
 - The watcher gives a warning when it first applies, and again each hour. On a disk that reports no changes, such as NFS, it sees new frames by their folder's time, but may take that hour to see that one was rewritten. So it does, with a warning, while Linux has no inotify watch to give it.
+- The warning that the budget can't be met names the gap limits, even if the room is taken by other files or by frames that can't be judged.
+- The watcher ends, as other tools do, if it prints to a pipe whose reader has gone. It goes on if its log's disk is full.
 - Only one `watch` or `thin` runs in a sky folder at a time. The watcher exits with 1 if that folder is moved or removed, or its path comes to lead elsewhere.
