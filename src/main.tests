@@ -185,6 +185,80 @@ test "a meteor that passes a bright star is protected" with scenarios {
   })
 }
 
+// The small sky has 21 frames of 16 by 16 cells, and is old enough for the widest gaps.
+fn small_path(number: Int, interval: Duration = 20s) -> Text {
+  dusk = time.parse("2020-01-01T22:00:00Z") else panic("that's a time")
+  "sky/2020-01-01/{Name { time: dusk + interval * number }.file()}"
+}
+
+// `brightness` takes the frame's number, the column and the row.
+fn film_small_sky(brightness: fn(Int, Int, Int) -> Int, interval: Duration = 20s) {
+  for number in 0..21 {
+    cells = List.filled_by(256, i => u8(brightness(number, i % 16, i / 16)))
+    write_file(small_path(number, interval), concat(["P5 16 16 255\n", cells]))
+  }
+}
+
+fn one_star(x: Int, y: Int, twinkles: Bool = false) -> Int {
+  levels = if twinkles { [245, 133, 76] } else { [200, 110, 65] }
+  levels.get((x - 8).pow(2) + (y - 8).pow(2)) else 20
+}
+
+// Thins the small sky, which has a streak in frame 10, or else no event.
+fn expect_streak(has_streak: Bool) {
+  result = run_command("thin sky --budget 0")
+  expect result.stdout.contains(if has_streak { " 1 event;" } else { " 0 events;" })
+  page = scenarios.read_file("sky/2020-01-01/index.txt")
+  expect page?.contains("EVENT: a streak at 22:03:20") == has_streak
+  for number in 0..21 {
+    is_kept = number == 0 or number >= 15 or (has_streak and 7 <= number <= 13)
+    expect (read_file_bytes(small_path(number)) is not none) == is_kept
+  }
+}
+
+test "a star that twinkles is no event" with scenarios {
+  at_dawn(() => {
+    film_small_sky((t, x, y) => one_star(x, y, twinkles: t == 10))
+    expect_streak(false)
+  })
+}
+
+test "it excuses no streak in its frame, even a smaller one" with scenarios {
+  at_dawn(() => {
+    (left, top, right, bottom) = each((6, 6, 10, 6), (2, 2, 3, 3))
+    film_small_sky((t, x, y) => {
+      is_lit = t == 10 and left <= x <= right and top <= y <= bottom
+      if is_lit { 60 } else { one_star(x, y, twinkles: t == 10) }
+    })
+
+    expect_streak(true)
+  })
+}
+
+test "a faint meteor across a star is a streak" with scenarios {
+  at_dawn(() => {
+    film_small_sky((t, x, y) => {
+      one_star(x, y) + if t == 10 and y == 8 and 6 <= x <= 10 { 40 } else { 0 }
+    })
+
+    expect_streak(true)
+  })
+}
+
+test "on a lit horizon, a streak is over four cells long, or more than doubles the light"
+    with scenarios {
+  at_dawn(() => {
+    (length, level, is_streak) =
+      each((5, 160, true), (4, 160, false), (4, 220, false), (4, 221, true))
+    film_small_sky((t, x, y) => {
+      if t == 10 and y == 14 and 4 <= x < 4 + length { return level }
+      if y >= 13 { 120 } else { one_star(x, y) }
+    })
+
+    expect_streak(is_streak)
+  })
+}
+
 test "a streak that flares twice in one place is protected" with scenarios {
   at_dawn(() => {
     film(0, 40)
