@@ -171,6 +171,113 @@ test "a star that twinkles doesn't hide a streak that's beside it" {
   }) == :streak
 }
 
+type Extent = Int where 1 <= it <= 5
+type Darkness = Int where 0 <= it <= 80  // This leaves the brightest flare within 255.
+
+// A light that brightens in one frame. It fills a box, or crosses it from corner to corner.
+data Flare { width: Extent, height: Extent, is_filled: Bool, more_than_doubles: Bool }
+
+type Flares = List<Flare> where it.size <= 4
+
+// Returns its cells, when it's in that corner of the frame.
+fn Flare.cells(self, corner: Int) -> List<(Int, Int)> {
+  length = max(@width, @height)
+  cells = if @is_filled {
+    List.filled_by(@width * @height, i => (i % @width, i / @width))
+  } else {
+    List.filled_by(length, i => (i * @width / length, i * @height / length))
+  }
+
+  cells.map(((x, y)) => {
+    (if corner % 2 == 0 { x } else { side - 1 - x }, if corner < 2 { y } else { side - 1 - y })
+  })
+}
+
+fn Flare.is_streak(self) -> Bool {
+  @cells(0).size >= 3 and (@width > 4 or @height > 4 or @more_than_doubles)
+}
+
+test "lights that brighten make a streak exactly if one is wide, or more than doubles in a cell" (
+  flares: Flares,
+  sky: Darkness,
+  seed: u8,
+) {
+  var rng = random.new(Int(seed))
+  var steady = Map<(Int, Int), Int>(), rises = Map<(Int, Int), Int>()
+  first_corner = rng.below(4)
+  for i, flare in flares {
+    cells = flare.cells((first_corner + i) % 4)
+    for cell in cells {
+      rises[cell] = 22 + rng.below(50)
+      steady[cell] = rises[cell] + rng.below(30)
+    }
+
+    // One cell is just at the limit, or just over it.
+    closest = cells[rng.below(cells.size)]
+    steady[closest] = rises[closest] - light(flare.more_than_doubles, 1)
+  }
+
+  // With a black band across it, the sky is the median, and is neither the least nor the mean.
+  at = each(0, 1, 3, 6)
+  frames = film((t, x, y) => {
+    if y is 7 | 8 { return 0 }
+    sky + (steady.get((x, y)) else 0) + light(t == at, rises.get((x, y)) else 0)
+  })
+
+  if 4 * rises.size > side * side {
+    expect verdict_at(frames, at) == :sudden
+  } else if flares.any(flare => flare.is_streak()) {
+    expect verdict_at(frames, at) == :streak
+  } else {
+    expect verdict_at(frames, at).is_dull
+  }
+}
+
+test "stars that never more than double make no streak, however they twinkle" (seed: u8) {
+  var rng = random.new(Int(seed))
+  dimmest = List.filled_by(side * side, _ => rng.below(111))
+  frames = film(count: 11, (_, x, y) => {
+    least = dimmest[y * side + x]
+    30 + light(x % 8 < 4 and y % 8 < 4, least + rng.below(least + 1))
+  })
+
+  for at in 0..11 { expect verdict_at(frames, at) != :streak }
+}
+
+test "a cell's rise is the lesser of those over the frames before and the frames after" {
+  (earlier, later) = each((100, 0), (0, 100), (99, 99))
+  result = verdict((t, x, y) => {
+    light(y == 0 and x < 3, if t < 3 { earlier } else if t == 3 { 200 } else { later })
+  })
+
+  expect (result == :streak) == (earlier == 99)
+}
+
+test "a light's height is above the lower of two middle cells" {
+  dark_cells = each(127, 128)
+  result = verdict((t, x, y) => {
+    light(y * side + x >= dark_cells) + light(t == 3 and y == 12 and x < 3)
+  })
+
+  expect (result == :streak) == (dark_cells == 127)
+}
+
+test "that's the median of the frame itself, and not of its neighbors" {
+  (sky, peak, is_streak) = each((19, 221, false), (21, 220, true))
+  result = verdict((t, x, y) => {
+    (line, rest) = if t == 3 { (peak, sky) } else { (120, 20) }
+    if y == 0 and x < 3 { line } else { rest }
+  })
+
+  expect (result == :streak) == is_streak
+}
+
+test "a star that twinkles doesn't hide a floodlight that comes on" {
+  expect verdict((t, x, y) => {
+    light(t >= 3, 50) + light(x < 2 and y < 2, 100 + light(t == 3, 40))
+  }) == :sudden
+}
+
 test "lightning is one sudden change" {
   frames = film((t, _, _) => 10 + light(t == 3))
   expect verdict_at(frames, 3) == :sudden
