@@ -15,7 +15,7 @@
 2. An event's frame and the frames around it are never deleted.
 3. No frame is thinned before it and its following neighbors have been judged.
 4. Thinning never opens a gap wider than the limit for that age.
-5. A brief local streak, which stays in one place for at most three frames, is an event, and a gradual change such as moonrise is not.
+5. A brief local streak, which stays in one place for at most three frames, is an event, unless it's only twinkling, as README.md defines that. Twinkling alone never makes a streak, and a gradual change such as moonrise is no event.
 6. After each pass the frames are within the budget, or else the watcher warns. It says so if favorites and protected frames alone exceed it.
 7. The watcher deletes nothing but dull frames and its own files, and being stopped at any moment breaks none of these rules.
 
@@ -28,7 +28,9 @@
 - A frame that's unfinished, unreadable or damaged is kept, and so are the three on each side. Removing it by hand releases them.
 - Two frames of the same time, as when a night is copied under another date, are both kept, with up to five on each side. Neither is judged until the other is removed.
 - Frames are compared only if they have the same shape and are at most 15 minutes apart. A frame with nothing to compare it with is kept for good.
-- A cell that brightens beside a light is no part of a streak if that light dims in the same frame, by more than the threshold and by over half as much, since the light has only moved. Stars that twinkle by more than the threshold can hide a streak in that way, or be taken for one. A light that shakes is taken for a streak if it's over 16 cells wide or runs off the frame.
+- A cell that brightens beside a light is no part of a streak if that light dims in the same frame, by more than the threshold and by over half as much, since the light has only moved. Stars that twinkle by more than the threshold can hide a streak in that way. A light that shakes is taken for a streak if it's over 16 cells wide or runs off the frame.
+- Twinkling cells count toward a sudden change, which takes over a quarter of the frame's cells. Stars that touch and brighten together are one patch, so they're a streak if it's over four cells across.
+- Brightness is scaled to 65,535 and rounded down before it's compared. So where a camera's white doesn't divide that, as 4,095 doesn't, a light that exactly doubles may be a streak.
 - A streak that's already there in a night's first frame, or still there in its last, is brief for only two frames, since it may have lasted longer. With just one neighbor in reach on each side, it's brief for only one.
 - If the whole sky fades steadily from a night's first frame, or brightens steadily up to its last, a streak in that frame has to be brighter by two frames' worth of that change. It takes two neighbors to show such a trend.
 - An event protects only those of its six neighbors that are at most 15 minutes away.

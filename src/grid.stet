@@ -1,4 +1,5 @@
 // A frame's brightness grid, and how to read one from a PGM file.
+import sorted
 
 // The brightness of a saturated cell. Every camera's own range is scaled to this one.
 pub const white = 65_535
@@ -17,6 +18,25 @@ pub fn Grid.has_shape_of(self, other: Grid) -> Bool {
 }
 
 pub fn Grid.mean(self) -> Int { @cells.sum(cell => Int(cell)) / @cells.size }
+
+// Of two middle values, it's the lower.
+pub fn Grid.median(self) -> Int {
+  var levels = copy @cells
+  middle = (levels.size - 1) / 2
+  sorted.select_nth(edit levels, middle, (a, b) => a < b)
+  levels[middle]
+}
+
+// Whether a square that's `side` cells across can cover all these positions.
+pub fn Grid.fits_in_square(self, cells: [Int], side: Int) -> Bool {
+  (rows, columns) = (cells.map(cell => cell / @width), cells.map(cell => cell % @width))
+  span(rows) <= side and span(columns) <= side
+}
+
+fn span(places: [Int]) -> Int {
+  (some(first), some(last)) = (places.min(), places.max()) else return 0
+  last - first + 1
+}
 
 // Returns the positions of a cell and of the cells that touch it, even at a corner.
 pub fn Grid.around(self, cell: Int) -> List<Int> {

@@ -54,3 +54,18 @@ test "so do steps from a cell" {
   expect directions.filter_map(direction => grid.cell_from(5, direction, 1)) == [1, 2, 4, 7, 8]
   expect directions.filter_map(direction => grid.cell_from(2, direction, 2)) == [0, 6, 8]
 }
+
+test "the median is the middle cell of a sorted frame, or the lower of two" (
+  first: u16,
+  rest: List<u16>,
+) {
+  cells = rest + [first]
+  expect Grid { width: 1, cells }.median() == cells.sorted()[rest.size / 2]
+}
+
+test "a square is measured in rows and columns, on a frame that isn't square" {
+  frame = Grid { width: 6, cells: List.filled(60, u16(0)) }
+  expect frame.fits_in_square([14, 7, 28], 4)
+  expect not frame.fits_in_square([14, 7, each(29, 34)], 4)
+  expect not frame.fits_in_square([5, 6], 4)
+}

@@ -5,6 +5,9 @@ import ./grid { Grid }
 // taken for a streak, which only costs room.
 const widest_moon = 16
 
+// How many cells across a light can be, and still be taken to twinkle.
+const widest_star = 4
+
 // A frame is `alone` if there was nothing to compare it with, so nobody knows what it shows.
 pub table Verdict | is_event: Bool | is_dull: Bool {
   quiet           | false          | true
@@ -14,7 +17,8 @@ pub table Verdict | is_event: Bool | is_dull: Bool {
   alone           | false          | false
 }
 
-// A streak is at least `streak_cells` touching cells, each more than `threshold` too bright.
+// A streak is at least `streak_cells` touching cells, each more than `threshold` too bright, that
+// aren't only twinkling.
 pub data Sensitivity { threshold: u16, streak_cells: Int }
 
 // `before` and `after` are in order of time. Either is empty at an end of the night.
@@ -34,7 +38,7 @@ pub fn judge(before: [Grid], frame: Grid, after: [Grid], sensitivity: Sensitivit
   levels = before.map(other => other.mean()) + [frame.mean()] + after.map(other => other.mean())
   lit = lit_cells(before, frame, after, threshold + twilight(levels, before.size))
   if 4 * lit.size > frame.cells.size { return :sudden }
-  if largest_patch(frame, lit) >= sensitivity.streak_cells { return :streak }
+  if shows_streak(frame, lit, sensitivity.streak_cells) { return :streak }
   if is_jump(levels, before.size, threshold) { return :sudden }
 
   // Noise cancels out in a mean, so a far smaller change shows there than in one cell.
@@ -62,20 +66,22 @@ fn twilight(levels: [Int], at: Int) -> Int {
   2 * max(steps.min() else panic("there are at least two steps"), 0)
 }
 
-// Returns the cells that are brighter than they were before and than they are after. A cell that's
-// steadily brightening or fading never is, however quickly it changes.
-fn lit_cells(before: [Grid], frame: Grid, after: [Grid], threshold: Int) -> Set<Int> {
+// Returns the cells that are brighter than they were before and than they are after, each with its
+// rise, which is the lesser of those two amounts. A cell that's steadily brightening or fading
+// never is, however quickly it changes.
+fn lit_cells(before: [Grid], frame: Grid, after: [Grid], threshold: Int) -> Map<Int, Int> {
   claim if threshold >= 0 and (never_outshines(frame, before) or never_outshines(frame, after)) {
     result.is_empty()
   }
 
-  var lit = Set<Int>()
+  var lit = Map<Int, Int>()
   for cell, brightness in frame.cells {
     earlier = resting_brightness(before, before.last_items(2), cell, threshold)
     if Int(brightness) - earlier <= threshold { continue }
     later = resting_brightness(after, after.first_items(2), cell, threshold)
     if Int(brightness) - later <= threshold { continue }
-    if not has_moved_here(before, frame, after, cell, threshold) { lit.add(cell) }
+    if has_moved_here(before, frame, after, cell, threshold) { continue }
+    lit[cell] = Int(brightness) - max(earlier, later)
   }
 
   lit
@@ -149,23 +155,40 @@ fn is_jump(levels: [Int], at: Int, threshold: Int) -> Bool {
 
 fn median(values: [Int]) -> Int { values.sorted()[(values.size - 1) / 2] }
 
-// Returns the number of cells in the largest group of lit cells that touch.
-fn largest_patch(frame: Grid, lit: Set<Int>) -> Int {
-  claim if lit.is_empty() { result == 0 }
+// Each patch is decided by itself, so a twinkling star excuses no other.
+fn shows_streak(frame: Grid, lit: Map<Int, Int>, least_cells: Int) -> Bool {
+  claim if lit.is_empty() { not result }
 
-  var seen = Set<Int>(), largest = 0
-  for start in lit {
+  large = patches(frame, lit, least_cells)
+  if large.is_empty() { return false }  // Most frames need no median.
+  sky = frame.median()
+  large.any(patch => not is_twinkling(frame, patch, lit, sky))
+}
+
+// Whether a small light was already there, and has at most doubled its height above the sky.
+fn is_twinkling(frame: Grid, patch: [Int], rises: Map<Int, Int>, sky: Int) -> Bool {
+  frame.fits_in_square(patch, widest_star)
+    and patch.all(cell => 2 * rises[cell] <= Int(frame.cells[cell]) - sky)
+}
+
+// Returns the groups of lit cells that touch, of those that have at least `least_cells`.
+fn patches(frame: Grid, lit: Map<Int, Int>, least_cells: Int) -> List<List<Int>> {
+  claim if lit.is_empty() { result.is_empty() }
+
+  var seen = Set<Int>(), found = List<List<Int>>()
+  for start, _ in lit {
     if not seen.add(start) { continue }
-    var to_visit: List<Int> = [start], size = 0
-    while to_visit.pop() is some(cell) {
-      size += 1
-      for near in frame.around(cell) {
-        if lit.has(near) and seen.add(near) { to_visit.push(near) }
+    var patch: List<Int> = [start], visited = 0
+    while visited < patch.size {
+      for near in frame.around(patch[visited]) {
+        if lit.has(near) and seen.add(near) { patch.push(near) }
       }
+
+      visited += 1
     }
 
-    largest = max(largest, size)
+    if patch.size >= least_cells { found.push(patch) }
   }
 
-  largest
+  found
 }

@@ -87,8 +87,19 @@ type Direction = Int where -1 <= it <= 1
 type Moonrise = Int where -2 <= it <= 2
 type Contrast = Int where 0 <= it <= 150
 
+// Whether each cell's rise is at most half of its height above the median. The frame needs three
+// neighbors on each side, of which at most one is lit.
+fn at_most_doubles(frames: [Grid], at: Int, line: Set<(Int, Int)>) -> Bool {
+  sky = frames[at].cells.sorted()[side * side / 2 - 1]
+  line.all(((x, y)) => {
+    levels = frames.map(frame => Int(frame.cells[y * side + x]))
+    (earlier, later) = (levels[at - 3..at].sorted()[1], levels[at + 1..at + 4].sorted()[1])
+    2 * min(levels[at] - earlier, levels[at] - later) <= levels[at] - sky
+  })
+}
+
 // The scenery stands for stars, the moon and the horizon: any cell may be steadily bright.
-test "any brief line is an event, on any scenery, in a noisy sky that's brightening or fading" (
+test "any brief line but a twinkle is an event, on any scenery, in a noisy sky that's changing" (
   start: (Place, Place),
   direction: (Direction, Direction),
   length: Length,
@@ -106,8 +117,12 @@ test "any brief line is an event, on any scenery, in a noisy sky that's brighten
     sky + light(4 <= t < 4 + stay and line.has((x, y)), 40)
   })
 
+  // A stay of three frames shows only in the middle one.
+  showing: List<Int> = if stay == 3 { [5] } else { List.filled_by(stay, i => 4 + i) }
+  is_twinkle = line.size <= 4 and showing.all(at => at_most_doubles(frames, at, line))
+
   events = List.filled_by(11, at => at).filter(at => verdict_at(frames, at).is_event)
-  expect events.is_empty() == (line.size < 3)
+  expect events.is_empty() == (line.size < 3 or is_twinkle)
   expect events.all(at => 4 <= at < 4 + stay)
 }
 
