@@ -192,10 +192,10 @@ fn small_path(number: Int, interval: Duration = 20s) -> Text {
 }
 
 // `brightness` takes the frame's number, the column and the row.
-fn film_small_sky(brightness: fn(Int, Int, Int) -> Int, interval: Duration = 20s) {
+fn film_small_sky(brightness: fn(Int, Int, Int) -> Int) {
   for number in 0..21 {
     cells = List.filled_by(256, i => u8(brightness(number, i % 16, i / 16)))
-    write_file(small_path(number, interval), concat(["P5 16 16 255\n", cells]))
+    write_file(small_path(number), concat(["P5 16 16 255\n", cells]))
   }
 }
 
@@ -453,6 +453,44 @@ test "the room that a pass reports includes the files that it has written" with 
     film_a_night()
     expect run_command("thin sky --budget 1M").stdout
       == run_command("status sky --budget 1M").stdout
+  })
+}
+
+const gap_cause = "the gap limits allow no more thinning"
+const unjudged_cause = "frames that can't be judged take the room"
+
+fn files_cause(night: Str) -> Text { "other files take the room, most of it in {night}" }
+
+fn expect_unmet(command: Str, budget: Str, cause: Str) {
+  result = run_command(command)
+  expect result.exit_code == 3
+  expect result.stderr == "skythin: warning: the budget of {budget} can't be met: {cause}\n"
+}
+
+test "a video is blamed if the budget would be met without it" with scenarios {
+  at_dawn(() => {
+    film_small_sky((_, x, y) => one_star(x, y))
+    write_file("sky/2020-01-01/timelapse.mp4", List.filled(2 << 20, u8(0)))
+    (budget, size, cause) =
+      each(("1M", "1.0 MiB", files_cause("2020-01-01")), ("0", "0 bytes", "{gap_cause}"))
+    for command in ["status", "thin"] {
+      expect_unmet("{command} sky --budget {budget}", size, cause)
+    }
+  })
+}
+
+test "a slow camera's frames all stay, and are blamed" with scenarios {
+  at_dawn(() => {
+    // A comment pads each frame to 4 KiB, since this disk's blocks are smaller.
+    header = "P5 #".pad_end(4096 - 256 - 11) + "\n16 16 255\n"
+    file = concat([header, List.filled_by(256, i => u8(one_star(i % 16, i / 16)))])
+    for number in 0..21 { write_file(small_path(number, 20m), file) }
+    wait(16m)
+    for command in ["status", "thin"] {
+      expect_unmet("{command} sky --budget 64K", "64.0 KiB", unjudged_cause)
+    }
+
+    for number in 0..21 { expect read_file_bytes(small_path(number, 20m)) is not none }
   })
 }
 
