@@ -494,6 +494,131 @@ test "a slow camera's frames all stay, and are blamed" with scenarios {
   })
 }
 
+test "status gives the cause that will be left after thinning" with scenarios {
+  at_dawn(() => {
+    film(0, 40)
+    write_file("sky/2027-01-07/timelapse.mp4", List.filled(100 << 10, u8(0)))
+    for command in ["status", "thin"] {
+      expect_unmet("{command} sky --budget 100K", "100.0 KiB", files_cause("2027-01-07"))
+    }
+  })
+}
+
+test "frames that can't be judged are still blamed when their night is set aside" with scenarios {
+  at_dawn(() => {
+    file = if each(true, false) { picture() } else { List.filled(4096, u8(0)) }
+    for number in 0..21 { write_file(path_of(120 * number), file) }
+    set_mode("sky/2027-01-07", 0o555)
+    wait(16m)
+    warnings = run_command("thin sky --budget 64K").stderr
+    expect warnings.contains("isn't being thinned") and warnings.contains(unjudged_cause)
+
+    // They're counted only once, however many passes set them aside.
+    watching = start_command("watch sky --budget 1K")
+    wait(2m)
+    expect watching.stderr().count("can't be met") == 1 and watching.stderr().contains(gap_cause)
+  })
+}
+
+type Clutter = video | damaged_frame | lone_frame | removed_frame
+type NightsAgo = Int where 1 <= it <= 3
+type Bulk = Int where 1 <= it <= 3
+
+// A mark has a note in it, so it takes room too.
+data Item { kind: Clutter, night: NightsAgo, blocks: Bulk, is_marked: Bool }
+
+type Items = List<Item> where it.size <= 8
+
+// The room that each kind of file was given. `others` is by how many nights ago.
+data Room { others: [Int; 4] = [0; 4], unjudged: Int = 0, favorites: Int = 0 }
+
+// Puts each item in its night, too far from any other frame to be compared with it.
+fn leave_items(items: Items) -> Room {
+  var room = Room {}
+  for i, item in items {
+    frame = path_of(100 * (i + 2) - 8640 * item.night)
+    path = if item.kind is :video { "{frame}.mp4" } else { frame }
+    bytes = match item.kind {
+      :video | :damaged_frame => 4096 * item.blocks
+      :lone_frame => 4096
+      :removed_frame => 0
+    }
+
+    if bytes > 0 {
+      write_file(path, if item.kind is :lone_frame { picture() } else { List.filled(bytes, u8(0)) })
+    }
+
+    if item.is_marked { write_file("{path}.favorite", "wow!".repeat(256)) }
+    if item.kind is :video {
+      room.others[item.night] += bytes + if item.is_marked { 1024 } else { 0 }
+    } else {
+      room.unjudged += bytes
+      if item.is_marked { room.favorites += bytes }
+    }
+  }
+
+  room
+}
+
+// What the four nights take, as `du` would count it on this disk.
+fn four_nights_room() -> Int {
+  sizes = main_host().edit_disk(disk => {
+    disk.files.map((path, file) => if path.contains("sky/") { file.size.round_up(512) } else { 0 })
+  })
+
+  4 * 4096 + sizes.sum()
+}
+
+fn Room.expect_warning(self, budget: Int, stderr: Str) {
+  used = four_nights_room()
+  expect stderr.lines().size == if used > budget { 1 } else { 0 }
+  if used <= budget { return }
+
+  if @favorites > budget {
+    expect stderr.contains("favorites and protected frames alone exceed")
+  } else if used - @others.sum() <= budget {
+    nights_ago = @others.find_last_where(bytes => bytes == @others.max()) else panic("one is most")
+    expect stderr.contains(files_cause("2027-01-0{7 - nights_ago}"))
+  } else if used - @unjudged <= budget {
+    expect stderr.contains(unjudged_cause)
+  } else {
+    expect stderr.contains(gap_cause)
+  }
+}
+
+test "whatever takes the room, each command gives the first cause that applies" (items: Items)
+    with scenarios {
+  at_dawn(() => {
+    for night in 0..4 { film(-8640 * night, -8640 * night + 4) }
+    room = leave_items(items)
+    wait(16m)
+    room.expect_warning(0, run_command("thin sky --budget 0").stderr)
+
+    // These are the budgets at which the warning changes, so each is tried with a byte less too.
+    used = four_nights_room()
+    for edge in Set.of([
+      used,
+      used - room.others.sum(),
+      used - room.unjudged,
+      max(room.favorites, 1),
+    ]) {
+      for budget in [edge, edge - 1] {
+        for command in ["status", "thin"] {
+          result = run_command("{command} sky --budget {budget}")
+          room.expect_warning(budget, result.stderr)
+          expect result.exit_code == if used > budget { 3 } else { 0 }
+        }
+
+        watching = start_command("watch sky --budget {budget}")
+        wait(10s)
+        room.expect_warning(budget, watching.stderr())
+        watching.signal(:term)
+        _ = watching.wait_for_exit(1s)
+      }
+    }
+  })
+}
+
 test "a disk that's already full is thinned" with scenarios {
   at_dawn(() => {
     film_a_night()
