@@ -16,7 +16,7 @@
 3. No frame is thinned before it and its following neighbors have been judged.
 4. Thinning never opens a gap wider than the limit for that age.
 5. A brief local streak, which stays in one place for at most three frames, is an event, unless it's only twinkling, as README.md defines that. Twinkling alone never makes a streak, and a gradual change such as moonrise is no event.
-6. After each pass the frames are within the budget, or else the watcher warns. It says so if favorites and protected frames alone exceed it.
+6. After each pass the frames are within the budget, or else the watcher warns. It says so if favorites and protected frames alone exceed it, and otherwise gives the first of README.md's three causes that applies.
 7. The watcher deletes nothing but dull frames and its own files, and being stopped at any moment breaks none of these rules.
 
 ## Other rules
@@ -42,6 +42,8 @@
 - `favorite` and `unfavorite` go by a frame's name, in every night that has it, even if they're given a path.
 - Symbolic links below the sky folder aren't followed.
 - The watcher gives a warning when it first applies, and again each hour. On a disk that reports no changes, such as NFS, it sees new frames by their folder's time, but may take that hour to see that one was rewritten. So it does, with a warning, while Linux has no inotify watch to give it.
-- The warning that the budget can't be met names the gap limits, even if the room is taken by other files or by frames that can't be judged.
+- Each cause of an unmet budget is tried by itself. If it would take removing both the other files and the frames that can't be judged, the warning names the gap limits.
+- A link or a subfolder in a night is an other file, for the room that it takes itself. A favorite mark is none, even if it has contents or its frame is gone.
+- Frames that are unfinished, unreadable, of the same time or waiting aren't blamed as frames that can't be judged. Nor are those of a night whose verdicts.bin is damaged or unreadable, since they aren't looked at.
 - The watcher ends, as other tools do, if it prints to a pipe whose reader has gone. It goes on if its log's disk is full.
 - Only one `watch` or `thin` runs in a sky folder at a time. The watcher exits with 1 if that folder is moved or removed, or its path comes to lead elsewhere.

@@ -8,7 +8,7 @@ import ./index
 import ./judge { Sensitivity }
 import ./keeping
 import ./nights { Night }
-import ./summary { Summary }
+import ./summary { OtherFiles, Summary }
 import ./survey { Finding }
 import ./thinning { Plan, Stretch }
 
@@ -325,7 +325,10 @@ fn Archive.set_aside(edit self, date: Date, reason: Str) {
 
   @night(date).give_up(reason)
   for at in 0..@timeline.frames.size {
-    if @timeline.frames[at].night == date { @timeline.set_state(at, :inaccessible) }
+    frame = @timeline.frames[at]
+    if frame.night != date { continue }
+    if frame.is_unjudgeable() { @night(date).unjudgeable_bytes_set_aside += frame.bytes }
+    @timeline.set_state(at, :inaccessible)
   }
 }
 
@@ -344,7 +347,9 @@ fn Archive.summary(self, thinned: Int, freed: Int) -> Summary {
     events: events.size,
     used: @used(),
     treasured: keeping.treasured_bytes(@timeline, events),
+    unjudgeable: @unjudgeable_bytes(),
     excess: @used() - freed - @settings.budget,
+    other_files: @other_files(),
     thinned,
     budget: @settings.budget,
     troubles: @nights.filter_map((_, night) => night.trouble),
@@ -366,13 +371,27 @@ fn Archive.used(self) -> Int {
   claim result == @room_taken()
 
   var total = @timeline.frames.sum(frame => Int(frame.bytes))
-  for _, night in @nights { total += night.own_bytes + night.other_bytes }
+  for _, night in @nights {
+    total += night.own_bytes + night.mark_bytes + night.other_bytes
+  }
+
   total
+}
+
+fn Archive.unjudgeable_bytes(self) -> Int {
+  var total =
+    @timeline.frames.sum(frame => if frame.is_unjudgeable() { Int(frame.bytes) } else { 0 })
+  for _, night in @nights { total += night.unjudgeable_bytes_set_aside }
+  total
+}
+
+fn Archive.other_files(self) -> List<OtherFiles> {
+  @nights.map((date, night) => OtherFiles { night: date, bytes: night.other_bytes })
 }
 
 spec fn Archive.room_taken(self) -> Int {
   @timeline.frames.sum(frame => frame.bytes)
-    + @nights.values().sum(night => night.own_bytes + night.other_bytes)
+    + @nights.values().sum(night => night.own_bytes + night.mark_bytes + night.other_bytes)
 }
 
 // The summary has the totals that the warnings go by.
@@ -382,6 +401,8 @@ spec fn Archive.is_told_by(self, outcome: Summary, freed: Int) -> Bool {
     and outcome.used == @room_taken()
     and outcome.excess == @room_taken() - freed - @settings.budget
     and outcome.treasured == keeping.treasured_bytes(@timeline, @events())
+    and outcome.unjudgeable == @unjudgeable_bytes()
+    and outcome.other_files == @other_files()
     and outcome.is_disk_full == @is_disk_full
     and every _, night in @nights {
       if night.trouble is some(trouble) { outcome.troubles.has(trouble) }

@@ -27,6 +27,10 @@ pub fn Name.file(self) -> Text {
 
 pub fn Name.favorite_mark(self) -> Text { "{@file()}.favorite" }
 
+pub fn is_favorite_mark(file: Str) -> Bool {
+  file.strip_suffix(".favorite") is some(frame) and Name.parse(frame) is not none
+}
+
 pub type State =
   | unfinished    // The camera may still be writing it.
   | inaccessible  // The system wouldn't let it be read, recorded or removed.
@@ -53,6 +57,9 @@ pub data Frame {
 
 // Returns where the frame is, below the sky folder.
 pub fn Frame.path(self) -> Text { "{@night}/{@name.file()}" }
+
+// Whether it's damaged, or was found to have nothing to be compared with.
+pub fn Frame.is_unjudgeable(self) -> Bool { @state is :damaged | :judged(:alone) }
 
 pub spec fn Frame.is_file_of(self, other: Frame) -> Bool {
   @night == other.night and @name == other.name

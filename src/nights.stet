@@ -4,7 +4,7 @@ import file_details
 import io
 import time { Date }
 import unix { Metadata }
-import ./frames { Event, Frame, Name, State, Version }
+import ./frames { Event, Frame, Name, State, Version, is_favorite_mark }
 import ./grid { Grid }
 import ./ledger { Entry, Ledger }
 
@@ -22,9 +22,13 @@ pub data Night {
   date: Date,
   events: List<Event> = [],
   gone: Size = 0,
-  // The room that's taken by the folder itself and the watcher's files, and by others' files.
+  // The room that's taken by the folder itself and the watcher's files, by favorite marks, and by
+  // whatever else is no frame.
   own_bytes: Int,
+  mark_bytes: Int = 0,
   other_bytes: Int = 0,
+  // What its unjudgeable frames took when it was set aside, since their states no longer show it.
+  unjudgeable_bytes_set_aside: Int = 0,
   has_unsaved_changes: Bool = false,
   // The files that have got their verdicts since the ledger was saved.
   unsynced: List<Text> = [],
@@ -73,6 +77,8 @@ pub fn load(sky: io.Folder, date: Date, now: Moment) -> (Night, List<Frame>) {
       entry = unclaimed.swap_remove(name)
       if not night.is_off_limits { night.identify(folder, edit frame, entry, now) }
       found.push(frame)
+    } else if is_favorite_mark(file) {
+      night.mark_bytes += room_taken(metadata)
     } else {
       night.other_bytes += room_taken(metadata)
     }

@@ -1,17 +1,24 @@
 // What the rangers are told about the whole sky folder.
 import system
+import time { Date }
+
+// The room that a night's files take, apart from frames, favorite marks and the watcher's own.
+pub data OtherFiles { night: Date, bytes: Int }
 
 pub data Summary {
   nights: Int,
   frames: Int,
   events: Int,
   thinned: Int,
-  // These are in bytes. `treasured` is what favorites and protected frames take, and `excess` is
-  // how far over the budget thinning leaves the folder.
+  // These are in bytes. `treasured` is what favorites and protected frames take, `unjudgeable` is
+  // what frames that can't be judged take, and `excess` is how far over the budget thinning leaves
+  // the folder.
   used: Int,
   treasured: Int,
+  unjudgeable: Int,
   budget: Int,
   excess: Int,
+  other_files: List<OtherFiles>,
   troubles: List<Text>,
   is_disk_full: Bool,
 }
@@ -40,8 +47,7 @@ pub fn Summary.warnings(self) -> List<Text> {
     result.last()
       == "favorites and protected frames alone exceed the budget of {size_text(@budget)}"
   } else if @excess > 0 {
-    result.last()
-      == "the budget of {size_text(@budget)} can't be met: the gap limits allow no more thinning"
+    result.last() == "the budget of {size_text(@budget)} can't be met: {@cause().words()}"
   } else {
     result.size == @troubles.size + if @is_disk_full { 1 } else { 0 }
   }
@@ -54,12 +60,46 @@ pub fn Summary.warnings(self) -> List<Text> {
   if @treasured > @budget {
     all.push("favorites and protected frames alone exceed the budget of {size_text(@budget)}")
   } else if @excess > 0 {
-    all.push(
-      "the budget of {size_text(@budget)} can't be met: the gap limits allow no more thinning"
-    )
+    all.push("the budget of {size_text(@budget)} can't be met: {@cause().words()}")
   }
 
   all
+}
+
+// Why the budget can't be met.
+type Cause = other_files(mostly_in: Date) | unjudgeable_frames | gap_limits
+
+fn Summary.cause(self) -> Cause {
+  require @excess > 0
+  claim (result is :other_files(_)) == (@other_files.sum(files => files.bytes) >= @excess)
+
+  // A ranger who hears of the gap limits will widen them, and lose frames.
+  claim (result is :gap_limits)
+    == (@other_files.sum(files => files.bytes) < @excess and @unjudgeable < @excess)
+
+  claim if result is :other_files(night) {
+    any most in @other_files {
+      most.night == night and every files in @other_files {
+        files.bytes < most.bytes
+          or (files.bytes == most.bytes and night.day_number() <= files.night.day_number())
+      }
+    }
+  }
+
+  if @other_files.sum(files => files.bytes) >= @excess {
+    most = @other_files.max_by(files => (files.bytes, -files.night.day_number()))
+    return :other_files(most?.night else panic("files that take room are in some night"))
+  }
+
+  if @unjudgeable >= @excess { :unjudgeable_frames } else { :gap_limits }
+}
+
+fn Cause.words(self) -> Text {
+  match self {
+    :other_files(night) => "other files take the room, most of it in {night}"
+    :unjudgeable_frames => "frames that can't be judged take the room"
+    :gap_limits => "the gap limits allow no more thinning"
+  }
 }
 
 pub fn warn(warnings: [Text]) {
