@@ -1,14 +1,7 @@
 # Notes
 
 ## Open questions
-- **Should dull frames be thinned while the budget still has room?** The spec can be read either way. A deletion can't be undone, so nothing is deleted until the budget is exceeded, and then only as much as it needs.
-- **What gives way when the budget and the gap limits disagree?** The budget, since the spec says "never" of the gaps. The watcher warns.
-- **Is a sudden change of the whole sky an event?** The spec names streaks, but also "sudden changes". Lightning or a floodlight is protected as a streak is. A small light that comes on and stays on is not.
-- **How long is "brief"?** The spec doesn't say. A streak may stay in one place for up to three frames, which is as many as are compared on each side. One that stays for four or more is taken for a light that came on, so there's no event, and its frames may be thinned. Mark them as favorites to keep them.
-- **Should a streak count if a star breaks it up?** Only touching cells count, so a short streak is missed if a saturated star, or one that dims in that frame, leaves no piece of `--streak-cells` cells. Joining the pieces would also join more hot cells into false events.
-- **Can frames arrive out of order?** They're taken to arrive in order of time. If a night is uploaded in another order while the budget is exceeded, frames beside an event may be thinned before the event arrives. So copy it in under another name, and then rename it. The alternative is to thin nothing until it has been on the disk for a while, and to exceed the budget meanwhile.
-- **Can the camera be slower than one frame in 15 minutes?** Then no frames are compared, so none is thinned, and the watcher warns that the budget can't be met. The alternative is an option for that time.
-- **What does the camera write?** The spec doesn't say. README.md gives the names and the format that were chosen, and any other file is left alone.
+- **Should `status` allow for the files that a first pass will write?** For frames that no pass has judged yet, it expects too little to be left, by 42 bytes a frame and about two blocks a night. With a budget inside that margin, it may give no warning where `thin` does, or another cause. Allowing for them would change its exit code there, so it doesn't.
 
 ## Rules that must always hold
 1. A favorite is never deleted.
@@ -20,6 +13,9 @@
 7. The watcher deletes nothing but dull frames and its own files, and being stopped at any moment breaks none of these rules.
 
 ## Other rules
+- When the budget and the gap limits disagree, the budget gives way, and the watcher warns.
+- A small light that comes on and stays on is no event. A streak that stays in one place for four frames or more is taken for such a light, so its frames may be thinned unless they're favorites.
+- Only touching cells make a streak. A short one is missed if a saturated star, or one that dims in that frame, leaves no piece of `--streak-cells` cells.
 - The budget covers each night's folder and every file directly in it. It can be exceeded between passes, by what the camera has written since the last one.
 - Ages are by this machine's clock. A frame that's dated in the future isn't thinned.
 - A gap that's already wider than the limit, such as the day between two nights, is never widened.
