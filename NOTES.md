@@ -1,16 +1,19 @@
 # Notes
 
 ## Open questions
-- **Should `status` allow for the files that a first pass will write?** For frames that no pass has judged yet, it expects too little to be left, by 42 bytes a frame and about two blocks a night. With a budget inside that margin, it may give no warning where `thin` does, or another cause. Allowing for them would change its exit code there, so it doesn't.
+None.
 
 ## Rules that must always hold
 1. A favorite is never deleted.
-2. An event's frame and the frames around it are never deleted.
+2. A protected event's frame and the frames around it are never deleted. An event loses its protection only because a ranger dismissed that very event after it was found, and hasn't restored it.
 3. No frame is thinned before it and its following neighbors have been judged.
 4. Thinning never opens a gap wider than the limit for that age.
 5. A brief local streak, which stays in one place for at most three frames, is an event, unless it's only twinkling, as README.md defines that. Twinkling alone never makes a streak, and a gradual change such as moonrise is no event.
 6. After each pass the frames are within the budget, or else the watcher warns. It says so if favorites and protected frames alone exceed it, and otherwise gives the first of README.md's three causes that applies.
-7. The watcher deletes nothing but dull frames and its own files, and being stopped at any moment breaks none of these rules.
+7. The watcher deletes nothing but dull frames and its own files, and being stopped at any moment breaks none of these rules. A dismissed event's frame counts as dull.
+8. Dismissing never costs a favorite or a frame that another event protects, and never opens a gap beyond the limit.
+9. Once `restore` returns, no frame in a restored event's span is deleted, even by a pass that's under way.
+10. What `dismiss` and `restore` did survives a kill or a power cut. A damaged or unreadable record of dismissals releases no frame.
 
 ## Other rules
 - When the budget and the gap limits disagree, the budget gives way, and the watcher warns.
@@ -32,10 +35,11 @@
 - An event protects only those of its six neighbors that are at most 15 minutes away.
 - A night's last three frames are judged once later frames exist and they've been on the disk for 15 minutes. So its last six wait for the next night.
 - A verdict is final, whatever the later settings, unless the frame's contents change. An event protects its span even after its own frame is removed. To have a night judged afresh, remove its verdicts.bin.
+- An event that's found afresh is protected. It takes the place of an earlier one with the same frame, kind and span. If the kind or the span differs, both are listed, and the earlier one stays as it was.
 - A night whose verdicts.bin is damaged, or that can't be written to, isn't thinned, and gets a warning. If its verdicts.bin can't be read and it has no frames left, the nights before and after it aren't thinned either, since its events may protect their frames. If a night can't even be listed, nothing is thinned until it can.
 - On a full disk, thinning goes ahead before the verdicts can be saved, but not in a night whose frames can't be synced.
-- A night's folder is removed once it has lost all its frames, if it's over two days old and has no events and nobody else's files.
-- `favorite` and `unfavorite` go by a frame's name, in every night that has it, even if they're given a path.
+- A night's folder is removed once it has lost all its frames, if it's over two days old and has no protected events and nobody else's files. Its dismissed events go with it.
+- `favorite`, `unfavorite`, `dismiss` and `restore` go by a frame's name, in every night that has it, even if they're given a path.
 - Symbolic links below the sky folder aren't followed.
 - The watcher gives a warning when it first applies, and again each hour. On a disk that reports no changes, such as NFS, it sees new frames by their folder's time, but may take that hour to see that one was rewritten. So it does, with a warning, while Linux has no inotify watch to give it.
 - Each cause of an unmet budget is tried by itself. If it would take removing both the other files and the frames that can't be judged, the warning names the gap limits.
