@@ -69,6 +69,8 @@ pub spec fn Frame.is_file_of(self, other: Frame) -> Bool {
 // change of settings or of neighbors takes that protection away.
 pub data Event { name: Name, verdict: Verdict, first: Moment, last: Moment }
 
+pub fn Event.spans(self, moment: Moment) -> Bool { @first <= moment <= @last }
+
 // The frames of all nights, since a camera may change folders in the middle of an event.
 pub type Timeline { pub readonly frames: List<Frame> = [] }
   claim every later in 0..@frames.size {

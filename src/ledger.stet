@@ -1,9 +1,12 @@
 // The verdicts and events of one night, as they're saved. A frame's neighbors may be thinned, so it
 // has to be judged once and for all.
 import bytes { Bytes }
-import crc
+import io
 import ./frames { Event, Name, Version }
 import ./judge { Verdict }
+import ./records
+
+pub const file_name = "verdicts.bin"
 
 pub data Entry { name: Name, version: Version, verdict: Verdict }
 
@@ -12,15 +15,12 @@ pub data Ledger { entries: List<Entry> = [], events: List<Event> = [], gone: Siz
 
 Ledger is Bytes { is_saved = true }
 
-// A checksum comes last, since one flipped bit could move an event's protection.
-pub fn Ledger.encode(self) -> List<u8> {
-  var file = bytes.encode(self)
-  file.put_be32(crc.crc32(0, file))
-  file
-}
+pub fn Ledger.encode(self) -> List<u8> { records.seal(bytes.encode(self)) }
 
-pub fn Ledger.decode(file: [u8]) -> Ledger? {
-  body = try file.slice(0, file.size - 4)
-  if file.be32(body.size) != crc.crc32(0, body) { return none }
-  bytes.try_decode<Ledger>(body)
+pub fn Ledger.decode(file: [u8]) -> Ledger? { bytes.try_decode<Ledger>(try records.unseal(file)) }
+
+// A night that no pass has saved has an empty ledger.
+pub fn read(folder: io.Folder) -> Ledger {
+  file = records.read(folder, file_name) else return Ledger {}
+  Ledger.decode(file) else fail records.damaged(folder, file_name, "judge the night again")
 }

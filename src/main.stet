@@ -10,6 +10,7 @@ import ./gaps { GapLimits }
 import ./grid
 import ./judge { Sensitivity }
 import ./nights
+import ./sightings
 import ./summary { Summary }
 import ./thinning
 import ./watcher
@@ -51,6 +52,7 @@ type Command =
   | status(sky: cli.File, Rules)                   // report on the frames, and change nothing
   | favorite(sky: cli.File, frames: FrameNames)    // keep these frames forever
   | unfavorite(sky: cli.File, frames: FrameNames)  // take that mark away
+  | events(sky: cli.File)                          // list the saved events, and change nothing
 
 data Rules {
   budget: Budget,  // the room that all nights may take, such as 500M or 20G
@@ -142,6 +144,15 @@ fn mark(sky: Path, frames: [Text], is_favorite: Bool) -> u8 {
   exit_code
 }
 
+fn list_events(sky: Path) -> u8 {
+  claim never uses files except [files.read, io.Folder.open_to_read]
+
+  listing = sightings.list(io.Folder.open_to_read(sky))
+  for line in listing.lines { Console.print(line) }
+  summary.warn(listing.warnings)
+  if listing.warnings.is_empty() { 0 } else { 3 }
+}
+
 // Returns the exit code, which is 3 if there's a warning.
 fn report(outcome: Summary, verb: Str) -> u8 {
   claim summary.warn(outcome.warnings()) called
@@ -160,6 +171,7 @@ fn run(command: Command) -> u8 {
     :status(sky, rules) => status(sky.path(), rules)
     :favorite(sky, frames) => mark(sky.path(), frames, is_favorite: true)
     :unfavorite(sky, frames) => mark(sky.path(), frames, is_favorite: false)
+    :events(sky) => list_events(sky.path())
   }
 }
 

@@ -997,6 +997,98 @@ test "no history of filming, marking, aging and thinning breaks a rule" (
   })
 }
 
+fn small_name(number: Int) -> Text { small_path(number).trim_prefix("sky/2020-01-01/") }
+
+// A small frame that's all 20, but for a line in one row.
+fn line_in(row: Int, left: Int, right: Int) -> List<u8> {
+  cells =
+    List.filled_by(256, i => u8(if i / 16 == row and left <= i % 16 <= right { 80 } else { 20 }))
+  concat(["P5 16 16 255\n", cells])
+}
+
+fn flat(level: u8) -> List<u8> { concat(["P5 16 16 255\n", List.filled(256, level)]) }
+
+// The busy sky has frames 0 to 40, with an aircraft in 10 to 12, a meteor in 17 and a flash in 28.
+fn busy_frame(number: Int) -> List<u8> {
+  match number {
+    10..=12 => line_in(4, 4 * (number - 10), 4 * (number - 10) + 3)
+    17 => line_in(10, 2, 6)
+    28 => flat(120)
+    else => flat(20)
+  }
+}
+
+// Where a frame is if the camera changes folders at frames 9 and 12.
+fn split_path(number: Int) -> Text {
+  day = if number < 9 { 1 } else if number < 12 { 2 } else { 3 }
+  "sky/2020-01-0{day}/{small_name(number)}"
+}
+
+fn film_busy_sky(first: Int = 0, last: Int = 40, is_split: Bool = false) {
+  for number in first..=last {
+    write_file(if is_split { split_path(number) } else { small_path(number) }, busy_frame(number))
+  }
+}
+
+// Runs a scene once a pass has saved the busy sky's events.
+fn in_busy_sky(scene: fn(), is_split: Bool = false) {
+  at_dawn(() => {
+    film_busy_sky(is_split: is_split)
+    expect run_command("thin sky --budget 1G").exit_code == 0
+    scene()
+  })
+}
+
+const aircraft = "20200101T220320Z.pgm..20200101T220400Z.pgm"
+
+const busy_sightings: List<Text> = [
+  "20200101T220320Z.pgm..20200101T220400Z.pgm protected streak, 3 events, 9 frames",
+  "20200101T220540Z.pgm protected streak, 1 event, 7 frames",
+  "20200101T220920Z.pgm protected sudden, 1 event, 7 frames",
+]
+
+fn listed() -> List<Text> {
+  result = run_command("events sky")
+  expect result.exit_code == 0 and result.stderr == ""
+  result.stdout.lines().map(line => "{line}")
+}
+
+test "events lists the sightings once a pass has saved them" with scenarios {
+  at_dawn(() => {
+    film_busy_sky(is_split: each(false, true))
+    expect run_command("events sky") == CommandResult {}
+    _ = run_command("thin sky --budget 1G")
+    expect listed() == busy_sightings
+  })
+}
+
+test "a sighting takes in an event at the end of its span, and counts only the frames that are left"
+    with scenarios {
+  at_dawn(() => {
+    film_busy_sky()
+    write_file(small_path(20), flat(120))
+    _ = run_command("thin sky --budget 1G")
+    for number in [17, 23] { scenarios.remove_file(small_path(number)) }
+    link(small_name(0), at: small_path(23))
+    expect listed()[1] == "{small_name(17)}..{small_name(20)} protected mixed, 2 events, 8 frames"
+  })
+}
+
+test "events warns of a night that it can't read, and lists the others" with scenarios {
+  in_busy_sky(is_split: true, scene: () => {
+    match each("damaged", "unreadable", "closed") {
+      "damaged" => write_file("sky/2020-01-02/verdicts.bin", "rubbish")
+      "unreadable" => set_mode("sky/2020-01-02/verdicts.bin", 0o200)
+      else => set_mode("sky/2020-01-02", 0)
+    }
+
+    result = run_command("events sky")
+    expect result.exit_code == 3 and result.stdout.lines().size == 3
+    expect result.stdout.starts_with("{small_name(12)} protected streak, 1 event")
+    expect result.stderr.starts_with("skythin: warning: the events of 2020-01-02 can't be listed")
+  })
+}
+
 test "mistakes on the command line are refused" with scenarios {
   at_dawn(() => {
     expect run_command("status nowhere --budget 1M")

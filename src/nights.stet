@@ -14,9 +14,8 @@ const max_frame_bytes = 16 << 20
 // When nothing else shows whether the camera has finished a file, it has if it's this old.
 const settling_time = 10s
 
-const ledger_file = "verdicts.bin"
 const index_file = "index.txt"
-const own_files: List<Text> = [ledger_file, index_file]
+const own_files: List<Text> = [ledger.file_name, index_file]
 
 pub data Night {
   date: Date,
@@ -104,15 +103,8 @@ fn own_bytes(folder: io.Folder) -> Int {
 
 // Without its ledger nobody knows which frames are protected, so the night is then off limits.
 fn Night.read_ledger(edit self, folder: io.Folder) -> Ledger {
-  file = folder.read(ledger_file) catch e {
-    if e.reason is not :missing { @give_up(e.unquoted()) }
-    return Ledger {}
-  }
-
-  Ledger.decode(file) else {
-    @give_up(
-      "{folder.name_of(ledger_file)} is damaged, and can be removed to judge the night again"
-    )
+  ledger.read(folder) catch e {
+    @give_up(e.reason)
     Ledger {}
   }
 }
@@ -209,7 +201,7 @@ pub fn Night.save_ledger(edit self, sky: io.Folder, frames: [Frame]) {
     Entry { name: frame.name, version: frame.version, verdict }
   })
 
-  folder.save(ledger_file, Ledger { entries, events: @events, gone: @gone }.encode())
+  folder.save(ledger.file_name, Ledger { entries, events: @events, gone: @gone }.encode())
   @has_unsaved_changes = false
   @own_bytes = own_bytes(folder)
 }
@@ -220,7 +212,7 @@ fn Night.entries_in_doubt(self, folder: io.Folder, frames: [Frame]) -> Map<Name,
   unseen = frames.filter(frame => frame.state is :unfinished | :inaccessible)
   names = Set.of(unseen.map(frame => frame.name)).difference(@rewritten)
   if names.is_empty() { return Map() }
-  file = folder.read(ledger_file) catch io.Error { reason: :missing, .. } { [] }
+  file = folder.read(ledger.file_name) catch io.Error { reason: :missing, .. } { [] }
   saved = Ledger.decode(file) else return Map()
   Map.of(saved.entries.filter(entry => names.has(entry.name)), entry => (entry.name, entry))
 }
@@ -259,6 +251,6 @@ pub fn Night.remove_if_spent(self, sky: io.Folder, now: Moment) -> Bool {
   folder = sky.subfolder("{@date}")
   if not folder.list_names().all(file => own_files.has(file)) { return false }
   folder.remove(index_file)
-  folder.remove(ledger_file)
+  folder.remove(ledger.file_name)
   sky.remove_folder_if_empty("{@date}")
 }

@@ -1,0 +1,78 @@
+// Lists the saved events for a ranger to look through, with those that belong together on one line.
+import io
+import ./frames { Event, Name }
+import ./ledger
+import ./nights
+import ./records { BadRecord }
+
+pub data Listing { lines: List<Text>, warnings: List<Text> }
+
+// No frame is opened, and no lock is taken.
+pub fn list(sky: io.Folder) -> Listing {
+  var events = List<Event>(), frame_times = List<Moment>(), warnings = List<Text>()
+  for (date, _) in nights.list(sky) {
+    {
+      folder = sky.subfolder("{date}")
+      files = folder.list().filter(entry => entry.stat.kind is :file)
+      frame_times.append(files.filter_map(entry => Name.parse(entry.name)?.time))
+      events.extend(ledger.read(folder).events)
+    } catch e {
+      reason = match e {
+        io.Error { reason: :missing, .. } => continue  // A pass has just removed the night.
+        io.Error(failure) => failure.unquoted()
+        BadRecord(record) => record.reason
+      }
+
+      warnings.push("the events of {date} can't be listed: {reason}")
+    }
+  }
+
+  frame_times.sort_by_int(taken => taken.micros())
+  Listing { lines: group(events).map(sighting => sighting.line(frame_times)), warnings }
+}
+
+// Each event is within the span of the one before it, so together they span all of `start` to
+// `end`.
+data Sighting { first: Event, last: Event, start: Moment, end: Moment, count: Int, is_mixed: Bool }
+
+fn group(events: [Event]) -> List<Sighting> {
+  var all = List<Sighting>()
+  for event in events.sorted_by(event => event.name.time.micros()) {
+    if all.last() is some(latest) and latest.last.spans(event.name.time) {
+      all[all.size - 1].add(event)
+    } else {
+      all.push(Sighting.of(event))
+    }
+  }
+
+  all
+}
+
+fn Sighting.of(event: Event) -> Sighting {
+  Sighting {
+    first: event,
+    last: event,
+    start: event.first,
+    end: event.last,
+    count: 1,
+    is_mixed: false,
+  }
+}
+
+fn Sighting.add(edit self, event: Event) {
+  @last = event
+  @start = min(@start, event.first)
+  @end = max(@end, event.last)
+  @count += 1
+  if event.verdict != @first.verdict { @is_mixed = true }
+}
+
+// `frame_times` are in order.
+fn Sighting.line(self, frame_times: [Moment]) -> Text {
+  names = if @count == 1 { @first.name.file() } else { "{@first.name.file()}..{@last.name.file()}" }
+  kind = if @is_mixed { "mixed" } else { @first.verdict.name }
+  frame_count = frame_times.partition_point(taken => taken <= @end)
+    - frame_times.partition_point(taken => taken < @start)
+  counts = "{@count.with_noun("event", "events")}, {frame_count.with_noun("frame", "frames")}"
+  "{names} protected {kind}, {counts}"
+}
