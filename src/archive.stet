@@ -247,7 +247,7 @@ fn Archive.judge(edit self, now: Moment) {
 
     edit night = @night(finding.night)
     night.note_judged(finding.name)
-    if finding.event is some(event) { night.events.push_unique(event) }
+    if finding.event is some(event) { night.record(event) }
   }
 }
 

@@ -67,7 +67,13 @@ pub spec fn Frame.is_file_of(self, other: Frame) -> Bool {
 
 // An event protects every frame from `first` to `last`. They're fixed when it's found, so no later
 // change of settings or of neighbors takes that protection away.
-pub data Event { name: Name, verdict: Verdict, first: Moment, last: Moment }
+//
+// `id` is drawn when a night records the event. It tells one that's found afresh from the one that
+// a ranger dismissed. It's random, since a counter would start again if the ledger were removed.
+pub data Event { name: Name, verdict: Verdict, first: Moment, last: Moment, id: Int = 0 }
+
+// Whether they differ at most in their ids.
+pub fn Event.is_like(self, other: Event) -> Bool { Event { ..self, id: other.id } == other }
 
 pub fn Event.spans(self, moment: Moment) -> Bool { @first <= moment <= @last }
 

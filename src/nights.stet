@@ -1,4 +1,5 @@
 // Reads and writes one night's folder.
+import clock
 import crc
 import file_details
 import io
@@ -135,6 +136,16 @@ fn Night.identify(edit self, folder: io.Folder, edit frame: Frame, saved: Entry?
 pub fn Night.note_judged(edit self, name: Name) {
   @has_unsaved_changes = true
   @unsynced.push(name.file())
+}
+
+// An event that's found afresh takes the place of one that's just like it.
+pub fn Night.record(edit self, found: Event) {
+  event = Event { ..found, id: clock.random_id(1 << 62) }
+  if @events.find_where(known => known.is_like(found)) is some(at) {
+    @events[at] = event
+  } else {
+    @events.push(event)
+  }
 }
 
 // Finds whether a frame can be judged, and fills in its checksum.

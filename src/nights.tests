@@ -1,4 +1,5 @@
 import system { FakeDisk, FileTime }
+import ./samples { event_between }
 
 with Fs, Disk, FileInfo, FileControl = FakeDisk.new()
 
@@ -68,4 +69,15 @@ test "a frame that has changed since it was examined isn't compared" {
 
 test "only a folder that's named for a date is a night" {
   expect date_of(each("lost+found", "2027-01-07-copy", "2027-1-7", "2027-02-30")) is none
+}
+
+test "an event that's found afresh gets a new id, and replaces only one with the same span" {
+  write_frame("")
+  var night = load_at(Clock.now()).0
+  night.record(event_between(0, 60))
+  night.record(event_between(10, 50))
+  earlier = copy night.events
+  night.record(event_between(0, 60))
+  expect night.events[0].is_like(earlier[0]) and night.events[0] != earlier[0]
+  expect night.events[1..] == earlier[1..]
 }
