@@ -15,7 +15,7 @@ pub fn set(sky: io.Folder, path: Str, is_favorite: Bool) {
   claim before io.Folder.remove(_, file, _) { not is_favorite and file.ends_with(".favorite") }
   claim before io.Folder.open_to_write(_, file) { is_favorite and file.ends_with(".favorite") }
 
-  name = Name.parse(path.cut_last('/').1 else path) else fail NoSuchFrame { name: path }
+  name = Name.of_path(path) else fail NoSuchFrame { name: path }
   var is_found = false
   for (date, _) in nights.list(sky) {
     folder = sky.subfolder("{date}")

@@ -20,6 +20,9 @@ pub fn Name.parse(text: Str) -> Name? {
   if name.file() == text { name } else { none }
 }
 
+// Any folders before the name are ignored.
+pub fn Name.of_path(path: Str) -> Name? { Name.parse(path.cut_last('/').1 else path) }
+
 pub fn Name.file(self) -> Text {
   stamp = time.Timestamp.of(@time).format_fixed(if @has_ms { 3 } else { 0 })
   "{stamp.replace("-", "").replace(":", "")}.pgm"

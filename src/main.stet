@@ -5,6 +5,8 @@ import settings
 import system
 import ./archive { Archive, Settings }
 import ./deleting
+import ./dismissals
+import ./dismissing
 import ./favorites
 import ./gaps { GapLimits }
 import ./grid
@@ -31,28 +33,41 @@ claim never uses files except [
   io.Folder.remove_folder_if_empty,
 ]
 
-claim before io.Folder.save(_, file) { file == "verdicts.bin" or file == "index.txt" }
+claim before io.Folder.save(_, file) {
+  file == "verdicts.bin" or file == "dismissed.bin" or file == "index.txt"
+}
+
 claim never uses deleting.delete_unless_favorite except [Archive.tend]
 claim never uses favorites.set except [mark]
+claim never uses dismissals.save except [dismiss]
 claim never uses thinning.plan except [Archive.plan]
-claim never uses io.Folder.save except [nights.Night.save_ledger, nights.Night.save_index]
+
+claim never uses io.Folder.save except [
+  dismissals.save,
+  nights.Night.save_ledger,
+  nights.Night.save_index,
+]
+
 claim never uses io.Folder.open_to_write except [favorites.set]
 claim never uses io.Folder.remove_folder_if_empty except [nights.Night.remove_if_spent]
 
 claim never uses io.Folder.remove except [
   deleting.delete_unless_favorite,
+  dismissals.save,
   favorites.set,
   nights.Night.remove_if_spent,
 ]
 
 // Keeps a sky camera's frames within a disk budget, and preserves the moments around events.
 type Command =
-  | watch(sky: cli.File, Rules, Pace)              // keep judging and thinning as frames arrive
-  | thin(sky: cli.File, Rules)                     // judge and thin the frames once
-  | status(sky: cli.File, Rules)                   // report on the frames, and change nothing
-  | favorite(sky: cli.File, frames: FrameNames)    // keep these frames forever
-  | unfavorite(sky: cli.File, frames: FrameNames)  // take that mark away
-  | events(sky: cli.File)                          // list the saved events, and change nothing
+  | watch(sky: cli.File, Rules, Pace)  // keep judging and thinning as frames arrive
+  | thin(sky: cli.File, Rules)  // judge and thin the frames once
+  | status(sky: cli.File, Rules)  // report on the frames, and change nothing
+  | favorite(sky: cli.File, frames: Names)  // keep these frames forever
+  | unfavorite(sky: cli.File, frames: Names)  // take that mark away
+  | events(sky: cli.File)  // list the saved events, and change nothing
+  | dismiss(sky: cli.File, what: Names)  // stop protecting events, by frame, FIRST..LAST or date
+  | restore(sky: cli.File, what: Names)  // protect them again
 
 data Rules {
   budget: Budget,  // the room that all nights may take, such as 500M or 20G
@@ -73,7 +88,7 @@ Rules is cli.Cli {
 }
 
 type Interval = Duration where it > 0s
-type FrameNames = List<Text> where it.size > 0
+type Names = List<Text> where it.size > 0
 type Hundredths = Decimal(2)
 type Percent = Hundredths where 0 < it < 100
 type CellCount = Int where it >= 1
@@ -153,6 +168,15 @@ fn list_events(sky: Path) -> u8 {
   if listing.warnings.is_empty() { 0 } else { 3 }
 }
 
+fn dismiss(sky: Path, what: [Text], is_dismissed: Bool) -> u8 {
+  outcome = dismissing.set(io.Folder.open_to_edit(sky), what, is_dismissed)
+  verb = if is_dismissed { "dismissed" } else { "restored" }
+  Console.print("{verb} {outcome.changed.with_noun("event", "events")}")
+  summary.warn(outcome.warnings)
+  for failure in outcome.failures { Log.line("skythin: {system.unquoted_line(failure)}") }
+  if outcome.failures.is_empty() { 0 } else { 1 }
+}
+
 // Returns the exit code, which is 3 if there's a warning.
 fn report(outcome: Summary, verb: Str) -> u8 {
   claim summary.warn(outcome.warnings()) called
@@ -172,6 +196,8 @@ fn run(command: Command) -> u8 {
     :favorite(sky, frames) => mark(sky.path(), frames, is_favorite: true)
     :unfavorite(sky, frames) => mark(sky.path(), frames, is_favorite: false)
     :events(sky) => list_events(sky.path())
+    :dismiss(sky, what) => dismiss(sky.path(), what, is_dismissed: true)
+    :restore(sky, what) => dismiss(sky.path(), what, is_dismissed: false)
   }
 }
 

@@ -1089,6 +1089,89 @@ test "events warns of a night that it can't read, and lists the others" with sce
   })
 }
 
+fn expect_prints(command: Str, line: Str) {
+  expect run_command(command) == CommandResult { stdout: "{line}\n" }
+}
+
+// Returns the first letter of `protected` or `dismissed` for each sighting.
+fn standings() -> Text {
+  listed().map(line => if line.contains(" dismissed ") { "d" } else { "p" }).join("")
+}
+
+const record = "sky/2020-01-01/dismissed.bin"
+
+test "dismiss and restore count only the events that they change" with scenarios {
+  in_busy_sky(() => {
+    expect_prints("dismiss sky {aircraft} {small_name(11)}", "dismissed 3 events")
+    expect standings() == "dpp"
+    expect_prints("dismiss sky 2020-01-01", "dismissed 2 events")
+    expect_prints("restore sky {small_path(17)}", "restored 1 event")
+    expect_prints("restore sky {small_path(17)}", "restored 0 events")
+    expect standings() == "dpd"
+    expect_prints("restore sky 2020-01-01", "restored 4 events")
+    expect listed() == busy_sightings and read_file_bytes(record) is none
+  })
+}
+
+test "what matches no event is named, and the rest is still done" with scenarios {
+  in_busy_sky(() => {
+    wrong = each(small_name(5), "{small_name(0)}..{small_name(9)}", "2020-01-02", "planes")
+    for (command, done) in [("dismiss", "dismissed"), ("restore", "restored")] {
+      expect run_command("{command} sky {wrong} {small_name(17)}") == CommandResult {
+        exit_code: 1,
+        stdout: "{done} 1 event\n",
+        stderr: "skythin: no saved event matches {wrong}\n",
+      }
+    }
+  })
+}
+
+test "a kill, a power cut or a failing disk leaves a night's dismissals old or new" with scenarios {
+  in_busy_sky(() => {
+    _ = run_command("dismiss sky {aircraft}")
+    command =
+      each("dismiss sky 2020-01-01", "restore sky 2020-01-01", "restore sky 20200101T220340Z.pgm")
+    scenarios.check_all_or_nothing(command, reads: ["events sky"], ignored_files: [record])
+  })
+}
+
+test "two rangers can change one night at the same time" with scenarios {
+  in_busy_sky(() => {
+    _ = run_command("dismiss sky {small_name(17)}")
+    scenarios.check_concurrent("dismiss sky {aircraft}", "restore sky {small_name(17)}", reads: [
+      "events sky",
+    ])
+  })
+}
+
+test "a damaged record of dismissals is reported and left, and the other nights are done"
+    with scenarios {
+  in_busy_sky(is_split: true, scene: () => {
+    write_file("sky/2020-01-02/dismissed.bin", "rubbish")
+    result = run_command("dismiss sky {aircraft}")
+    expect result.exit_code == 1 and result.stdout == "dismissed 1 event\n"
+    expect result.stderr.contains("2020-01-02/dismissed.bin is damaged")
+    expect_prints("dismiss sky {small_name(28)}", "dismissed 1 event")
+
+    listing = run_command("events sky")
+    expect listing.exit_code == 3 and listing.stderr.contains("dismissed.bin is damaged")
+    expect listing.stdout.starts_with("{small_name(12)} dismissed streak, 1 event, 7 frames\n")
+  })
+}
+
+test "a night whose verdicts can't be read is left out, which fails a restore that it matters to"
+    with scenarios {
+  in_busy_sky(is_split: true, scene: () => {
+    _ = run_command("dismiss sky {aircraft}")
+    set_mode("sky/2020-01-02/verdicts.bin", 0o200)
+    expect_prints("dismiss sky 2020-01-03", "dismissed 2 events")
+    elsewhere = run_command("restore sky {small_name(17)}")
+    expect elsewhere.exit_code == 0 and elsewhere.stderr.contains("2020-01-02 were left out")
+    partly = run_command("restore sky {aircraft}")
+    expect partly.exit_code == 1 and partly.stdout == "restored 1 event\n"
+  })
+}
+
 test "mistakes on the command line are refused" with scenarios {
   at_dawn(() => {
     expect run_command("status nowhere --budget 1M")

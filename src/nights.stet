@@ -5,6 +5,7 @@ import file_details
 import io
 import time { Date }
 import unix { Metadata }
+import ./dismissals
 import ./frames { Event, Frame, Name, State, Version, is_favorite_mark }
 import ./grid { Grid }
 import ./ledger { Entry, Ledger }
@@ -16,7 +17,7 @@ const max_frame_bytes = 16 << 20
 const settling_time = 10s
 
 const index_file = "index.txt"
-const own_files: List<Text> = [ledger.file_name, index_file]
+const own_files: List<Text> = [ledger.file_name, dismissals.file_name, index_file]
 
 pub data Night {
   date: Date,

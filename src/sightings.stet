@@ -1,5 +1,6 @@
 // Lists the saved events for a ranger to look through, with those that belong together on one line.
 import io
+import ./dismissals
 import ./frames { Event, Name }
 import ./ledger
 import ./nights
@@ -7,15 +8,20 @@ import ./records { BadRecord }
 
 pub data Listing { lines: List<Text>, warnings: List<Text> }
 
+data Listed { event: Event, is_dismissed: Bool }
+
 // No frame is opened, and no lock is taken.
 pub fn list(sky: io.Folder) -> Listing {
-  var events = List<Event>(), frame_times = List<Moment>(), warnings = List<Text>()
+  var events = List<Listed>(), frame_times = List<Moment>(), warnings = List<Text>()
   for (date, _) in nights.list(sky) {
     {
       folder = sky.subfolder("{date}")
       files = folder.list().filter(entry => entry.stat.kind is :file)
       frame_times.append(files.filter_map(entry => Name.parse(entry.name)?.time))
-      events.extend(ledger.read(folder).events)
+      dismissed = dismissals.read(folder).events
+      for event in ledger.read(folder).events {
+        events.push(Listed { event, is_dismissed: dismissed.has(event) })
+      }
     } catch e {
       reason = match e {
         io.Error { reason: :missing, .. } => continue  // A pass has just removed the night.
@@ -33,22 +39,34 @@ pub fn list(sky: io.Folder) -> Listing {
 
 // Each event is within the span of the one before it, so together they span all of `start` to
 // `end`.
-data Sighting { first: Event, last: Event, start: Moment, end: Moment, count: Int, is_mixed: Bool }
+data Sighting {
+  first: Event,
+  last: Event,
+  start: Moment,
+  end: Moment,
+  count: Int,
+  is_mixed: Bool,
+  is_dismissed: Bool,
+}
 
-fn group(events: [Event]) -> List<Sighting> {
+fn group(events: [Listed]) -> List<Sighting> {
   var all = List<Sighting>()
-  for event in events.sorted_by(event => event.name.time.micros()) {
-    if all.last() is some(latest) and latest.last.spans(event.name.time) {
+  for Listed { event, is_dismissed } in events.sorted_by(
+    listed => listed.event.name.time.micros()
+  ) {
+    if all.last() is some(latest)
+        and latest.is_dismissed == is_dismissed
+        and latest.last.spans(event.name.time) {
       all[all.size - 1].add(event)
     } else {
-      all.push(Sighting.of(event))
+      all.push(Sighting.of(event, is_dismissed))
     }
   }
 
   all
 }
 
-fn Sighting.of(event: Event) -> Sighting {
+fn Sighting.of(event: Event, is_dismissed: Bool) -> Sighting {
   Sighting {
     first: event,
     last: event,
@@ -56,6 +74,7 @@ fn Sighting.of(event: Event) -> Sighting {
     end: event.last,
     count: 1,
     is_mixed: false,
+    is_dismissed,
   }
 }
 
@@ -70,9 +89,10 @@ fn Sighting.add(edit self, event: Event) {
 // `frame_times` are in order.
 fn Sighting.line(self, frame_times: [Moment]) -> Text {
   names = if @count == 1 { @first.name.file() } else { "{@first.name.file()}..{@last.name.file()}" }
+  standing = if @is_dismissed { "dismissed" } else { "protected" }
   kind = if @is_mixed { "mixed" } else { @first.verdict.name }
   frame_count = frame_times.partition_point(taken => taken <= @end)
     - frame_times.partition_point(taken => taken < @start)
   counts = "{@count.with_noun("event", "events")}, {frame_count.with_noun("frame", "frames")}"
-  "{names} protected {kind}, {counts}"
+  "{names} {standing} {kind}, {counts}"
 }

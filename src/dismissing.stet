@@ -1,0 +1,96 @@
+// Dismisses and restores saved events.
+import io
+import time { Date }
+import ./choices { Choice }
+import ./dismissals
+import ./frames { Event }
+import ./ledger
+import ./nights
+import ./records { BadRecord }
+
+pub data Outcome {
+  changed: Int = 0,
+  matched: Set<Choice> = Set(),
+  warnings: List<Text> = [],
+  failures: List<Text> = [],
+}
+
+// Neither a wrong name nor a fault in one night keeps the rest from being done.
+pub fn set(sky: io.Folder, names: [Text], is_dismissed: Bool) -> Outcome {
+  choices = names.filter_map(name => Choice.parse(name))
+  var outcome = Outcome {}
+  for (date, _) in nights.list(sky) {
+    if choices.all(choice => choice is :night(other) and other != date) { continue }
+    outcome.set_in_night(sky, date, choices, is_dismissed) catch e {
+      reason = match e {
+        io.Error(failure) => failure.unquoted()
+        BadRecord(record) => record.reason
+      }
+
+      outcome.failures.push("the events of {date} can't be changed: {reason}")
+    }
+  }
+
+  for name in names {
+    if Choice.parse(name) is some(choice) and outcome.matched.has(choice) { continue }
+    outcome.failures.push("no saved event matches {name}")
+  }
+
+  outcome
+}
+
+fn Outcome.set_in_night(
+  edit self,
+  sky: io.Folder,
+  date: Date,
+  choices: [Choice],
+  is_dismissed: Bool,
+) {
+  // A pass may have just removed the night.
+  folder = sky.subfolder("{date}") catch io.Error { reason: :missing, .. } { return }
+  _lock = folder.lock()
+  saved = ledger.read(folder) catch e {
+    // A dismissal would count again as soon as the ledger could be read.
+    if not is_dismissed
+        and dismissals.read(folder).events.any(event => is_chosen(event, date, choices)) {
+      fail e
+    }
+
+    return @warnings.push("the events of {date} were left out: {e.reason}")
+  }
+
+  matched = choices.filter(choice => saved.events.any(event => choice.has(date, event)))
+  if matched.is_empty() { return }
+  @matched.extend(matched)
+
+  earlier = dismissals.read(folder).events
+  dismissed = dismissed_after(saved.events, earlier, date, matched, is_dismissed)
+  changed = (dismissed.size - saved.events.count(event => earlier.has(event))).abs()
+  if changed > 0 { dismissals.save(folder, dismissed) }
+
+  // The night may have just been copied in, or an earlier run killed before it could sync.
+  folder.sync(ledger.file_name)
+  if not dismissed.is_empty() { folder.sync(dismissals.file_name) }
+  folder.sync()
+  sky.sync()
+  @changed += changed
+}
+
+// Returns which of a night's saved events are dismissed once the command is done.
+fn dismissed_after(
+  saved: [Event],
+  earlier: Set<Event>,
+  date: Date,
+  choices: [Choice],
+  is_dismissed: Bool,
+) -> List<Event> {
+  saved.filter(event => if is_chosen(event, date, choices) {
+    is_dismissed
+  } else {
+    earlier.has(event)
+  })
+}
+
+fn is_chosen(event: Event, date: Date, choices: [Choice]) -> Bool {
+  choices.any(choice => choice.has(date, event))
+}
