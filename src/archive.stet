@@ -147,7 +147,13 @@ pub fn Archive.preview(edit self, now: Moment) -> Summary {
 fn Archive.plan(self, now: Moment) -> Plan {
   claim if @room_taken() <= @settings.budget { result.stretches.is_empty() }
 
-  thinning.plan(@timeline, @events(), @settings.gap_limits, now, needed: @used() - @settings.budget)
+  thinning.plan(
+    @timeline,
+    @protected_events(),
+    @settings.gap_limits,
+    now,
+    needed: @used() - @settings.budget,
+  )
 }
 
 // Returns how many frames it deleted.
@@ -300,11 +306,12 @@ fn Archive.save_ledgers(edit self) {
 fn Archive.save_indexes(edit self, now: Moment) {
   claim keeps_events(old @nights, @nights)
 
-  runs_by_night = index.runs_by_night(@timeline, @events(), @settings.gap_limits, now)
+  runs_by_night = index.runs_by_night(@timeline, @protected_events(), @settings.gap_limits, now)
   for date in @nights.keys() {
     edit night = @nights[date]
     if night.is_off_limits or night.has_unsaved_changes { continue }
-    page = index.page(date, runs_by_night.get(date) else [], night.events, night.gone)
+    runs = runs_by_night.get(date) else []
+    page = index.page(date, runs, night.events, night.dismissals.events, night.gone)
     night.save_index(@sky, page) catch e { @note_failure(date, e) }
   }
 }
@@ -340,7 +347,7 @@ fn Archive.night(self, date: Date) -> edit Night {
 fn Archive.summary(self, thinned: Int, freed: Int) -> Summary {
   claim @is_told_by(result, freed)
 
-  events = @events()
+  events = @protected_events()
   Summary {
     nights: @nights.size,
     frames: @timeline.frames.size,
@@ -357,13 +364,16 @@ fn Archive.summary(self, thinned: Int, freed: Int) -> Summary {
   }
 }
 
-fn Archive.events(self) -> List<Event> {
+fn Archive.protected_events(self) -> List<Event> {
   claim every _, night in @nights {
     every event in night.events { result.has(event) }
   }
 
   var all = List<Event>()
-  for _, night in @nights { all.extend(night.events) }
+  for _, night in @nights {
+    all.append(night.events.filter(event => not night.is_dismissed(event)))
+  }
+
   all
 }
 
@@ -400,7 +410,7 @@ spec fn Archive.is_told_by(self, outcome: Summary, freed: Int) -> Bool {
   outcome.budget == @settings.budget
     and outcome.used == @room_taken()
     and outcome.excess == @room_taken() - freed - @settings.budget
-    and outcome.treasured == keeping.treasured_bytes(@timeline, @events())
+    and outcome.treasured == keeping.treasured_bytes(@timeline, @protected_events())
     and outcome.unjudgeable == @unjudgeable_bytes()
     and outcome.other_files == @other_files()
     and outcome.is_disk_full == @is_disk_full

@@ -182,7 +182,7 @@ test "no passing fault, before or after a night is read, has a frame judged agai
   archive.settings.sensitivity.threshold = 500
   archive.note_all_changed()
   archive.pass()
-  expect archive.events().is_empty()
+  expect archive.protected_events().is_empty()
 }
 
 test "a neighbor whose contents have changed is judged again, though its size and time haven't" {
@@ -195,5 +195,5 @@ test "a neighbor whose contents have changed is judged again, though its size an
   Fs.write_file(path_of(10), dull)
   archive.note_all_changed()
   for _ in 0..2 { archive.pass() }
-  expect archive.events().map(event => event.name) == [frame_at(60).name]
+  expect archive.protected_events().map(event => event.name) == [frame_at(60).name]
 }

@@ -53,6 +53,7 @@ pub data Frame {
   name: Name,
   state: State,
   is_favorite: Bool,
+  is_dismissed: Bool = false,  // Whether it was read with a dismissed event of its own.
   version: Version,
   bytes: Size,      // The room that it takes on the disk.
   arrived: Moment,  // When its file last changed, by this machine's clock.
@@ -68,8 +69,8 @@ pub spec fn Frame.is_file_of(self, other: Frame) -> Bool {
   @night == other.night and @name == other.name
 }
 
-// An event protects every frame from `first` to `last`. They're fixed when it's found, so no later
-// change of settings or of neighbors takes that protection away.
+// Unless it's dismissed, an event protects every frame from `first` to `last`. They're fixed when
+// it's found, so no later change of settings or of neighbors takes that protection away.
 //
 // `id` is drawn when a night records the event. It tells one that's found afresh from the one that
 // a ranger dismissed. It's random, since a counter would start again if the ledger were removed.

@@ -24,6 +24,7 @@ pub type Run {
   spare: Int = 0,
 }
 
+// `events` are the protected ones.
 pub fn runs_by_night(
   timeline: Timeline,
   events: [Event],
@@ -66,7 +67,7 @@ fn is_spare(frames: [Frame], at: Int, limits: GapLimits, now: Moment) -> Bool {
   later.name.time - earlier.name.time <= limits.at(now - later.name.time)
 }
 
-pub fn page(date: Date, runs: [Run], events: [Event], gone: Int) -> Text {
+pub fn page(date: Date, runs: [Run], events: [Event], dismissed: Set<Event>, gone: Int) -> Text {
   kept = runs.sum(run => run.count)
   var text = "Night of {date}\n\n"
   text.add(
@@ -75,7 +76,8 @@ pub fn page(date: Date, runs: [Run], events: [Event], gone: Int) -> Text {
   text.add("Times are in UTC.\n\nEvents\n")
   if events.is_empty() { text.add("  none\n") }
   for event in events.sorted_by(event => event.name.time.micros()) {
-    text.add("  {event.name.file()}  {what_happened(event)}\n")
+    note = if dismissed.has(event) { " (dismissed)" } else { "" }
+    text.add("  {event.name.file()}  {what_happened(event)}{note}\n")
   }
 
   text.add("\n{row("First frame", "Last frame", "Frames", "Why they're kept")}")

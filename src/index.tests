@@ -7,7 +7,7 @@ test "each run of frames gets its reason" {
   limits = GapLimits.read("0s=15s,200s=90s") else panic("those limits are valid")
   date = timeline.frames[0].night
   runs = runs_by_night(timeline, events, limits, at_second(250))[date]
-  expect page(date, runs, events, 1200) == """
+  expect page(date, runs, events, Set(), 1200) == """
     Night of 2027-01-15
 
     25 frames kept, and 1,200 thinned or removed. Times are in UTC.

@@ -1,4 +1,5 @@
-// Which frames have to be kept, whatever the budget.
+// Which frames have to be kept, whatever the budget. The events that are passed in are the
+// protected ones.
 import ./frames { Event, Frame, Timeline, are_separate_moments, neighbor_count }
 
 pub type Hold =
@@ -14,9 +15,14 @@ pub spec fn may_be_thinned(frames: [Frame], events: [Event], at: Int) -> Bool {
     and at + 3 < frames.size
     and not frames[at].is_favorite
     and not is_near_event(frames[at], events)
-    and frames[at].state is :judged(:quiet | :gradual)
+    and counts_as_dull(frames[at])
     and are_separate_moments(frames, at)
     and every near in max(at - 3, 0)..at + 4 { frames[near].state is :judged(_) }
+}
+
+spec fn counts_as_dull(frame: Frame) -> Bool {
+  frame.state is :judged(:quiet | :gradual)
+    or (frame.is_dismissed and frame.state is :judged(:streak | :sudden))
 }
 
 pub spec fn is_near_event(frame: Frame, events: [Event]) -> Bool {
@@ -60,7 +66,11 @@ fn hold(timeline: Timeline, at: Int, protector: Size?) -> Hold? {
   if frame.is_favorite { return :favorite }
   if protector is some(event) { return :protected(event) }
   if frame.state is :unfinished | :inaccessible | :damaged { return :not_known_dull }
-  if frame.state is :judged(verdict) and not verdict.is_dull { return :not_known_dull }
+  if frame.state is :judged(verdict)
+      and not (verdict.is_dull or (verdict.is_event and frame.is_dismissed)) {
+    return :not_known_dull
+  }
+
   if timeline.has_twin(at) { return :twin }
   if is_settled(timeline, at) { none } else { :waiting }
 }

@@ -1172,6 +1172,159 @@ test "a night whose verdicts can't be read is left out, which fails a restore th
   })
 }
 
+// Lists the busy sky's frames that are on the disk, as in "0 7-20".
+fn left() -> Text {
+  var runs = List<Text>(), start = 0
+  for number in 0..=41 {
+    if [small_path(number), split_path(number)].any(path => read_file_bytes(path) is not none) {
+      continue
+    }
+
+    if start < number {
+      runs.push(if start == number - 1 { "{start}" } else { "{start}-{number - 1}" })
+    }
+
+    start = number + 1
+  }
+
+  runs.join(" ")
+}
+
+fn thinning_leaves(options: Str = "") -> Text {
+  expect run_command("thin sky --budget 0 {options}").exit_code == 3
+  left()
+}
+
+const all_protected = "0 7-20 25-31 35-40"
+
+test "a dismissed aircraft is thinned, and once restored protects what's left" with scenarios {
+  in_busy_sky(() => {
+    expect_prints("dismiss sky {aircraft}", "dismissed 3 events")
+    expect run_command("thin sky --budget 1G").stdout.contains(" 2 events;") and left() == "0-40"
+    expect thinning_leaves() == "0 14-20 25-31 35-40"
+    expect listed()[0] == "{aircraft} dismissed streak, 3 events, 2 frames"
+    expect_prints("restore sky {aircraft}", "restored 3 events")
+    expect_prints("dismiss sky {small_name(17)}", "dismissed 1 event")
+    expect thinning_leaves() == "0 14-15 25-31 35-40"
+  })
+}
+
+test "other events still protect a dismissed one's frame" with scenarios {
+  in_busy_sky(() => {
+    expect_prints("dismiss sky ../{small_path(11)}", "dismissed 1 event")
+    expect standings() == "pdppp" and listed().all(line => line.ends_with(" 1 event, 7 frames"))
+    expect thinning_leaves() == all_protected
+  })
+}
+
+test "dismissing a night costs no favorite, and opens no gap beyond the limit" with scenarios {
+  in_busy_sky(() => {
+    _ = run_command("favorite sky {small_name(11)}")
+    expect_prints("dismiss sky 2020-01-01", "dismissed 5 events")
+    expect thinning_leaves("--gaps 0s=2m") == "0 6 11 17 23 29 35-40"
+  })
+}
+
+test "an event that's found later in a dismissed range or night is protected" with scenarios {
+  at_dawn(() => {
+    film_busy_sky(0, 19)
+    _ = run_command("thin sky --budget 1G")
+    what = each("20200101T210000Z.pgm..20200101T230000Z.pgm", "2020-01-01")
+    expect_prints("dismiss sky {what}", "dismissed 3 events")
+    film_busy_sky(20, 40)
+    expect thinning_leaves() == "0 14-20 25-31 35-40"
+  })
+}
+
+test "so is one that's found afresh" with scenarios {
+  in_busy_sky(() => {
+    expect_prints("dismiss sky {small_name(17)}", "dismissed 1 event")
+    if each(true, false) {
+      write_file(small_path(17), line_in(12, 2, 6))
+    } else {
+      scenarios.remove_file("sky/2020-01-01/verdicts.bin")
+    }
+
+    expect run_command("status sky --budget 1G").stdout.contains(" 5 events;")
+    expect thinning_leaves() == all_protected and listed() == busy_sightings
+  })
+}
+
+test "the summary and the warnings leave dismissed events out" with scenarios {
+  in_busy_sky(() => {
+    expect run_command("status sky --budget 4K").stderr.contains("alone exceed")
+    _ = run_command("dismiss sky {aircraft} {small_name(17)}")
+    result = run_command("{each("status", "thin")} sky --budget 4K")
+    expect result.stdout.contains(" 1 event;") and result.stdout.contains("3.5 KiB by favorites")
+    expect result.stderr.contains(gap_cause)
+  })
+}
+
+test "the record of dismissals takes room, but isn't blamed as another file" with scenarios {
+  in_busy_sky(() => {
+    _ = run_command("dismiss sky 2020-01-01")
+    _ = thinning_leaves()
+    used = four_nights_room() - 3 * 4096
+    expect run_command("thin sky --budget {used}").exit_code == 0
+    expect run_command("thin sky --budget {used - 1}").stderr.contains(gap_cause)
+  })
+}
+
+test "the index marks dismissed events, and says why their frames are still there" with scenarios {
+  in_busy_sky(() => {
+    _ = run_command("dismiss sky {small_name(12)} {small_name(28)}")
+    _ = run_command("thin sky --budget 1G")
+    page = scenarios.read_file("sky/2020-01-01/index.txt") else ""
+    expect page.contains("a streak at 22:04:00 (dismissed)\n") and page.count("(dismissed)") == 2
+    expect page.contains("{small_name(13)}          2  protected: around a streak at 22:03:40")
+    expect page.contains("{small_name(34)}         14  dull") and page.count("EVENT") == 3
+  })
+}
+
+test "a damaged or unreadable record of dismissals releases no frame" with scenarios {
+  in_busy_sky(() => {
+    _ = run_command("dismiss sky 2020-01-01")
+    file = read_file_bytes(record) else panic("there's no record")
+    match each("empty", "cut short", "flipped", "unreadable") {
+      "empty" => write_file(record, "")
+      "cut short" => write_file(record, file[..file.size - 1])
+      "flipped" => write_file(record, file[..20] + [file[20] ^ 1] + file[21..])
+      else => set_mode(record, 0o200)
+    }
+
+    expect run_command("status sky --budget 1G").stderr.contains("2020-01-01 stay protected")
+    expect thinning_leaves() == all_protected
+  })
+}
+
+test "dismissals travel with a copy of the night" with scenarios {
+  in_busy_sky(() => {
+    _ = run_command("dismiss sky {aircraft}")
+    move("sky/2020-01-01", "card")
+    wait(1m)
+    for file in List.filled_by(41, small_name) + ["verdicts.bin", "dismissed.bin"] {
+      write_file("sky/2020-01-01/{file}", read_file_bytes("card/{file}") else panic("it's gone"))
+    }
+
+    expect thinning_leaves() == "0 14-20 25-31 35-40"
+  })
+}
+
+test "the watcher thins what's dismissed while it runs" with scenarios {
+  in_busy_sky(() => {
+    watching = start_command("watch sky --budget 0 --every 1s")
+    wait(3s)
+    result = run_command("dismiss sky {small_name(5)} {small_name(17)}")
+    expect result.exit_code == 1 and result.stdout == "dismissed 1 event\n"
+    expect result.stderr.contains(small_name(5))
+    wait(3s)
+    expect left() == "0 7-15 25-31 35-40"
+    watching.signal(:kill)
+    _ = watching.wait_for_exit(1s)
+    expect_prints("dismiss sky {small_name(17)}", "dismissed 0 events")
+  })
+}
+
 test "mistakes on the command line are refused" with scenarios {
   at_dawn(() => {
     expect run_command("status nowhere --budget 1M")

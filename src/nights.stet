@@ -5,7 +5,7 @@ import file_details
 import io
 import time { Date }
 import unix { Metadata }
-import ./dismissals
+import ./dismissals { Dismissals }
 import ./frames { Event, Frame, Name, State, Version, is_favorite_mark }
 import ./grid { Grid }
 import ./ledger { Entry, Ledger }
@@ -21,7 +21,9 @@ const own_files: List<Text> = [ledger.file_name, dismissals.file_name, index_fil
 
 pub data Night {
   date: Date,
+  // These include the dismissed events.
   events: List<Event> = [],
+  dismissals: Dismissals = Dismissals {},
   gone: Size = 0,
   // The room that's taken by the folder itself and the watcher's files, by favorite marks, and by
   // whatever else is no frame.
@@ -57,7 +59,10 @@ pub fn list(sky: io.Folder) -> List<(Date, io.Stat)> {
 pub fn load(sky: io.Folder, date: Date, now: Moment) -> (Night, List<Frame>) {
   folder = sky.subfolder("{date}")
   var night = Night { date, own_bytes: own_bytes(folder) }
+  night.dismissals = night.read_dismissals(folder)
   saved = night.read_ledger(folder)
+  dismissed =
+    Set.of(saved.events.filter(event => night.is_dismissed(event)).map(event => event.name))
   var unclaimed = Map.of(saved.entries, entry => (entry.name, entry))
   var found = List<Frame>()
   files = Set.of(folder.list_names())
@@ -70,6 +75,7 @@ pub fn load(sky: io.Folder, date: Date, now: Moment) -> (Night, List<Frame>) {
         name,
         state: :inaccessible,
         is_favorite: files.has(name.favorite_mark()),
+        is_dismissed: dismissed.has(name),
         version: Version { size: metadata.size, modified: metadata.modified, checksum: 0 },
         bytes: room_taken(metadata),
         arrived: metadata.changed.moment(),
@@ -110,6 +116,17 @@ fn Night.read_ledger(edit self, folder: io.Folder) -> Ledger {
     Ledger {}
   }
 }
+
+// Without this record all the night's events are protected, so its dull frames can still be
+// thinned.
+fn Night.read_dismissals(edit self, folder: io.Folder) -> Dismissals {
+  dismissals.read(folder) catch e {
+    @trouble = "all the events of {@date} stay protected: {e.reason}"
+    Dismissals {}
+  }
+}
+
+pub fn Night.is_dismissed(self, event: Event) -> Bool { @dismissals.events.has(event) }
 
 pub fn Night.give_up(edit self, reason: Str) {
   @trouble = "{@date} isn't being thinned: {reason}"
