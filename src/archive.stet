@@ -2,6 +2,7 @@
 import io
 import time { Date }
 import ./deleting
+import ./dismissals { Release }
 import ./frames { Event, Frame, Timeline }
 import ./gaps { GapLimits }
 import ./index
@@ -94,7 +95,7 @@ pub fn Archive.tend(edit self, now: Moment) -> Summary {
     and plan.stretches.is_empty()
 
   // Only the frames inside the latest plan's stretches are deleted.
-  claim before deleting.delete_unless_favorite(_, frame) {
+  claim before deleting.delete_unless_wanted(_, frame, _) {
     last thinning.plan(timeline, _, limits, moment, _) returned plan
       and limits == old @settings.gap_limits
       and moment == now
@@ -158,27 +159,42 @@ fn Archive.plan(self, now: Moment) -> Plan {
 
 // Returns how many frames it deleted.
 fn Archive.carry_out(edit self, plan: Plan) -> Int {
-  claim before deleting.delete_unless_favorite(_, frame) {
+  claim before deleting.delete_unless_wanted(_, frame, _) {
     any stretch in plan.stretches { is_inside(frame, old @timeline.frames, stretch) }
   }
 
   claim keeps_events(old @nights, @nights)
 
-  var confirmed = Set<Int>(), deleted = Set<Int>()
-  for stretch in plan.stretches { @delete_between(stretch, edit confirmed, edit deleted) }
+  releases = @releases()
+  var confirmed = Set<Int>(), deleted = Set<Int>(), outdated = Set<Date>()
+  for stretch in plan.stretches {
+    @delete_between(stretch, releases, edit confirmed, edit deleted, edit outdated)
+  }
 
   @timeline = @timeline.without(deleted)
+  for date in outdated {
+    @night(date).note_restored(@sky)
+    @changed.add(date)
+  }
+
   deleted.size
 }
 
+fn Archive.releases(self) -> List<Release> {
+  @nights.filter_map((date, night) => night.dismissals.release(date))
+}
+
 // Stretches share neighbors, so `confirmed` has those that this plan has already looked at.
+// `outdated` gets the nights whose dismissals have changed since they were read.
 fn Archive.delete_between(
   edit self,
   stretch: Stretch,
+  releases: [Release],
   edit confirmed: Set<Int>,
   edit deleted: Set<Int>,
+  edit outdated: Set<Date>,
 ) {
-  claim before deleting.delete_unless_favorite(_, frame) {
+  claim before deleting.delete_unless_wanted(_, frame, _) {
     is_inside(frame, old @timeline.frames, stretch)
   }
 
@@ -186,7 +202,7 @@ fn Archive.delete_between(
 
   // Nothing goes until the whole stretch, with its ends and its neighbors, is found as it was
   // judged.
-  claim before deleting.delete_unless_favorite(_, _) {
+  claim before deleting.delete_unless_wanted(_, _, _) {
     all = old @timeline.frames
     every at in max(stretch.before - 2, 0)..min(stretch.after + 3, all.size) {
       (old confirmed).has(at) or was_confirmed(all[at])
@@ -210,16 +226,18 @@ fn Archive.delete_between(
 
   for at in stretch.before + 1..stretch.after {
     frame = copy @timeline.frames[at]
-    is_deleted = deleting.delete_unless_favorite(@sky, frame) catch e {
+    fate = deleting.delete_unless_wanted(@sky, frame, releases) catch e {
       return @give_up_on(frame.night, e)
     }
 
-    if is_deleted {
-      deleted.add(at)
-      @night(frame.night).gone += 1
-      @night(frame.night).has_unsaved_changes = true
-    } else {
-      @timeline.mark_favorite(at)
+    match fate {
+      :deleted => {
+        deleted.add(at)
+        @night(frame.night).gone += 1
+        @night(frame.night).has_unsaved_changes = true
+      }
+      :favorite => @timeline.mark_favorite(at)
+      :dismissals_changed(date) => outdated.add(date)
     }
   }
 }

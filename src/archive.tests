@@ -2,6 +2,7 @@
 import file_details
 import system { FakeDisk }
 import tasks
+import ./dismissing
 import ./samples { at_second, frame_at }
 
 with Fs, Disk, FileInfo, FileControl = FakeDisk.new()
@@ -196,4 +197,48 @@ test "a neighbor whose contents have changed is judged again, though its size an
   archive.note_all_changed()
   for _ in 0..2 { archive.pass() }
   expect archive.protected_events().map(event => event.name) == [frame_at(60).name]
+}
+
+fn set_dismissed(number: Int, is_dismissed: Bool) {
+  outcome = dismissing.set(io.Folder.open_to_edit("sky"), [path_of(number)], is_dismissed)
+  expect outcome.changed == 1
+}
+
+// Reads a night with flashes in frames 10, 20 and 30, of which the first two are dismissed.
+fn read_with_dismissals() -> Archive {
+  for number in 0..40 {
+    Fs.write_file(path_of(number), if number is 10 | 20 | 30 { "P5 2 1 255\nzz" } else { dull })
+  }
+
+  thin_to(1 << 20)
+  for number in [10, 20] { set_dismissed(number, true) }
+  var archive = open_archive(budget: 0)
+  archive.refresh(at_second(500))
+  archive
+}
+
+const record: Path = "sky/2027-01-15/dismissed.bin"
+
+test "a pass sees a restore though the record's time is the same, and goes on with the rest" {
+  var archive = read_with_dismissals()
+  modified = io.stat(record)?.modified else panic("there's no record")
+  set_dismissed(10, false)
+  set_dismissed(30, true)
+  file_details.set_times(record, modified, modified)
+  expect archive.tend(at_second(500)).events == 2
+  for number in 7..=13 { expect Fs.files.has(path_of(number)) }
+  expect not Fs.files.has(path_of(20))
+}
+
+test "a record that's damaged or removed during a pass releases no more frames" {
+  var archive = read_with_dismissals()
+  _ = tasks.sleep(1s)
+  if each(true, false) {
+    io.open_to_write(record).write_at(20, "rubbish")
+  } else {
+    io.remove(record)
+  }
+
+  expect archive.tend(at_second(500)).events == 3
+  for number in 17..=23 { expect Fs.files.has(path_of(number)) }
 }

@@ -1,8 +1,10 @@
 // The only code that deletes frames. A plan is made from memory, so the disk gets the last word.
 import io
+import time { Date }
+import ./dismissals { Release }
 import ./frames { Frame }
 
-// A ranger's `favorite` holds the lock only for a moment, unless it has been suspended.
+// A ranger's command holds the lock only for a moment, unless it has been suspended.
 const lock_wait = 10s
 
 // Whether the frame is still there, as it was when it was judged.
@@ -16,8 +18,11 @@ pub fn is_unchanged(sky: io.Folder, frame: Frame) -> Bool {
   sky.stat(frame.path()) is some(file) and frame.version.looks_like(file.size, file.modified)
 }
 
-// Returns false if the frame has become a favorite.
-pub fn delete_unless_favorite(sky: io.Folder, frame: Frame) -> Bool {
+pub type Fate = deleted | favorite | dismissals_changed(night: Date)
+
+// A ranger may have marked the frame since the plan was made, or restored an event that protects
+// it.
+pub fn delete_unless_wanted(sky: io.Folder, frame: Frame, releases: [Release]) -> Fate {
   // It removes this frame's file and no other, and its answer says whether it did.
   claim before io.Folder.remove(folder, file, _) {
     file == frame.name.file() and any io.Folder.subfolder(parent, night) returned opened {
@@ -25,7 +30,7 @@ pub fn delete_unless_favorite(sky: io.Folder, frame: Frame) -> Bool {
     }
   }
 
-  claim if succeeds { result == io.Folder.remove returned _ }
+  claim if succeeds { (result is :deleted) == io.Folder.remove returned _ }
 
   // The last look for a mark comes after the folder is locked, and finds none.
   claim before is_marked(folder, _) {
@@ -38,11 +43,21 @@ pub fn delete_unless_favorite(sky: io.Folder, frame: Frame) -> Bool {
 
   folder = sky.subfolder("{frame.night}")
   _lock = folder.lock(lock_wait)
-  if is_marked(folder, frame) { return false }
+
+  // Only a pass holds two nights' locks at once, so this can't deadlock.
+  var other_locks = List<io.Lock>()
+  for release in releases {
+    if not release.covers(frame.name.time) { continue }
+    home = sky.subfolder("{release.night}")
+    if release.night != frame.night { other_locks.push(home.lock(lock_wait)) }
+    if dismissals.edition_in(home) != release.edition { return :dismissals_changed(release.night) }
+  }
+
+  if is_marked(folder, frame) { return :favorite }
 
   // If a power cut brings the frame back, it's judged again.
   folder.remove(frame.name.file(), durable: false)
-  true
+  :deleted
 }
 
 fn is_marked(folder: io.Folder, frame: Frame) -> Bool {

@@ -37,7 +37,7 @@ claim before io.Folder.save(_, file) {
   file == "verdicts.bin" or file == "dismissed.bin" or file == "index.txt"
 }
 
-claim never uses deleting.delete_unless_favorite except [Archive.tend]
+claim never uses deleting.delete_unless_wanted except [Archive.tend]
 claim never uses favorites.set except [mark]
 claim never uses dismissals.save except [dismiss]
 claim never uses thinning.plan except [Archive.plan]
@@ -52,7 +52,7 @@ claim never uses io.Folder.open_to_write except [favorites.set]
 claim never uses io.Folder.remove_folder_if_empty except [nights.Night.remove_if_spent]
 
 claim never uses io.Folder.remove except [
-  deleting.delete_unless_favorite,
+  deleting.delete_unless_wanted,
   dismissals.save,
   favorites.set,
   nights.Night.remove_if_spent,

@@ -1325,6 +1325,33 @@ test "the watcher thins what's dismissed while it runs" with scenarios {
   })
 }
 
+fn left_of_span(event: Int) -> List<Int> {
+  List
+    .filled_by(7, i => event - 3 + i)
+    .filter(number => read_file_bytes(split_path(number)) is not none)
+}
+
+test "whenever in a pass a restore returns, its frames are safe from then on, in every night"
+    with scenarios {
+  in_busy_sky(is_split: true, scene: () => {
+    _ = run_command("dismiss sky {aircraft}")
+    operation = each(1..=500)
+    (_, rescued) = sim.pause_at_file_operation(
+      operation,
+      5s,
+      () => run_command("thin sky --budget 0"),
+      _ => {
+        expect_prints("restore sky {small_name(10)}", "restored 1 event")
+        left_of_span(10)
+      },
+    )
+
+    if operation == 500 { expect rescued is none }  // So no operation was left out.
+    if rescued is none { return }
+    expect left_of_span(10) == rescued and standings() == "pdpp"
+  })
+}
+
 test "mistakes on the command line are refused" with scenarios {
   at_dawn(() => {
     expect run_command("status nowhere --budget 1M")

@@ -126,6 +126,18 @@ fn Night.read_dismissals(edit self, folder: io.Folder) -> Dismissals {
   }
 }
 
+// Protects the events that have been restored since the night was read. New dismissals wait for the
+// next pass.
+pub fn Night.note_restored(edit self, sky: io.Folder) {
+  var latest = @read_dismissals(sky.subfolder("{@date}")) catch e {
+    @trouble = e.unquoted()
+    Dismissals {}
+  }
+
+  latest.events.retain_all(@dismissals.events)
+  @dismissals = latest
+}
+
 pub fn Night.is_dismissed(self, event: Event) -> Bool { @dismissals.events.has(event) }
 
 pub fn Night.give_up(edit self, reason: Str) {
