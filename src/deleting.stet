@@ -5,7 +5,7 @@ import ./dismissals { Release }
 import ./frames { Frame }
 
 // A ranger's command holds the lock only for a moment, unless it has been suspended.
-const lock_wait = 10s
+pub const lock_wait = 10s
 
 // Whether the frame is still there, as it was when it was judged.
 pub fn is_unchanged(sky: io.Folder, frame: Frame) -> Bool {

@@ -1335,6 +1335,7 @@ test "whenever in a pass a restore returns, its frames are safe from then on, in
     with scenarios {
   in_busy_sky(is_split: true, scene: () => {
     _ = run_command("dismiss sky {aircraft}")
+    write_file("sky/2020-01-02/log.txt", "This keeps the night, and so its events.")
     operation = each(1..=500)
     (_, rescued) = sim.pause_at_file_operation(
       operation,
@@ -1349,6 +1350,48 @@ test "whenever in a pass a restore returns, its frames are safe from then on, in
     if operation == 500 { expect rescued is none }  // So no operation was left out.
     if rescued is none { return }
     expect left_of_span(10) == rescued and standings() == "pdpp"
+  })
+}
+
+fn has_middle_night() -> Bool {
+  main_host().edit_disk(disk => disk.is_folder("sky/2020-01-02"))
+}
+
+test "a night whose events are all dismissed is removed with its last frame" with scenarios {
+  in_busy_sky(is_split: true, scene: () => {
+    expect_prints("dismiss sky 2020-01-02", "dismissed 2 events")
+    expect thinning_leaves() == "0 9-20 25-31 35-40"
+    expect_prints("dismiss sky {small_name(12)}", "dismissed 1 event")
+    expect thinning_leaves() == "0 14-20 25-31 35-40" and not has_middle_night()
+    expect listed()[0] == "20200101T220400Z.pgm dismissed streak, 1 event, 2 frames"
+  })
+}
+
+test "no fault in that pass brings a dismissed event back, or costs a protected frame"
+    with scenarios {
+  in_busy_sky(is_split: true, scene: () => {
+    _ = run_command("dismiss sky {aircraft}")
+    simulate(() => { _ = run_command("thin sky --budget 0") })
+    expect thinning_leaves() == "0 14-20 25-31 35-40" and standings() == "dpp"
+  })
+}
+
+test "an event that's restored as its night is being removed stays, or the ranger is told"
+    with scenarios {
+  in_busy_sky(is_split: true, scene: () => {
+    _ = thinning_leaves()
+    for number in 9..12 { scenarios.remove_file(split_path(number)) }
+    _ = run_command("dismiss sky 2020-01-02")
+    operation = each(1..=250)
+    (_, restoring) = sim.pause_at_file_operation(
+      operation,
+      5s,
+      () => run_command("thin sky --budget 1G"),
+      _ => run_command("restore sky 2020-01-02"),
+    )
+    if operation == 250 { expect restoring is none and not has_middle_night() }
+    result = restoring else return
+    expect (result.exit_code == 0) == listed()[0].starts_with("{aircraft} protected")
   })
 }
 

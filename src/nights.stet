@@ -5,6 +5,7 @@ import file_details
 import io
 import time { Date }
 import unix { Metadata }
+import ./deleting { lock_wait }
 import ./dismissals { Dismissals }
 import ./frames { Event, Frame, Name, State, Version, is_favorite_mark }
 import ./grid { Grid }
@@ -139,6 +140,8 @@ pub fn Night.note_restored(edit self, sky: io.Folder) {
 }
 
 pub fn Night.is_dismissed(self, event: Event) -> Bool { @dismissals.events.has(event) }
+
+fn Night.has_protected_events(self) -> Bool { @events.any(event => not @is_dismissed(event)) }
 
 pub fn Night.give_up(edit self, reason: Str) {
   @trouble = "{@date} isn't being thinned: {reason}"
@@ -279,7 +282,7 @@ pub fn Night.remove_if_spent(self, sky: io.Folder, now: Moment) -> Bool {
   claim before io.Folder.remove(_, file, _) { own_files.has(file) }
 
   // An event may protect frames in the next folder, and only this night's ledger records it.
-  claim if not @events.is_empty() { io.Folder.remove never called and succeeds and not result }
+  claim if @has_protected_events() { io.Folder.remove never called and succeeds and not result }
 
   // A frame that has lost its verdict could be judged again, against neighbors that were thinned.
   claim before io.Folder.remove(_, _, _) {
@@ -288,10 +291,19 @@ pub fn Night.remove_if_spent(self, sky: io.Folder, now: Moment) -> Bool {
 
   // The camera may still be writing to a recent folder, in whatever time zone it was named.
   is_recent = time.days_between(@date, time.date(now)) <= 2
-  if is_recent or @gone == 0 or not @events.is_empty() { return false }
+  has_had_frames = @gone > 0 or not @dismissals.events.is_empty()
+  if is_recent or not has_had_frames or @has_protected_events() { return false }
   folder = sky.subfolder("{@date}")
+  _lock = folder.lock(lock_wait)
+  if not @events.is_empty() and dismissals.edition_in(folder) != @dismissals.edition {
+    return false
+  }
+
   if not folder.list_names().all(file => own_files.has(file)) { return false }
   folder.remove(index_file)
   folder.remove(ledger.file_name)
+
+  // This comes after the ledger, or a kill could leave the events protected again.
+  folder.remove(dismissals.file_name)
   sky.remove_folder_if_empty("{@date}")
 }
