@@ -1395,6 +1395,111 @@ test "an event that's restored as its night is being removed stays, or the range
   })
 }
 
+test "a released frame isn't deleted while its event's night is locked, though it's in another"
+    with scenarios {
+  in_busy_sky(is_split: true, scene: () => {
+    _ = run_command("dismiss sky {aircraft}")
+    _lock = main_host().run_function(() => io.lock("sky/2020-01-02/") catch e { panic("{e}") })
+    expect run_command("thin sky --budget 0").stderr.contains("busy")
+    expect left_of_span(10).size == 7
+  })
+}
+
+// A plain record of a review. A meteor is `found` once a pass has saved it.
+data Review { history: History, found: List<Int> = [], dismissed: List<Int> = [] }
+
+type Act =
+  | step(Step)
+  | dismiss(back: Few, length: Few)
+  | restore(back: Few, length: Few)
+  | rewrite_last_meteor
+
+type Acts = List<Act> where it.size <= 10
+
+fn Review.act(edit self, act: Act) {
+  match act {
+    :step(:thin(_)) => @thin()
+    :step(step) => @history.take_step(step)
+    :dismiss(back, length) => @set("dismiss", back, length)
+    :restore(back, length) => @set("restore", back, length)
+    :rewrite_last_meteor => {
+      number = @found.last() else return
+      if @history.left().count(near => (near - number).abs() <= 3) < 7 { return }
+      var file = read_file_bytes(path_of(number)) else panic("it's one of the seven")
+      file[file.size - 1] ^= 1
+      write_file(path_of(number), file)
+      @dismissed.retain(other => other != number)
+      @thin()
+    }
+  }
+}
+
+fn Review.set(edit self, command: Str, back: Int, length: Int) {
+  (first, last) = (@history.end - back - length, @history.end - back)
+  chosen = @found.filter(number => first <= number <= last)
+  earlier = @dismissed.size
+  @dismissed.retain(number => not chosen.has(number))
+  if command == "dismiss" { @dismissed.extend(chosen) }
+
+  frames = @history.left()
+  result = run_command("{command} sky {file_name(first)}..{file_name(last)}")
+  expect result.stdout.contains(" {(@dismissed.size - earlier).abs()} event")
+  expect result.exit_code == if chosen.is_empty() { 1 } else { 0 }
+  expect @history.left() == frames
+}
+
+// Nothing that's wanted is lost, and whatever else stays is needed to bridge a gap.
+fn Review.thin(edit self) {
+  protected = @history.meteors.filter(number => not @dismissed.has(number))
+  wanted = @history.treasures(protected) + [first_filmed] + @history.filmed().last_items(6)
+  held = @history.left().filter(number => wanted.has(number))
+  _ = run_command("thin sky --budget 0")
+  @found = @history.meteors.filter(number => number + 3 < @history.end)
+
+  frames = @history.left()
+  expect held.all(number => frames.has(number))
+  for i in 1..frames.size {
+    expect taken(frames[i]) - taken(frames[i - 1]) <= @history.limit
+    expect held.has(frames[i]) or taken(frames[i + 1]) - taken(frames[i - 1]) > @history.limit
+  }
+}
+
+fn Review.sightings(self) -> List<Text> {
+  var lines = List<Text>(), start = 0
+  for i, last in @found {
+    is_dismissed = @dismissed.has(last)
+    if @found.get(i + 1) is some(next)
+        and next <= last + 3
+        and @dismissed.has(next) == is_dismissed {
+      continue
+    }
+
+    group = @found[start..i + 1]
+    names = if i == start { file_name(last) } else { "{file_name(group[0])}..{file_name(last)}" }
+    frames = @history.left().count(number => group.any(event => (event - number).abs() <= 3))
+    counts = "{group.size.with_noun("event", "events")}, {frames.with_noun("frame", "frames")}"
+    lines.push("{names} {if is_dismissed { "dismissed" } else { "protected" }} streak, {counts}")
+    start = i + 1
+  }
+
+  lines
+}
+
+test "no history of dismissing, restoring and rewriting breaks a rule" (acts: Acts) with scenarios {
+  at_dawn(() => {
+    scenarios.move_clock(7h)
+    var review = Review { history: History { end: first_filmed } }
+
+    // The first meteors are on both sides of the change of folders.
+    opening: List<Step> = [:dull(12), :dull(6), :meteor, :dull(2), :meteor, :dull(4), :thin(0)]
+    pass = [Act.step(:thin(0))]
+    for act in opening.map(step => Act.step(step)) + acts + pass + acts + pass {
+      review.act(act)
+      expect listed() == review.sightings()
+    }
+  })
+}
+
 test "mistakes on the command line are refused" with scenarios {
   at_dawn(() => {
     expect run_command("status nowhere --budget 1M")
