@@ -48,8 +48,7 @@ fn Outcome.set_in_night(
 ) {
   // A pass may have just removed the night.
   folder = sky.subfolder("{date}") catch io.Error { reason: :missing, .. } { return }
-  _lock = folder.lock()
-  saved = ledger.read(folder) catch e {
+  listed = ledger.read(folder) catch e {
     // A dismissal would count again as soon as the ledger could be read.
     if not is_dismissed
         and dismissals.read(folder).events.any(event => is_chosen(event, date, choices)) {
@@ -59,12 +58,22 @@ fn Outcome.set_in_night(
     return @warnings.push("the events of {date} were left out: {e.reason}")
   }
 
-  matched = choices.filter(choice => saved.events.any(event => choice.has(date, event)))
+  matched = choices.filter(choice => listed.events.any(event => choice.has(date, event)))
   if matched.is_empty() { return }
   @matched.extend(matched)
+  @changed += update(folder, date, matched, is_dismissed)
+  sky.sync()
+}
+
+// Returns how many events it changed. A busy pass holds a night's lock most of the time, so it's
+// only taken in a night that has a match.
+fn update(folder: io.Folder, date: Date, choices: [Choice], is_dismissed: Bool) -> Int {
+  _lock = folder.lock()
+  saved = ledger.read(folder)
+  if saved.events.is_empty() { fail BadRecord { reason: "they have just been removed" } }
 
   earlier = dismissals.read(folder).events
-  dismissed = dismissed_after(saved.events, earlier, date, matched, is_dismissed)
+  dismissed = dismissed_after(saved.events, earlier, date, choices, is_dismissed)
   changed = (dismissed.size - saved.events.count(event => earlier.has(event))).abs()
   if changed > 0 { dismissals.save(folder, dismissed) }
 
@@ -72,8 +81,7 @@ fn Outcome.set_in_night(
   folder.sync(ledger.file_name)
   if not dismissed.is_empty() { folder.sync(dismissals.file_name) }
   folder.sync()
-  sky.sync()
-  @changed += changed
+  changed
 }
 
 // Returns which of a night's saved events are dismissed once the command is done.

@@ -1402,6 +1402,9 @@ test "a released frame isn't deleted while its event's night is locked, though i
     _lock = main_host().run_function(() => io.lock("sky/2020-01-02/") catch e { panic("{e}") })
     expect run_command("thin sky --budget 0").stderr.contains("busy")
     expect left_of_span(10).size == 7
+
+    // That lock holds up no command on another night's events.
+    expect_prints("restore sky {small_name(12)}", "restored 1 event")
   })
 }
 
