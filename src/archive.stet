@@ -102,16 +102,17 @@ pub fn Archive.tend(edit self, now: Moment) -> Summary {
       and any stretch in plan.stretches { is_inside(frame, timeline.frames, stretch) }
   }
 
-  // No event is forgotten on the way to a plan, whether it was known before or has just been found.
+  // No protected event is forgotten on the way to a plan, whether it was known before or has just
+  // been found.
   claim before thinning.plan(_, events) {
     every _, night in old @nights {
-      every event in night.events { events.has(event) }
+      every event in night.events { night.is_dismissed(event) or has_like(events, event) }
     }
   }
 
   claim before thinning.plan(_, events) {
     last survey.judge_due_frames returned findings and every finding in findings {
-      if finding.event is some(event) { events.has(event) }
+      if finding.event is some(event) { has_like(events, event) }
     }
   }
 
@@ -128,7 +129,7 @@ pub fn Archive.tend(edit self, now: Moment) -> Summary {
 
     // The events that were there after judging, old and new, are all still there.
     prove keeps_events(judged, @nights)
-    prove keeps_events(old @nights, @nights)
+    prove keeps_spans(old @nights, @nights)
     prove last survey.judge_due_frames returned findings and are_recorded(findings, @nights)
     plan = @plan(now)
     if plan.stretches.is_empty() { break }
@@ -163,16 +164,21 @@ fn Archive.carry_out(edit self, plan: Plan) -> Int {
     any stretch in plan.stretches { is_inside(frame, old @timeline.frames, stretch) }
   }
 
+  claim before deleting.delete_unless_wanted(_, _, given) { given == (old self).releases() }
   claim keeps_events(old @nights, @nights)
 
   releases = @releases()
   var confirmed = Set<Int>(), deleted = Set<Int>(), outdated = Set<Date>()
   for stretch in plan.stretches {
+    invariant keeps_events(old @nights, @nights)
+
     @delete_between(stretch, releases, edit confirmed, edit deleted, edit outdated)
   }
 
   @timeline = @timeline.without(deleted)
   for date in outdated {
+    invariant keeps_events(old @nights, @nights)
+
     @night(date).note_restored(@sky)
     @changed.add(date)
   }
@@ -181,6 +187,17 @@ fn Archive.carry_out(edit self, plan: Plan) -> Int {
 }
 
 fn Archive.releases(self) -> List<Release> {
+  claim every date, night in @nights {
+    every event in night.dismissals.events {
+      any release in result {
+        release.night == date
+          and release.edition == night.dismissals.edition
+          and release.first <= event.first
+          and event.last <= release.last
+      }
+    }
+  }
+
   @nights.filter_map((date, night) => night.dismissals.release(date))
 }
 
@@ -259,7 +276,7 @@ fn Archive.confirm(edit self, at: Int) -> Bool {
 }
 
 fn Archive.judge(edit self, now: Moment) {
-  claim keeps_events(old @nights, @nights)
+  claim keeps_spans(old @nights, @nights)
   claim last survey.judge_due_frames returned findings and are_recorded(findings, @nights)
 
   findings = survey.judge_due_frames(edit @timeline, @settings.sensitivity, now, frame => {
@@ -267,7 +284,7 @@ fn Archive.judge(edit self, now: Moment) {
   })
 
   for finding in findings {
-    invariant keeps_events(old @nights, @nights)
+    invariant keeps_spans(old @nights, @nights)
 
     edit night = @night(finding.night)
     night.note_judged(finding.name)
@@ -384,7 +401,11 @@ fn Archive.summary(self, thinned: Int, freed: Int) -> Summary {
 
 fn Archive.protected_events(self) -> List<Event> {
   claim every _, night in @nights {
-    every event in night.events { result.has(event) }
+    every event in night.events { night.is_dismissed(event) or result.has(event) }
+  }
+
+  claim every event in result {
+    any _, night in @nights { night.protects(event) }
   }
 
   var all = List<Event>()
@@ -438,7 +459,7 @@ spec fn Archive.is_told_by(self, outcome: Summary, freed: Int) -> Bool {
 }
 
 spec fn is_recorded(event: Event, date: Date, all: Map<Date, Night>) -> Bool {
-  all.get(date) is some(night) and night.events.has(event)
+  all.get(date) is some(night) and night.protects_like(event)
 }
 
 spec fn are_recorded(findings: [Finding], all: Map<Date, Night>) -> Bool {
@@ -447,10 +468,24 @@ spec fn are_recorded(findings: [Finding], all: Map<Date, Night>) -> Bool {
   }
 }
 
+// Each event that was protected still is.
 spec fn keeps_events(earlier: Map<Date, Night>, later: Map<Date, Night>) -> Bool {
   every date, night in earlier {
-    every event in night.events { is_recorded(event, date, later) }
+    every event in night.events {
+      night.is_dismissed(event) or (later.get(date) is some(same) and same.protects(event))
+    }
   }
+}
+
+// The same, except that it may have been found afresh, and have a new id.
+spec fn keeps_spans(earlier: Map<Date, Night>, later: Map<Date, Night>) -> Bool {
+  every date, night in earlier {
+    every event in night.events { night.is_dismissed(event) or is_recorded(event, date, later) }
+  }
+}
+
+spec fn has_like(events: [Event], event: Event) -> Bool {
+  any known in events { known.is_like(event) }
 }
 
 spec fn are_same_files(these: [Frame], those: [Frame]) -> Bool {

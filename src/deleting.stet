@@ -41,6 +41,19 @@ pub fn delete_unless_wanted(sky: io.Folder, frame: Frame, releases: [Release]) -
     last is_marked(searched, frame) returned false and identical(searched, folder)
   }
 
+  // Each record that may have released the frame is found unchanged, after its night is locked.
+  claim before dismissals.edition_in(home) {
+    any io.Folder.subfolder(_, night) returned opened {
+      identical(opened, home) and was_locked(night)
+    }
+  }
+
+  claim before io.Folder.remove(_, _, _) {
+    every release in releases {
+      if release.first <= frame.name.time <= release.last { was_confirmed(release) }
+    }
+  }
+
   folder = sky.subfolder("{frame.night}")
   _lock = folder.lock(lock_wait)
 
@@ -58,6 +71,20 @@ pub fn delete_unless_wanted(sky: io.Folder, frame: Frame, releases: [Release]) -
   // If a power cut brings the frame back, it's judged again.
   folder.remove(frame.name.file(), durable: false)
   :deleted
+}
+
+spec fn is_folder_of(folder: io.Folder, night: Str) -> Bool {
+  any io.Folder.subfolder(_, name) returned opened { name == night and identical(opened, folder) }
+}
+
+spec fn was_locked(night: Str) -> Bool {
+  any io.Folder.lock(locked) returned _ { is_folder_of(locked, night) }
+}
+
+spec fn was_confirmed(release: Release) -> Bool {
+  any dismissals.edition_in(home) returned found {
+    found == release.edition and is_folder_of(home, "{release.night}")
+  }
 }
 
 fn is_marked(folder: io.Folder, frame: Frame) -> Bool {

@@ -57,6 +57,14 @@ pub data Release { night: Date, edition: Edition?, first: Moment, last: Moment }
 pub fn Release.covers(self, moment: Moment) -> Bool { @first <= moment <= @last }
 
 pub fn Dismissals.release(self, night: Date) -> Release? {
+  claim every event in @events {
+    result is some(release)
+      and release.night == night
+      and release.edition == @edition
+      and release.first <= event.first
+      and event.last <= release.last
+  }
+
   events = @events.keys()
   first = (try events.min_by(event => event.first.micros())).first
   last = (try events.max_by(event => event.last.micros())).last

@@ -68,6 +68,19 @@ fn Outcome.set_in_night(
 // Returns how many events it changed. A busy pass holds a night's lock most of the time, so it's
 // only taken in a night that has a match.
 fn update(folder: io.Folder, date: Date, choices: [Choice], is_dismissed: Bool) -> Int {
+  claim before dismissals.read(_) { io.Folder.lock returned _ }
+
+  // Only a saved event that's chosen becomes dismissed, and a restore leaves no chosen one
+  // dismissed.
+  claim before dismissals.save(_, events) {
+    last ledger.read returned on_disk
+      and last dismissals.read returned had
+      and every event in events {
+        on_disk.events.has(event)
+          and (if is_chosen(event, date, choices) { is_dismissed } else { had.events.has(event) })
+      }
+  }
+
   _lock = folder.lock()
   saved = ledger.read(folder)
   if saved.events.is_empty() { fail BadRecord { reason: "they have just been removed" } }
@@ -92,6 +105,15 @@ fn dismissed_after(
   choices: [Choice],
   is_dismissed: Bool,
 ) -> List<Event> {
+  claim every event in saved {
+    result.has(event)
+      == if any choice in choices { choice.has(date, event) } {
+        is_dismissed
+      } else {
+        earlier.has(event)
+      }
+  }
+
   saved.filter(event => if is_chosen(event, date, choices) {
     is_dismissed
   } else {

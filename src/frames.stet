@@ -77,7 +77,14 @@ pub spec fn Frame.is_file_of(self, other: Frame) -> Bool {
 pub data Event { name: Name, verdict: Verdict, first: Moment, last: Moment, id: Int = 0 }
 
 // Whether they differ at most in their ids.
-pub fn Event.is_like(self, other: Event) -> Bool { Event { ..self, id: other.id } == other }
+pub fn Event.is_like(self, other: Event) -> Bool {
+  claim if result { @first == other.first and @last == other.last }
+
+  @name == other.name
+    and @verdict == other.verdict
+    and @first == other.first
+    and @last == other.last
+}
 
 pub fn Event.spans(self, moment: Moment) -> Bool { @first <= moment <= @last }
 

@@ -130,6 +130,8 @@ fn Night.read_dismissals(edit self, folder: io.Folder) -> Dismissals {
 // Protects the events that have been restored since the night was read. New dismissals wait for the
 // next pass.
 pub fn Night.note_restored(edit self, sky: io.Folder) {
+  claim every event in @dismissals.events { (old @dismissals.events).has(event) }
+
   var latest = @read_dismissals(sky.subfolder("{@date}")) catch e {
     @trouble = e.unquoted()
     Dismissals {}
@@ -140,6 +142,14 @@ pub fn Night.note_restored(edit self, sky: io.Folder) {
 }
 
 pub fn Night.is_dismissed(self, event: Event) -> Bool { @dismissals.events.has(event) }
+
+pub spec fn Night.protects(self, event: Event) -> Bool {
+  @events.has(event) and not @dismissals.events.has(event)
+}
+
+pub spec fn Night.protects_like(self, event: Event) -> Bool {
+  any known in @events { known.is_like(event) and not @dismissals.events.has(known) }
+}
 
 fn Night.has_protected_events(self) -> Bool { @events.any(event => not @is_dismissed(event)) }
 
@@ -173,7 +183,17 @@ pub fn Night.note_judged(edit self, name: Name) {
 
 // An event that's found afresh takes the place of one that's just like it.
 pub fn Night.record(edit self, found: Event) {
-  event = Event { ..found, id: clock.random_id(1 << 62) }
+  claim @protects_like(found)
+  claim every event: Event {
+    if (old self).protects_like(event) { @protects_like(event) }
+  }
+
+  var event = found
+  loop {
+    event.id = clock.random_id(1 << 62)
+    if not @is_dismissed(event) { break }
+  }
+
   if @events.find_where(known => known.is_like(found)) is some(at) {
     @events[at] = event
   } else {
@@ -282,7 +302,16 @@ pub fn Night.remove_if_spent(self, sky: io.Folder, now: Moment) -> Bool {
   claim before io.Folder.remove(_, file, _) { own_files.has(file) }
 
   // An event may protect frames in the next folder, and only this night's ledger records it.
-  claim if @has_protected_events() { io.Folder.remove never called and succeeds and not result }
+  claim if any event in @events { @protects(event) } {
+    io.Folder.remove never called and succeeds and not result
+  }
+
+  // Nor does an event go that has been restored since the night was read.
+  claim before dismissals.edition_in(_) { io.Folder.lock returned _ }
+  claim before io.Folder.remove(_, _, _) {
+    @events.is_empty()
+      or (last dismissals.edition_in returned found and found == @dismissals.edition)
+  }
 
   // A frame that has lost its verdict could be judged again, against neighbors that were thinned.
   claim before io.Folder.remove(_, _, _) {
