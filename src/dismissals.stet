@@ -1,6 +1,7 @@
 // The record of which of a night's events the rangers have dismissed. It's a file of its own, which
 // no pass writes, so a pass that's under way can't undo what a ranger has just done.
 import bytes { Bytes }
+import file_trees
 import io
 import system { FileTime }
 import time { Date }
@@ -48,6 +49,11 @@ pub fn save(folder: io.Folder, events: [Event]) {
 
   if events.is_empty() { return folder.remove(file_name) }
   folder.save(file_name, records.seal(Random.bytes(stamp_size) + bytes.encode(Saved { events })))
+}
+
+// Whether this is a record that's being saved, or whose save was cut off.
+pub fn is_draft(file: Str) -> Bool {
+  file.starts_with(".{file_name}.") and file_trees.is_unfinished(file)
 }
 
 // Frames from `first` to `last`, in any night, may be unprotected only because of this edition of

@@ -1503,6 +1503,20 @@ test "no history of dismissing, restoring and rewriting breaks a rule" (acts: Ac
   })
 }
 
+test "what a killed dismiss left half saved isn't blamed, and doesn't keep its night"
+    with scenarios {
+  in_busy_sky(is_split: true, scene: () => {
+    _ = run_command("dismiss sky 2020-01-02")
+    write_file(
+      "sky/2020-01-02/.dismissed.bin.0123456789abcdef.saving~",
+      List.filled(100 << 10, u8(0)),
+    )
+    expect_unmet("thin sky --budget 100K", "100.0 KiB", gap_cause)
+    _ = run_command("dismiss sky {small_name(12)}")
+    expect run_command("thin sky --budget 100K").exit_code == 0 and not has_middle_night()
+  })
+}
+
 test "mistakes on the command line are refused" with scenarios {
   at_dawn(() => {
     expect run_command("status nowhere --budget 1M")

@@ -20,14 +20,16 @@ const settling_time = 10s
 const index_file = "index.txt"
 const own_files: List<Text> = [ledger.file_name, dismissals.file_name, index_file]
 
+fn is_own(file: Str) -> Bool { own_files.has(file) or dismissals.is_draft(file) }
+
 pub data Night {
   date: Date,
   // These include the dismissed events.
   events: List<Event> = [],
   dismissals: Dismissals = Dismissals {},
   gone: Size = 0,
-  // The room that's taken by the folder itself and the watcher's files, by favorite marks, and by
-  // whatever else is no frame.
+  // The room that's taken by the folder itself and the watcher's files, by favorite marks and
+  // drafts of dismissals, and by whatever else is no frame.
   own_bytes: Int,
   mark_bytes: Int = 0,
   other_bytes: Int = 0,
@@ -85,7 +87,7 @@ pub fn load(sky: io.Folder, date: Date, now: Moment) -> (Night, List<Frame>) {
       entry = unclaimed.swap_remove(name)
       if not night.is_off_limits { night.identify(folder, edit frame, entry, now) }
       found.push(frame)
-    } else if is_favorite_mark(file) {
+    } else if is_favorite_mark(file) or dismissals.is_draft(file) {
       night.mark_bytes += room_taken(metadata)
     } else {
       night.other_bytes += room_taken(metadata)
@@ -299,7 +301,7 @@ pub fn Night.save_index(edit self, sky: io.Folder, page: Str) {
 // would otherwise fill the budget with empty folders.
 pub fn Night.remove_if_spent(self, sky: io.Folder, now: Moment) -> Bool {
   proved require not @is_off_limits
-  claim before io.Folder.remove(_, file, _) { own_files.has(file) }
+  claim before io.Folder.remove(_, file, _) { is_own(file) }
 
   // An event may protect frames in the next folder, and only this night's ledger records it.
   claim if any event in @events { @protects(event) } {
@@ -315,7 +317,7 @@ pub fn Night.remove_if_spent(self, sky: io.Folder, now: Moment) -> Bool {
 
   // A frame that has lost its verdict could be judged again, against neighbors that were thinned.
   claim before io.Folder.remove(_, _, _) {
-    last io.Folder.list_names returned files and files.all(file => own_files.has(file))
+    last io.Folder.list_names returned files and files.all(file => is_own(file))
   }
 
   // The camera may still be writing to a recent folder, in whatever time zone it was named.
@@ -328,7 +330,12 @@ pub fn Night.remove_if_spent(self, sky: io.Folder, now: Moment) -> Bool {
     return false
   }
 
-  if not folder.list_names().all(file => own_files.has(file)) { return false }
+  left = folder.list_names()
+  if not left.all(file => is_own(file)) { return false }
+  for file in left {
+    if dismissals.is_draft(file) { folder.remove(file) }
+  }
+
   folder.remove(index_file)
   folder.remove(ledger.file_name)
 
