@@ -40,6 +40,10 @@ None.
 - On a full disk, thinning goes ahead before the verdicts can be saved, but not in a night whose frames can't be synced.
 - A night's folder is removed once it has lost all its frames, if it's over two days old and has no protected events and nobody else's files. Its dismissed events go with it.
 - `favorite`, `unfavorite`, `dismiss` and `restore` go by a frame's name, in every night that has it, even if they're given a path.
+- Either end of a range may be a path. A range that runs backward, a path to a night's folder and any other text match no event.
+- If a night's dismissed.bin is damaged or unreadable, passes warn, protect all its events and still thin its dull frames. `events` leaves the night out, and a `dismiss` or `restore` of its events fails. Removing the file restores them all.
+- `dismiss` and `restore` skip a night whose verdicts.bin is damaged or unreadable, with a warning. That gives exit code 1 only if it leaves a name unmatched, or an event dismissed that was to be restored.
+- `dismiss` and `restore` change one night at a time, so a kill may leave some nights done. On a full disk they fail, unless they leave the night with nothing dismissed. The index shows what they did after the next pass.
 - Symbolic links below the sky folder aren't followed.
 - The watcher gives a warning when it first applies, and again each hour. On a disk that reports no changes, such as NFS, it sees new frames by their folder's time, but may take that hour to see that one was rewritten. So it does, with a warning, while Linux has no inotify watch to give it.
 - Each cause of an unmet budget is tried by itself. If it would take removing both the other files and the frames that can't be judged, the warning names the gap limits.
