@@ -169,6 +169,8 @@ fn list_events(sky: Path) -> u8 {
 }
 
 fn dismiss(sky: Path, what: [Text], is_dismissed: Bool) -> u8 {
+  claim never uses io.Folder.remove except [dismissals.save]
+
   outcome = dismissing.set(io.Folder.open_to_edit(sky), what, is_dismissed)
   verb = if is_dismissed { "dismissed" } else { "restored" }
   Console.print("{verb} {outcome.changed.with_noun("event", "events")}")
