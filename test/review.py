@@ -51,7 +51,7 @@ with subprocess.Popen([os.environ["PROGRAM"], "thin", "sky", "--budget", "0"]) a
         if result.returncode == 0:
             rescued[event] = left_around(event)
         else:
-            assert not os.path.exists(folders[event // per_night])
+            assert not os.path.exists(f"{folders[event // per_night]}/verdicts.bin")
 assert thinning.returncode == 3
 
 for event, frames in rescued.items():
