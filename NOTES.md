@@ -6,7 +6,7 @@ None.
 ## Rules that must always hold
 1. A favorite is never deleted.
 2. A protected event's frame and the frames around it are never deleted. An event loses its protection only because a ranger dismissed that very event after it was found, and hasn't restored it.
-3. No frame is thinned before it and its following neighbors have been judged.
+3. No frame is thinned before it and its following neighbors have been judged, and so has every frame within the pass's `--around` of it, on either side.
 4. Thinning never opens a gap wider than the limit for that age.
 5. A brief local streak, which stays in one place for at most three frames, is an event, unless it's only twinkling, as README.md defines that. Twinkling alone never makes a streak, and a gradual change such as moonrise is no event.
 6. After each pass the frames are within the budget, or else the watcher warns. It says so if favorites and protected frames alone exceed it, and otherwise gives the first of README.md's three causes that applies.
@@ -14,6 +14,8 @@ None.
 8. Dismissing never costs a favorite or a frame that another event protects, and never opens a gap beyond the limit.
 9. Once `restore` returns, no frame in a restored event's span is deleted, even by a pass that's under way.
 10. What `dismiss` and `restore` did survives a kill or a power cut. A damaged or unreadable record of dismissals releases no frame.
+11. An event's span reaches at least `--around` to each side of its frame, as that was set for the pass that found it. It also covers those of its six neighbors that are at most 15 minutes away.
+12. No later setting changes a saved event's span.
 
 ## Other rules
 - When the budget and the gap limits disagree, the budget gives way, and the watcher warns.
@@ -24,20 +26,20 @@ None.
 - A gap that's already wider than the limit, such as the day between two nights, is never widened.
 - Thinning can't bring frames back to space them better, so the gaps may be as little as half the limit when the watcher warns that no more may go.
 - A frame is finished once it's a whole picture and nobody has it open for writing. Where Linux can't tell that, as for another user's file, it has to be unchanged for 10 s.
-- A frame that's unfinished, unreadable or damaged is kept, and so are the three on each side. Removing it by hand releases them.
-- Two frames of the same time, as when a night is copied under another date, are both kept, with up to five on each side. Neither is judged until the other is removed.
+- A frame that's unfinished, unreadable or damaged is kept, and so are the three on each side, and any within `--around` of it or of a neighbor that it keeps from being judged. Removing it by hand releases them.
+- Two frames of the same time, as when a night is copied under another date, are both kept, with up to five on each side, and any within `--around` of those that aren't judged. Neither is judged until the other is removed.
 - Frames are compared only if they have the same shape and are at most 15 minutes apart. A frame with nothing to compare it with is kept for good.
 - A cell that brightens beside a light is no part of a streak if that light dims in the same frame, by more than the threshold and by over half as much, since the light has only moved. Stars that twinkle by more than the threshold can hide a streak in that way. A light that shakes is taken for a streak if it's over 16 cells wide or runs off the frame.
 - Twinkling cells count toward a sudden change, which takes over a quarter of the frame's cells. Stars that touch and brighten together are one patch, so they're a streak if it's over four cells across.
 - Brightness is scaled to 65,535 and rounded down before it's compared. So where a camera's white doesn't divide that, as 4,095 doesn't, a light that exactly doubles may be a streak.
 - A streak that's already there in a night's first frame, or still there in its last, is brief for only two frames, since it may have lasted longer. With just one neighbor in reach on each side, it's brief for only one.
 - If the whole sky fades steadily from a night's first frame, or brightens steadily up to its last, a streak in that frame has to be brighter by two frames' worth of that change. It takes two neighbors to show such a trend.
-- An event protects only those of its six neighbors that are at most 15 minutes away.
-- A night's last three frames are judged once later frames exist and they've been on the disk for 15 minutes. So its last six wait for the next night.
+- An event's span reaches no further than rule 11 needs. Raising `--around` can't bring frames back, so the next event's clip may begin with frames already thinned.
+- A night's last three frames are judged once later frames exist and they've been on the disk for 15 minutes. So its last six wait for the next night, and so do those within `--around` of the last three.
 - A verdict is final, whatever the later settings, unless the frame's contents change. An event protects its span even after its own frame is removed. To have a night judged afresh, remove its verdicts.bin.
 - An event that's found afresh is protected. It takes the place of an earlier one with the same frame, kind and span. If the kind or the span differs, both are listed, and the earlier one stays as it was.
-- A night whose verdicts.bin is damaged, or that can't be written to, isn't thinned, and gets a warning. If its verdicts.bin can't be read and it has no frames left, the nights before and after it aren't thinned either, since its events may protect their frames. If a night can't even be listed, nothing is thinned until it can.
-- On a full disk, thinning goes ahead before the verdicts can be saved, but not in a night whose frames can't be synced.
+- A night whose verdicts.bin is damaged, or that can't be written to, isn't thinned, and gets a warning. While its verdicts.bin can't be read, its events may have any span, so whatever `--around` now is, other nights keep their frames within 15 minutes of one that it has or that its index names. If its verdicts.bin can't be read and it has no frames left, the nights before and after it aren't thinned either, since its events may protect their frames. If a night can't even be listed, nothing is thinned until it can.
+- On a full disk, thinning goes ahead before the verdicts can be saved, but not in a night whose frames can't be synced. An event that was never saved is found again by the next run, with that run's `--around`.
 - A night's folder is removed once it has lost all its frames, if it's over two days old and has no protected events and nobody else's files. Its dismissed events go with it.
 - `favorite`, `unfavorite`, `dismiss` and `restore` go by a frame's name, in every night that has it, even if they're given a path.
 - Either end of a range may be a path. A range that runs backward, a path to a night's folder and any other text match no event.
