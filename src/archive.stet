@@ -3,7 +3,7 @@ import io
 import time { Date }
 import ./deleting
 import ./dismissals { Release }
-import ./frames { Event, Frame, Timeline }
+import ./frames { Around, Event, Frame, Timeline }
 import ./gaps { GapLimits }
 import ./index
 import ./judge { Sensitivity }
@@ -13,7 +13,7 @@ import ./summary { OtherFiles, Summary }
 import ./survey { Finding }
 import ./thinning { Plan, Stretch }
 
-pub data Settings { budget: Int, sensitivity: Sensitivity, gap_limits: GapLimits }
+pub data Settings { budget: Int, sensitivity: Sensitivity, gap_limits: GapLimits, around: Around }
 
 pub type Archive {
   sky: io.Folder,
@@ -279,9 +279,13 @@ fn Archive.judge(edit self, now: Moment) {
   claim keeps_spans(old @nights, @nights)
   claim last survey.judge_due_frames returned findings and are_recorded(findings, @nights)
 
-  findings = survey.judge_due_frames(edit @timeline, @settings.sensitivity, now, frame => {
-    @nights[frame.night].read_grid(@sky, frame)
-  })
+  findings = survey.judge_due_frames(
+    edit @timeline,
+    @settings.sensitivity,
+    @settings.around,
+    now,
+    frame => { @nights[frame.night].read_grid(@sky, frame) },
+  )
 
   for finding in findings {
     invariant keeps_spans(old @nights, @nights)

@@ -16,6 +16,7 @@ fn open_archive(budget: Int) -> Archive {
     budget,
     sensitivity: Sensitivity { threshold: 5000, streak_cells: 3 },
     gap_limits: GapLimits.read("0s=40s") else panic("those limits are valid"),
+    around: 0s,
   }
 
   Archive.new(io.Folder.open_to_edit("sky"), settings)

@@ -3,8 +3,13 @@ import system { FileTime }
 import time { Date }
 import ./judge { Verdict }
 
-// How many frames on each side a frame is compared with, and an event protects.
+// How many frames on each side a frame is compared with, and an event protects at least.
 pub const neighbor_count = 3
+
+pub const max_around = 15m
+
+// How long before and after its frame a new event's span reaches, at least.
+pub type Around = Duration where 0s <= it <= max_around
 
 // The name of a frame's file, which is the time when it was taken, in UTC. It's
 // 20270107T213005Z.pgm, or with milliseconds 20270107T213005.250Z.pgm.

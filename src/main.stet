@@ -8,6 +8,7 @@ import ./deleting
 import ./dismissals
 import ./dismissing
 import ./favorites
+import ./frames { Around }
 import ./gaps { GapLimits }
 import ./grid
 import ./judge { Sensitivity }
@@ -74,6 +75,7 @@ data Rules {
   gaps: GapLimits = GapLimits.standard(),  // the widest gap from each age on
   threshold: Percent = 8,  // how much brighter a streak is than the sky, in percent of white
   streak_cells: CellCount = 3,  // how many touching cells make a streak
+  around: Around = 0s,  // the time to keep before and after each new event
 }
 
 data Pace {
@@ -84,7 +86,10 @@ Command is cli.Cli
 Pace is cli.Cli
 
 Rules is cli.Cli {
-  budget as "--budget SIZE", gaps as "--gaps AGE=GAP,...", threshold as "--threshold PERCENT"
+  budget as "--budget SIZE",
+  gaps as "--gaps AGE=GAP,...",
+  threshold as "--threshold PERCENT",
+  around as "--around TIME"
 }
 
 type Interval = Duration where it > 0s
@@ -109,6 +114,7 @@ fn Rules.settings(self) -> Settings {
     budget: @budget.bytes,
     gap_limits: @gaps,
     sensitivity: Sensitivity { threshold, streak_cells: @streak_cells },
+    around: @around,
   }
 }
 

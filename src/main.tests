@@ -997,7 +997,10 @@ test "no history of filming, marking, aging and thinning breaks a rule" (
   })
 }
 
-fn small_name(number: Int) -> Text { small_path(number).trim_prefix("sky/2020-01-01/") }
+// Frames are 20 s apart up to number 60, and then 4 minutes apart.
+fn small_name(number: Int) -> Text {
+  small_path(number + 11 * max(number - 60, 0)).trim_prefix("sky/2020-01-01/")
+}
 
 // A small frame that's all 20, but for a line in one row.
 fn line_in(row: Int, left: Int, right: Int) -> List<u8> {
@@ -1018,10 +1021,12 @@ fn busy_frame(number: Int) -> List<u8> {
   }
 }
 
+fn path_on(day: Int, number: Int) -> Text { "sky/2020-01-0{day}/{small_name(number)}" }
+
 // Where a frame is if the camera changes folders at frames 9 and 12.
 fn split_path(number: Int) -> Text {
   day = if number < 9 { 1 } else if number < 12 { 2 } else { 3 }
-  "sky/2020-01-0{day}/{small_name(number)}"
+  path_on(day, number)
 }
 
 fn film_busy_sky(first: Int = 0, last: Int = 40, is_split: Bool = false) {
@@ -1172,13 +1177,11 @@ test "a night whose verdicts can't be read is left out, which fails a restore th
   })
 }
 
-// Lists the busy sky's frames that are on the disk, as in "0 7-20".
+// Lists the busy or the long sky's frames that are on the disk, as in "0 7-20".
 fn left() -> Text {
   var runs = List<Text>(), start = 0
-  for number in 0..=41 {
-    if [small_path(number), split_path(number)].any(path => read_file_bytes(path) is not none) {
-      continue
-    }
+  for number in 0..=67 {
+    if [1, 2, 3].any(day => read_file_bytes(path_on(day, number)) is not none) { continue }
 
     if start < number {
       runs.push(if start == number - 1 { "{start}" } else { "{start}-{number - 1}" })
@@ -1514,6 +1517,127 @@ test "what a killed dismiss left half saved isn't blamed, and doesn't keep its n
     expect_unmet("thin sky --budget 100K", "100.0 KiB", gap_cause)
     _ = run_command("dismiss sky {small_name(12)}")
     expect run_command("thin sky --budget 100K").exit_code == 0 and not has_middle_night()
+  })
+}
+
+// The long sky has frames 0 to 66, with a meteor in 20 and a flash in 40. If it's split, the camera
+// changes folders at frame 25.
+fn film_long_sky(first: Int = 0, last: Int = 66, is_split: Bool = false) {
+  for number in first..=last {
+    file = match number {
+      20 => line_in(8, 2, 6)
+      40 => flat(120)
+      else => flat(20)
+    }
+
+    write_file(path_on(if is_split and number >= 25 { 2 } else { 1 }, number), file)
+  }
+}
+
+const narrow_clips = "0 17-23 37-43 61-66"
+const two_minute_clips = "0 14-26 34-46 61-66"
+
+test "an event keeps the time asked for, and never less than three frames a side" with scenarios {
+  at_dawn(() => {
+    film_long_sky(is_split: each(false, true))
+    (option, clips) = each(
+      ("", narrow_clips),
+      ("--around 0s", narrow_clips),
+      ("--around 30s", narrow_clips),
+      ("--around 119s", "0 15-25 35-45 61-66"),
+      ("--around 2m", two_minute_clips),
+    )
+
+    expect thinning_leaves(option) == clips
+  })
+}
+
+test "a wide span counts in status, the warning, the index and the sightings" with scenarios {
+  at_dawn(() => {
+    film_long_sky()
+    preview = run_command("status sky --budget 0 --around 2m").stdout
+    expect preview.starts_with("would thin 34 frames\n")
+      and preview.contains("13.0 KiB by favorites")
+    expect run_command("status sky --budget 12K --around 2m").stderr.contains("alone exceed")
+    expect not run_command("status sky --budget 12K").stderr.contains("alone exceed")
+
+    expect thinning_leaves("--around 2m") == two_minute_clips
+    page = scenarios.read_file("sky/2020-01-01/index.txt") else ""
+    expect page.contains(
+      "{small_name(14)}     {small_name(19)}          6  protected: around a streak at 22:06:40"
+    )
+
+    expect listed() == [
+      "20200101T220640Z.pgm protected streak, 1 event, 13 frames",
+      "20200101T221320Z.pgm protected sudden, 1 event, 13 frames",
+    ]
+  })
+}
+
+test "a saved span covers frames that arrive later, under a narrower setting" with scenarios {
+  at_dawn(() => {
+    film_long_sky(0, 24)
+    expect run_command("thin sky --budget 1G --around 2m").exit_code == 0
+    film_long_sky(25, 66)
+    expect thinning_leaves() == "0 14-26 37-43 61-66"
+  })
+}
+
+test "a wider setting doesn't widen a saved span" with scenarios {
+  at_dawn(() => {
+    film_long_sky()
+    expect run_command("thin sky --budget 1G").exit_code == 0
+    expect thinning_leaves("--around 2m") == narrow_clips
+  })
+}
+
+test "an event that's found afresh under another setting leaves the saved one as it was"
+    with scenarios {
+  at_dawn(() => {
+    film_long_sky()
+    _ = run_command("thin sky --budget 1G --around 2m")
+    write_file(small_path(20), line_in(9, 2, 6))
+    expect thinning_leaves() == two_minute_clips
+    expect_prints("dismiss sky {small_name(20)}", "dismissed 2 events")
+  })
+}
+
+test "dismiss and restore go by the wide spans" with scenarios {
+  at_dawn(() => {
+    film_long_sky(is_split: each(false, true))
+    expect run_command("thin sky --budget 1G --around 4m").exit_code == 0
+    expect_prints("dismiss sky {small_name(20)}", "dismissed 1 event")
+    expect thinning_leaves("--around 4m") == "0 28-52 61-66"
+    expect_prints("restore sky {small_name(20)}", "restored 1 event")
+    expect_prints("dismiss sky {small_name(40)}", "dismissed 1 event")
+    expect thinning_leaves("--around 4m") == "0 28-32 61-66"
+  })
+}
+
+test "wide spans join events in two folders into one sighting" with scenarios {
+  at_dawn(() => {
+    film_long_sky(is_split: true)
+    expect thinning_leaves("--around 400s") == "0-66"
+    expect listed()
+      == ["20200101T220640Z.pgm..20200101T221320Z.pgm protected mixed, 2 events, 61 frames"]
+  })
+}
+
+test "the time around an event is from 0s to 15m" with scenarios {
+  at_dawn(() => {
+    film_long_sky()
+    files = main_host().edit_disk(disk => copy disk.files)
+    for command in ["watch", "thin", "status"] {
+      for wrong in ["901s", "900001ms", "-1s", "soon"] {
+        expect run_command("{command} sky --budget 0 --around {wrong}").exit_code == 2
+      }
+
+      expect run_command("{command} --help").stdout.contains("--around TIME")
+    }
+
+    expect main_host().edit_disk(disk => disk.files == files)
+    result = run_command("thin sky --budget 1G --around 15m")
+    expect result.exit_code == 0 and result.stdout.contains(" 2 events;")
   })
 }
 

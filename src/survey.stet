@@ -1,6 +1,6 @@
 // Goes along the timeline, and judges each frame whose neighbors are there to compare it with.
 import time { Date }
-import ./frames { Event, Frame, Name, Timeline, are_separate_moments, neighbor_count }
+import ./frames { Around, Event, Frame, Name, Timeline, are_separate_moments, neighbor_count }
 import ./grid { Grid }
 import ./judge { Sensitivity, Verdict }
 
@@ -32,15 +32,25 @@ pub spec fn covers(event: Event, frames: [Frame], at: Int) -> Bool {
   }
 }
 
-spec fn reports(finding: Finding, frames: [Frame], at: Int, verdict: Verdict) -> Bool {
+spec fn reports(
+  finding: Finding,
+  frames: [Frame],
+  at: Int,
+  verdict: Verdict,
+  around: Duration,
+) -> Bool {
   0 <= at < frames.size
     and finding.night == frames[at].night
     and finding.name == frames[at].name
     and if verdict is :streak | :sudden {
       finding.event is some(event)
         and covers(event, frames, at)
-        and frames[max(at - 3, 0)].name.time <= event.first
-        and event.last <= frames[min(at + 3, frames.size - 1)].name.time
+        and event.name == finding.name
+        and event.first <= event.name.time - around
+        and event.name.time + around <= event.last
+        and min(frames[max(at - 3, 0)].name.time, event.name.time - around) <= event.first
+        and event.last
+          <= max(frames[min(at + 3, frames.size - 1)].name.time, event.name.time + around)
     } else {
       finding.event is none
     }
@@ -50,6 +60,7 @@ spec fn reports(finding: Finding, frames: [Frame], at: Int, verdict: Verdict) ->
 pub fn judge_due_frames(
   edit timeline: Timeline,
   sensitivity: Sensitivity,
+  around: Around,
   now: Moment,
   load: fn(Frame) -> Grid?,
 ) -> List<Finding> {
@@ -59,7 +70,8 @@ pub fn judge_due_frames(
   // A verdict is either an earlier one, or came in its turn and is reported.
   claim every at, frame in timeline.frames {
     if frame.state is :judged(verdict) and frame.state != was[at].state {
-      can_be_judged(was, at, now) and any finding in result { reports(finding, was, at, verdict) }
+      can_be_judged(was, at, now)
+        and any finding in result { reports(finding, was, at, verdict, around) }
     }
   }
 
@@ -76,7 +88,8 @@ pub fn judge_due_frames(
 
     invariant every i, frame in timeline.frames {
       if frame.state is :judged(verdict) and frame.state != was[i].state {
-        can_be_judged(was, i, now) and any finding in findings { reports(finding, was, i, verdict) }
+        can_be_judged(was, i, now)
+          and any finding in findings { reports(finding, was, i, verdict, around) }
       }
     }
 
@@ -88,8 +101,8 @@ pub fn judge_due_frames(
     verdict = judge_at(at, near, grids, sensitivity)
     timeline.set_state(at, :judged(verdict))
     frame = timeline.frames[at]
-    first = timeline.frames[near[0]].name.time
-    last = timeline.frames[near[near.size - 1]].name.time
+    first = min(timeline.frames[near[0]].name.time, frame.name.time - around)
+    last = max(timeline.frames[near[near.size - 1]].name.time, frame.name.time + around)
     event: Event? = if verdict.is_event {
       Event { name: frame.name, verdict, first, last }
     } else {

@@ -23,7 +23,7 @@ fn states(timeline: Timeline) -> Text {
 
 fn surveyed(picture: Str, load: fn(Frame) -> Grid?) -> Text {
   var timeline = sketch(picture)
-  _ = judge_due_frames(edit timeline, usual, at_second(100_000), load)
+  _ = judge_due_frames(edit timeline, usual, 0s, at_second(100_000), load)
   states(timeline)
 }
 
@@ -52,7 +52,7 @@ test "any one of a frame's six neighbors is enough to show its streak" {
 
 test "an event spans three frames on each side, and each frame is loaded once" {
   var timeline = sketch("????????????"), loads = 0
-  findings = judge_due_frames(edit timeline, usual, at_second(120), frame => {
+  findings = judge_due_frames(edit timeline, usual, 0s, at_second(120), frame => {
     loads += 1
     sky(second_of(frame) == 50)
   })
@@ -64,7 +64,7 @@ test "an event spans three frames on each side, and each frame is loaded once" {
 test "a night's last frames get time for more to arrive, and aren't compared with the next dusk" {
   var timeline = Timeline.of([0, 10, 20, 60_000, 60_010, 60_020].map(t => frame_at(t, :ready)))
   for (now, expected) in [(899, "??????"), (920, "qqs???")] {
-    _ = judge_due_frames(edit timeline, usual, at_second(now), frame => {
+    _ = judge_due_frames(edit timeline, usual, 0s, at_second(now), frame => {
       sky(second_of(frame) == 20, level: if second_of(frame) > 20 { 65_000 } else { 0 })
     })
 
@@ -75,6 +75,20 @@ test "a night's last frames get time for more to arrive, and aren't compared wit
 test "an event's span leaves out the neighbors that are over 15 minutes away" {
   seconds = [-901, -900, -10, 0, 10, 900, 901]
   var timeline = Timeline.of(seconds.map(second => frame_at(second, :ready)))
-  findings = judge_due_frames(edit timeline, usual, at_second(9000), f => sky(second_of(f) == 0))
+  findings =
+    judge_due_frames(edit timeline, usual, 0s, at_second(9000), f => sky(second_of(f) == 0))
   expect findings.filter_map(finding => finding.event) == [samples.event_between(-900, 900)]
+}
+
+test "each end of a span is the further of the third neighbor and the time asked for" {
+  (around, first, last) =
+    each((30s, -30, 300), (31s, -31, 300), (301s, -301, 301), (15m, -900, 900))
+  side = each(1, -1)
+  seconds = [-30, -20, -10, 0, 100, 200, 300]
+  var timeline = Timeline.of(seconds.map(second => frame_at(side * second, :ready)))
+  findings =
+    judge_due_frames(edit timeline, usual, around, at_second(9000), f => sky(second_of(f) == 0))
+  spans = findings.filter_map(finding => finding.event).map(event => (event.first, event.last))
+  ends = [side * first, side * last].sorted()
+  expect spans == [(at_second(ends[0]), at_second(ends[1]))]
 }

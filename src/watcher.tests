@@ -29,6 +29,7 @@ fn while_watching(scene: concurrent fn()) {
     budget: 0,
     sensitivity: Sensitivity { threshold: 5000, streak_cells: 3 },
     gap_limits: GapLimits.standard(),
+    around: 0s,
   }
 
   _ = tasks.race(() => run("sky", Archive.new(io.Folder.open_to_edit("sky"), settings), 30s), scene)
