@@ -89,14 +89,15 @@ fn Archive.spare_neighbors_of_unknown_events(edit self) {
 // Judges, records and thins until the frames fit the budget or no more may go.
 pub fn Archive.tend(edit self, now: Moment) -> Summary {
   claim @is_told_by(result, freed: 0)
-  claim last thinning.plan(timeline, _, _, _, needed) returned plan
+  claim last thinning.plan(timeline, _, _, _, _, needed) returned plan
     and timeline == @timeline
     and needed == result.excess
     and plan.stretches.is_empty()
 
   // Only the frames inside the latest plan's stretches are deleted.
   claim before deleting.delete_unless_wanted(_, frame, _) {
-    last thinning.plan(timeline, _, limits, moment, _) returned plan
+    last thinning.plan(timeline, _, around, limits, moment, _) returned plan
+      and around == old @settings.around
       and limits == old @settings.gap_limits
       and moment == now
       and any stretch in plan.stretches { is_inside(frame, timeline.frames, stretch) }
@@ -152,6 +153,7 @@ fn Archive.plan(self, now: Moment) -> Plan {
   thinning.plan(
     @timeline,
     @protected_events(),
+    @settings.around,
     @settings.gap_limits,
     now,
     needed: @used() - @settings.budget,
@@ -345,7 +347,8 @@ fn Archive.save_ledgers(edit self) {
 fn Archive.save_indexes(edit self, now: Moment) {
   claim keeps_events(old @nights, @nights)
 
-  runs_by_night = index.runs_by_night(@timeline, @protected_events(), @settings.gap_limits, now)
+  runs_by_night =
+    index.runs_by_night(@timeline, @protected_events(), @settings.around, @settings.gap_limits, now)
   for date in @nights.keys() {
     edit night = @nights[date]
     if night.is_off_limits or night.has_unsaved_changes { continue }

@@ -1,6 +1,6 @@
 // The page in each night's folder that says what was kept and why.
 import time { Date }
-import ./frames { Event, Frame, Name, State, Timeline }
+import ./frames { Around, Event, Frame, Name, State, Timeline }
 import ./gaps { GapLimits, duration_text }
 import ./keeping { Hold }
 
@@ -28,12 +28,13 @@ pub type Run {
 pub fn runs_by_night(
   timeline: Timeline,
   events: [Event],
+  around: Around,
   limits: GapLimits,
   now: Moment,
 ) -> Map<Date, List<Run>> {
   var by_night = Map<Date, List<Run>>()
   events_by_name = Map.of(events, event => (event.name, event))
-  for at, hold in keeping.holds(timeline, events) {
+  for at, hold in keeping.holds(timeline, events, around) {
     frame = timeline.frames[at]
     reason: Reason = match hold {
       some(:favorite) => :favorite

@@ -6,7 +6,7 @@ test "each run of frames gets its reason" {
   events = [event_between(60, 100)]
   limits = GapLimits.read("0s=15s,200s=90s") else panic("those limits are valid")
   date = timeline.frames[0].night
-  runs = runs_by_night(timeline, events, limits, at_second(250))[date]
+  runs = runs_by_night(timeline, events, 0s, limits, at_second(250))[date]
   expect page(date, runs, events, Set(), 1200) == """
     Night of 2027-01-15
 

@@ -1,16 +1,17 @@
 // Which frames have to be kept, whatever the budget. The events that are passed in are the
 // protected ones.
-import ./frames { Event, Frame, Timeline, are_separate_moments, neighbor_count }
+import ./frames { Around, Event, Frame, Timeline, are_separate_moments, neighbor_count }
+import ./moments { Moments }
 
 pub type Hold =
   | favorite
   | protected(by: Size)  // It holds the position of an event in the list.
   | not_known_dull
   | twin     // Another frame has the same time.
-  | waiting  // A neighbor is still to come or to be judged, and may be an event.
+  | waiting  // A frame nearby is still to come or to be judged, and may be an event.
 
 // Rules 1 to 3 of NOTES.md.
-pub spec fn may_be_thinned(frames: [Frame], events: [Event], at: Int) -> Bool {
+pub spec fn may_be_thinned(frames: [Frame], events: [Event], around: Duration, at: Int) -> Bool {
   0 <= at
     and at + 3 < frames.size
     and not frames[at].is_favorite
@@ -18,6 +19,14 @@ pub spec fn may_be_thinned(frames: [Frame], events: [Event], at: Int) -> Bool {
     and counts_as_dull(frames[at])
     and are_separate_moments(frames, at)
     and every near in max(at - 3, 0)..at + 4 { frames[near].state is :judged(_) }
+    and is_judged_around(frames, frames[at].name.time, around)
+}
+
+// Every frame within `around` of this moment has arrived, and has been judged.
+pub spec fn is_judged_around(frames: [Frame], moment: Moment, around: Duration) -> Bool {
+  frames.last() is some(newest) and newest.name.time - moment >= around and every frame in frames {
+    if (frame.name.time - moment).abs() <= around { frame.state is :judged(_) }
+  }
 }
 
 spec fn counts_as_dull(frame: Frame) -> Bool {
@@ -39,7 +48,7 @@ pub fn treasured_bytes(timeline: Timeline, events: [Event]) -> Int {
     == timeline.frames.sum(frame => if is_treasured(frame, events) { frame.bytes } else { 0 })
 
   var total = 0
-  for at, reason in holds(timeline, events) {
+  for at, reason in holds(timeline, events, around: 0s) {
     if reason is some(:favorite | :protected(_)) { total += timeline.frames[at].bytes }
   }
 
@@ -47,10 +56,10 @@ pub fn treasured_bytes(timeline: Timeline, events: [Event]) -> Int {
 }
 
 // Returns why each frame has to be kept, or none for one that may be thinned.
-pub fn holds(timeline: Timeline, events: [Event]) -> List<Hold?> {
+pub fn holds(timeline: Timeline, events: [Event], around: Around) -> List<Hold?> {
   claim result.size == timeline.frames.size
   claim every at in 0..result.size {
-    (result[at] is none) == may_be_thinned(timeline.frames, events, at)
+    (result[at] is none) == may_be_thinned(timeline.frames, events, around, at)
   }
 
   claim every at, frame in timeline.frames {
@@ -58,10 +67,11 @@ pub fn holds(timeline: Timeline, events: [Event]) -> List<Hold?> {
   }
 
   protectors = find_protectors(timeline, events)
-  List.filled_by(timeline.frames.size, at => hold(timeline, at, protectors[at]))
+  in_doubt = find_frames_in_doubt(timeline, around)
+  List.filled_by(timeline.frames.size, at => hold(timeline, at, protectors[at], in_doubt[at]))
 }
 
-fn hold(timeline: Timeline, at: Int, protector: Size?) -> Hold? {
+fn hold(timeline: Timeline, at: Int, protector: Size?, is_in_doubt: Bool) -> Hold? {
   frame = timeline.frames[at]
   if frame.is_favorite { return :favorite }
   if protector is some(event) { return :protected(event) }
@@ -72,7 +82,7 @@ fn hold(timeline: Timeline, at: Int, protector: Size?) -> Hold? {
   }
 
   if timeline.has_twin(at) { return :twin }
-  if is_settled(timeline, at) { none } else { :waiting }
+  if is_settled(timeline, at) and not is_in_doubt { none } else { :waiting }
 }
 
 // The earlier neighbors count too, since one that arrived late still has to be compared with this.
@@ -81,6 +91,23 @@ fn is_settled(timeline: Timeline, at: Int) -> Bool {
   at + neighbor_count < timeline.frames.size
     and not timeline.has_twins_in_window(at)
     and every near in start..end { timeline.frames[near].state is :judged(_) }
+}
+
+// Returns whether each frame may be in the span of an event that's still to be found.
+fn find_frames_in_doubt(timeline: Timeline, around: Around) -> List<Bool> {
+  claim result.size == timeline.frames.size
+  claim every at, frame in timeline.frames {
+    result[at] == not is_judged_around(timeline.frames, frame.name.time, around)
+  }
+
+  newest = timeline.frames.last() else return []
+  unjudged = Moments.of(timeline.frames.filter_map(frame => {
+    if frame.state is :judged(_) { none } else { frame.name.time }
+  }))
+
+  timeline.frames.map(frame => {
+    newest.name.time - frame.name.time < around or unjudged.has_near(frame.name.time, around)
+  })
 }
 
 // Returns an event that protects each frame, if any does.

@@ -2,8 +2,8 @@ import ./samples { event_between, frame_at, sketch }
 
 fn held(picture: Str, events: [Event] = []) -> Text { held_in(sketch(picture), events) }
 
-fn held_in(timeline: Timeline, events: [Event] = []) -> Text {
-  letters = holds(timeline, events).map(reason => match reason {
+fn held_in(timeline: Timeline, events: [Event] = [], around: Around = 0s) -> Text {
+  letters = holds(timeline, events, around).map(reason => match reason {
     none => "."
     some(:favorite) => "F"
     some(:protected(_)) => "P"
@@ -37,4 +37,10 @@ test "events protect both ends of their spans, in any order" {
 
 test "two frames of the same time are held, with those that would count both as neighbors" {
   expect held_in(Timeline.of(sketch(".............").frames + [frame_at(50)])) == "...wwTTww..www"
+}
+
+test "frames wait for any within the time around that's unjudged, or may still come" {
+  expect held_in(sketch("........?.............."), around: 50s) == "...wwwwwwwwwww....wwwww"
+  expect held_in(sketch("........?.............."), around: 49s) == "....wwwwwwwww.....wwwww"
+  expect held_in(sketch(""), around: 15m) == ""
 }

@@ -1641,6 +1641,37 @@ test "the time around an event is from 0s to 15m" with scenarios {
   })
 }
 
+test "a watcher with no room keeps the start of a clip until its event arrives" with scenarios {
+  at_dawn(() => {
+    write_file("sky/about.txt", "")
+    if each(false, true) { film(86_400, 86_406) }  // A wrong clock has left these.
+    _ = start_command("watch sky --budget 0 --gaps 0s=1h --every 7s --around 2m")
+    film_live(0, 20)
+    expect kept(20) == [0] + List.filled_by(15, i => 5 + i) and index().contains("15  waiting")
+    film_live(20, 60)
+    expect kept(45) == [0] + List.filled_by(25, i => 8 + i)
+  })
+}
+
+test "a frame that can't be judged yet has its whole clip once it can" with scenarios {
+  at_dawn(() => {
+    film_long_sky(is_split: true)
+    fault = each("cut short", "damaged", "unreadable", "twin")
+    match fault {
+      "cut short" => write_file(small_path(20), "P5")
+      "damaged" => write_file(small_path(20), "JPEG")
+      "unreadable" => set_mode(small_path(20), 0)
+      else => write_file(path_on(2, 20), flat(20))
+    }
+
+    _ = thinning_leaves("--around 3m")
+    if fault == "twin" { scenarios.remove_file(path_on(2, 20)) }
+    set_mode(small_path(20), 0o644)
+    film_long_sky(20, 20)
+    expect thinning_leaves("--around 3m") == "0 11-29 31-49 61-66"
+  })
+}
+
 test "mistakes on the command line are refused" with scenarios {
   at_dawn(() => {
     expect run_command("status nowhere --budget 1M")

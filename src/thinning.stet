@@ -1,5 +1,5 @@
 // Chooses the frames to delete.
-import ./frames { Event, Frame, Timeline }
+import ./frames { Around, Event, Frame, Timeline }
 import ./gaps { GapLimits }
 import ./keeping { Hold, may_be_thinned }
 
@@ -19,6 +19,7 @@ pub fn Plan.frame_count(self) -> Int { @stretches.sum(s => s.after - s.before - 
 pub fn plan(
   timeline: Timeline,
   events: [Event],
+  around: Around,
   limits: GapLimits,
   now: Moment,
   needed: Int,
@@ -27,7 +28,7 @@ pub fn plan(
   claim every stretch in result.stretches {
     stretch.before + 1 < stretch.after < timeline.frames.size
       and every at in stretch.before + 1..stretch.after {
-        may_be_thinned(timeline.frames, events, at)
+        may_be_thinned(timeline.frames, events, around, at)
       }
   }
 
@@ -44,11 +45,13 @@ pub fn plan(
   // It only comes up empty when every frame has to be kept, or would leave too wide a gap.
   claim if needed > 0 and result.stretches.is_empty() {
     every at in 1..timeline.frames.size {
-      if may_be_thinned(timeline.frames, events, at) { is_bridge(timeline.frames, limits, now, at) }
+      if may_be_thinned(timeline.frames, events, around, at) {
+        is_bridge(timeline.frames, limits, now, at)
+      }
     }
   }
 
-  holds = keeping.holds(timeline, events)
+  holds = keeping.holds(timeline, events, around)
   var too_light = -1, enough = 100
   while too_light + 1 < enough {
     invariant enough == 100 or sweep(timeline, holds, limits, now, needed, enough).freed >= needed
