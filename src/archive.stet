@@ -228,6 +228,15 @@ fn Archive.delete_between(
     }
   }
 
+  // Nor until every frame is that could have it in its span.
+  claim before deleting.delete_unless_wanted(_, frame, _) {
+    every at, near in old @timeline.frames {
+      if (near.name.time - frame.name.time).abs() <= old @settings.around {
+        (old confirmed).has(at) or was_confirmed(near)
+      }
+    }
+  }
+
   claim every at in confirmed {
     (old confirmed).has(at)
       or ((old @timeline.frames).get(at) is some(frame) and was_confirmed(frame))
@@ -237,7 +246,9 @@ fn Archive.delete_between(
 
   // The gap would be too wide if someone had just removed one of its ends, and a neighbor that has
   // just been rewritten may be an event.
-  for at in @timeline.window(stretch.before + 1).0..@timeline.window(stretch.after - 1).1 {
+  (start, _) = @timeline.wide_window(stretch.before + 1, @settings.around)
+  (_, end) = @timeline.wide_window(stretch.after - 1, @settings.around)
+  for at in start..end {
     if @timeline.frames[at].state is not :judged(_) { return }
     if not confirmed.has(at) and not @confirm(at) { return }
     confirmed.add(at)

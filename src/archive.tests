@@ -11,12 +11,12 @@ const dull = "P5 2 1 255\nab"
 
 fn path_of(number: Int) -> Text { "sky/{frame_at(10 * number).path()}" }
 
-fn open_archive(budget: Int) -> Archive {
+fn open_archive(budget: Int, around: Around = 0s) -> Archive {
   settings = Settings {
     budget,
     sensitivity: Sensitivity { threshold: 5000, streak_cells: 3 },
     gap_limits: GapLimits.read("0s=40s") else panic("those limits are valid"),
-    around: 0s,
+    around,
   }
 
   Archive.new(io.Folder.open_to_edit("sky"), settings)
@@ -45,6 +45,18 @@ test "a frame that has just been rewritten is kept, with its neighbors" {
 
 test "so are its neighbors in the stretch before its own" {
   expect kept_after(() => rewrite(6)) == [0, 3, 4, 5, 6, 7, 8]
+}
+
+test "and so is the whole clip that it would have as an event" {
+  for number in 0..50 { Fs.write_file(path_of(number), dull) }
+  var archive = open_archive(budget: 0, around: 100s)
+  archive.refresh(at_second(500))
+  _ = archive.preview(at_second(500))
+  changed = each(20..24)
+  rewrite(changed)
+  _ = archive.tend(at_second(500))
+  expect not Fs.files.has(path_of(1))
+  for number in changed - 10..=changed + 10 { expect Fs.files.has(path_of(number)) }
 }
 
 test "no gap is opened up to a frame that has just been removed" {

@@ -135,6 +135,22 @@ pub fn Timeline.window(self, at: Int) -> (Int, Int) {
   (max(at - neighbor_count, 0), min(at + neighbor_count + 1, @frames.size))
 }
 
+// The same, widened to take in every frame within `around` of this one.
+pub fn Timeline.wide_window(self, at: Int, around: Around) -> (Int, Int) {
+  require 0 <= at < @frames.size
+  claim 0 <= result.0 <= max(at - 3, 0) and min(at + 4, @frames.size) <= result.1 <= @frames.size
+  claim every near, frame in @frames {
+    if (frame.name.time - @frames[at].name.time).abs() <= around { result.0 <= near < result.1 }
+  }
+
+  (start, end) = @window(at)
+  taken = @frames[at].name.time
+  (
+    min(start, @frames.partition_point(frame => taken - frame.name.time > around)),
+    max(end, @frames.partition_point(frame => frame.name.time - taken <= around)),
+  )
+}
+
 // Whether another frame has the same time, as when a night is copied under another date.
 pub fn Timeline.has_twin(self, at: Int) -> Bool {
   taken = @frames[at].name.time
