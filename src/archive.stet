@@ -8,6 +8,7 @@ import ./gaps { GapLimits }
 import ./index
 import ./judge { Sensitivity }
 import ./keeping
+import ./moments { Moments }
 import ./nights { Night }
 import ./summary { OtherFiles, Summary }
 import ./survey { Finding }
@@ -66,11 +67,38 @@ pub fn Archive.refresh(edit self, now: Moment) {
   }
 
   all.append(@timeline.frames.filter(frame => unchanged.has(frame.night)))
+  mark_near_unread_events(edit all, current, @sky)
   @timeline = Timeline.of(all)
   @nights = current
   @folders = Map.of_pairs(folders)
   @changed.clear()
   @spare_neighbors_of_unknown_events()
+}
+
+// A night that's off limits as soon as it's loaded has a ledger that can't be read. Any of its
+// frames may be an event with the widest span, even one that's gone and is only named in its index.
+fn mark_near_unread_events(edit all: List<Frame>, loaded: Map<Date, Night>, sky: io.Folder) {
+  claim every frame in all {
+    every other in all {
+      if loaded.get(other.night) is some(night)
+          and night.is_off_limits
+          and (other.name.time - frame.name.time).abs() <= 15m {
+        frame.is_near_unread_events
+      }
+    }
+  }
+
+  var times = List<Moment>()
+  for date, night in loaded {
+    if not night.is_off_limits { continue }
+    times.append(all.filter_map(frame => if frame.night == date { frame.name.time } else { none }))
+    times.append(night.times_in_index(sky))
+  }
+
+  possible_events = Moments.of(times)
+  for edit frame in all {
+    frame.is_near_unread_events = possible_events.has_near(frame.name.time, frames.max_around)
+  }
 }
 
 // The events in a ledger that can't be read may reach into the next folder. Normally the night's

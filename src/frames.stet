@@ -59,6 +59,8 @@ pub data Frame {
   state: State,
   is_favorite: Bool,
   is_dismissed: Bool = false,  // Whether it was read with a dismissed event of its own.
+  // Whether it may be in the span of an event whose ledger couldn't be read.
+  is_near_unread_events: Bool = false,
   version: Version,
   bytes: Size,      // The room that it takes on the disk.
   arrived: Moment,  // When its file last changed, by this machine's clock.

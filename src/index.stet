@@ -11,6 +11,7 @@ type Reason =
   | not_known_dull(State)
   | twin
   | waiting
+  | near_unread_events
   | dull(gap_limit: Duration)
 
 // Frames that follow one another, and are kept for the same reason. `spare` counts those that could
@@ -44,6 +45,7 @@ pub fn runs_by_night(
       some(:not_known_dull) => :not_known_dull(frame.state)
       some(:twin) => :twin
       some(:waiting) => :waiting
+      some(:near_unread_events) => :near_unread_events
       none => :dull(limits.at(now - frame.name.time))
     }
 
@@ -107,6 +109,7 @@ fn Run.why(self) -> Text {
     :near(event) => "protected: around {what_happened(event)}"
     :twin => "another frame has the same time, so remove one of them"
     :waiting => "waiting for neighbors to be judged"
+    :near_unread_events => "near a night whose events can't be read"
     :not_known_dull(:unfinished) => "still being written"
     :not_known_dull(:damaged) => "not judged: not a whole PGM picture of up to 16 MiB"
     :not_known_dull(:judged(:alone)) => "not judged: no neighbor to compare with"

@@ -9,6 +9,7 @@ pub type Hold =
   | not_known_dull
   | twin     // Another frame has the same time.
   | waiting  // A frame nearby is still to come or to be judged, and may be an event.
+  | near_unread_events
 
 // Rules 1 to 3 of NOTES.md.
 pub spec fn may_be_thinned(frames: [Frame], events: [Event], around: Duration, at: Int) -> Bool {
@@ -16,6 +17,7 @@ pub spec fn may_be_thinned(frames: [Frame], events: [Event], around: Duration, a
     and at + 3 < frames.size
     and not frames[at].is_favorite
     and not is_near_event(frames[at], events)
+    and not frames[at].is_near_unread_events
     and counts_as_dull(frames[at])
     and are_separate_moments(frames, at)
     and every near in max(at - 3, 0)..at + 4 { frames[near].state is :judged(_) }
@@ -82,7 +84,8 @@ fn hold(timeline: Timeline, at: Int, protector: Size?, is_in_doubt: Bool) -> Hol
   }
 
   if timeline.has_twin(at) { return :twin }
-  if is_settled(timeline, at) and not is_in_doubt { none } else { :waiting }
+  if is_in_doubt or not is_settled(timeline, at) { return :waiting }
+  if frame.is_near_unread_events { :near_unread_events } else { none }
 }
 
 // The earlier neighbors count too, since one that arrived late still has to be compared with this.

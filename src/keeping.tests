@@ -10,6 +10,7 @@ fn held_in(timeline: Timeline, events: [Event] = [], around: Around = 0s) -> Tex
     some(:not_known_dull) => "N"
     some(:twin) => "T"
     some(:waiting) => "w"
+    some(:near_unread_events) => "U"
   })
 
   letters.join("")

@@ -1672,6 +1672,49 @@ test "a frame that can't be judged yet has its whole clip once it can" with scen
   })
 }
 
+test "a wide span holds in the next folder while its night's verdicts can't be read"
+    with scenarios {
+  at_dawn(() => {
+    scenarios.move_clock(7h)
+    side = each(1, -1)
+    event = if side == 1 { 5034 } else { 5040 }  // The folders change at frame 5040.
+    for minute in -30..=30 { film(event + 6 * minute, event + 6 * minute + 1) }
+    write_file(path_of(event), meteor())
+    _ = run_command("thin sky --budget 1G --around 15m")
+
+    night = path_of(event).cut_last('/').0
+    match each("nothing", "index", "clip") {
+      "index" => scenarios.remove_file("{night}/index.txt")
+      "clip" => for minute in 0..=15 { scenarios.remove_file(path_of(event - 6 * side * minute)) }
+      else => {}
+    }
+
+    ledger = "{night}/verdicts.bin"
+    if each(true, false) { write_file(ledger, "rubbish") } else { set_mode(ledger, 0o200) }
+    _ = run_command("thin sky --budget 0 --gaps 0s=1h")
+    for minute in 1..=16 {
+      expect (read_file_bytes(path_of(event + 6 * side * minute)) is not none) == (minute <= 15)
+    }
+
+    page = scenarios.read_file("{path_of(event + 6 * side).cut_last('/').0}/index.txt") else ""
+    expect page.contains("12  near a night whose events can't be read")
+  })
+}
+
+test "the watcher lets those frames go once it can read that they're in no span" with scenarios {
+  at_dawn(() => {
+    film_long_sky(is_split: true)
+    _ = run_command("thin sky --budget 1G --around 2m")
+    set_mode("sky/2020-01-01/verdicts.bin", 0o200)
+    _ = start_command("watch sky --budget 0")
+    wait(1m)
+    expect left() == "0-66"
+    set_mode("sky/2020-01-01/verdicts.bin", 0o644)
+    wait(1m)
+    expect left() == two_minute_clips
+  })
+}
+
 test "mistakes on the command line are refused" with scenarios {
   at_dawn(() => {
     expect run_command("status nowhere --budget 1M")

@@ -120,6 +120,13 @@ fn Night.read_ledger(edit self, folder: io.Folder) -> Ledger {
   }
 }
 
+// Returns the times of the frames that the saved index names, which include all its events. It's a
+// last resort for a night that already has a warning, so an index that can't be read names none.
+pub fn Night.times_in_index(self, sky: io.Folder) -> List<Moment> {
+  page = sky.read("{@date}/{index_file}") catch _ { return [] }
+  page.words().filter_map(word => Name.parse(try word.utf8())?.time)
+}
+
 // Without this record all the night's events are protected, so its dull frames can still be
 // thinned.
 fn Night.read_dismissals(edit self, folder: io.Folder) -> Dismissals {
