@@ -1411,8 +1411,17 @@ test "a released frame isn't deleted while its event's night is locked, though i
   })
 }
 
-// A plain record of a review. A meteor is `found` once a pass has saved it.
-data Review { history: History, found: List<Int> = [], dismissed: List<Int> = [] }
+// A plain record of a review. A meteor is `found` once a pass has saved it. `around` is the
+// current setting, and `reaches` has how far each found meteor protects, both counted in frames.
+data Review {
+  history: History,
+  found: List<Int> = [],
+  dismissed: List<Int> = [],
+  around: Int = 0,
+  reaches: Map<Int, Int> = Map(),
+}
+
+fn Review.spans(self, event: Int, number: Int) -> Bool { (event - number).abs() <= @reaches[event] }
 
 type Act =
   | step(Step)
@@ -1435,6 +1444,9 @@ fn Review.act(edit self, act: Act) {
       file[file.size - 1] ^= 1
       write_file(path_of(number), file)
       @dismissed.retain(other => other != number)
+
+      // Only an event with the same span takes the saved one's place.
+      if @reaches[number] != max(@around, 3) { @around = @reaches[number] }
       @thin()
     }
   }
@@ -1456,11 +1468,17 @@ fn Review.set(edit self, command: Str, back: Int, length: Int) {
 
 // Nothing that's wanted is lost, and whatever else stays is needed to bridge a gap.
 fn Review.thin(edit self) {
-  protected = @history.meteors.filter(number => not @dismissed.has(number))
-  wanted = @history.treasures(protected) + [first_filmed] + @history.filmed().last_items(6)
-  held = @history.left().filter(number => wanted.has(number))
-  _ = run_command("thin sky --budget 0")
+  reach = max(@around, 3)
   @found = @history.meteors.filter(number => number + 3 < @history.end)
+  for number in @found {
+    if not @reaches.has(number) { @reaches[number] = reach }
+  }
+
+  // Any of the last three frames may turn out to be an event.
+  wanted = @history.favorites + [first_filmed] + @history.filmed().last_items(3 + reach)
+  protected = @found.filter(number => not @dismissed.has(number))
+  held = @history.left().filter(n => wanted.has(n) or protected.any(event => @spans(event, n)))
+  _ = run_command("thin sky --budget 0 --around {10 * @around}s")
 
   frames = @history.left()
   expect held.all(number => frames.has(number))
@@ -1475,14 +1493,14 @@ fn Review.sightings(self) -> List<Text> {
   for i, last in @found {
     is_dismissed = @dismissed.has(last)
     if @found.get(i + 1) is some(next)
-        and next <= last + 3
+        and @spans(last, next)
         and @dismissed.has(next) == is_dismissed {
       continue
     }
 
     group = @found[start..i + 1]
     names = if i == start { file_name(last) } else { "{file_name(group[0])}..{file_name(last)}" }
-    frames = @history.left().count(number => group.any(event => (event - number).abs() <= 3))
+    frames = @history.left().count(number => group.any(event => @spans(event, number)))
     counts = "{group.size.with_noun("event", "events")}, {frames.with_noun("frame", "frames")}"
     lines.push("{names} {if is_dismissed { "dismissed" } else { "protected" }} streak, {counts}")
     start = i + 1
@@ -1491,7 +1509,8 @@ fn Review.sightings(self) -> List<Text> {
   lines
 }
 
-test "no history of dismissing, restoring and rewriting breaks a rule" (acts: Acts) with scenarios {
+// The acts take turns at the settings of `--around`.
+fn check_review(acts: Acts, arounds: [Few]) {
   at_dawn(() => {
     scenarios.move_clock(7h)
     var review = Review { history: History { end: first_filmed } }
@@ -1499,11 +1518,24 @@ test "no history of dismissing, restoring and rewriting breaks a rule" (acts: Ac
     // The first meteors are on both sides of the change of folders.
     opening: List<Step> = [:dull(12), :dull(6), :meteor, :dull(2), :meteor, :dull(4), :thin(0)]
     pass = [Act.step(:thin(0))]
-    for act in opening.map(step => Act.step(step)) + acts + pass + acts + pass {
+    for i, act in opening.map(step => Act.step(step)) + acts + pass + acts + pass {
+      review.around = arounds[i % arounds.size]
       review.act(act)
       expect listed() == review.sightings()
     }
   })
+}
+
+test "no history of dismissing, restoring and rewriting breaks a rule" (acts: Acts) with scenarios {
+  check_review(acts, [0])
+}
+
+test "nor does one in which the time around events changes" (
+  acts: Acts,
+  first: Few,
+  rest: List<Few>,
+) with scenarios {
+  check_review(acts, [first] + rest)
 }
 
 test "what a killed dismiss left half saved isn't blamed, and doesn't keep its night"
