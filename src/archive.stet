@@ -78,26 +78,20 @@ pub fn Archive.refresh(edit self, now: Moment) {
 // A night that's off limits as soon as it's loaded has a ledger that can't be read. Any of its
 // frames may be an event with the widest span, even one that's gone and is only named in its index.
 fn mark_near_unread_events(edit all: List<Frame>, loaded: Map<Date, Night>, sky: io.Folder) {
-  claim every frame in all {
-    every other in all {
-      if loaded.get(other.night) is some(night)
-          and night.is_off_limits
-          and (other.name.time - frame.name.time).abs() <= 15m {
-        frame.is_near_unread_events
-      }
-    }
-  }
+  unread = loaded.keys().filter(date => loaded[date].is_off_limits)
+  var times = all.filter_map(frame => if unread.has(frame.night) { frame.name.time } else { none })
+  for date in unread { times.append(loaded[date].times_in_index(sky)) }
+  mark_within_widest_span(edit all, times)
+}
 
-  var times = List<Moment>()
-  for date, night in loaded {
-    if not night.is_off_limits { continue }
-    times.append(all.filter_map(frame => if frame.night == date { frame.name.time } else { none }))
-    times.append(night.times_in_index(sky))
+fn mark_within_widest_span(edit all: List<Frame>, times: [Moment]) {
+  claim every frame in all {
+    frame.is_near_unread_events == any moment in times { (moment - frame.name.time).abs() <= 15m }
   }
 
   possible_events = Moments.of(times)
-  for edit frame in all {
-    frame.is_near_unread_events = possible_events.has_near(frame.name.time, frames.max_around)
+  for at in 0..all.size {
+    all[at].is_near_unread_events = possible_events.has_near(all[at].name.time, frames.max_around)
   }
 }
 
@@ -319,6 +313,7 @@ fn Archive.confirm(edit self, at: Int) -> Bool {
 fn Archive.judge(edit self, now: Moment) {
   claim keeps_spans(old @nights, @nights)
   claim last survey.judge_due_frames returned findings and are_recorded(findings, @nights)
+  claim before Night.record(_, event) { survey.reaches(event, old @settings.around) }
 
   findings = survey.judge_due_frames(
     edit @timeline,
@@ -328,8 +323,9 @@ fn Archive.judge(edit self, now: Moment) {
     frame => { @nights[frame.night].read_grid(@sky, frame) },
   )
 
-  for finding in findings {
+  for at, finding in findings {
     invariant keeps_spans(old @nights, @nights)
+    invariant are_recorded(findings[..at], @nights)
 
     edit night = @night(finding.night)
     night.note_judged(finding.name)

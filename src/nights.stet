@@ -197,6 +197,9 @@ pub fn Night.record(edit self, found: Event) {
     if (old self).protects_like(event) { @protects_like(event) }
   }
 
+  // No event's span changes, even if it's dismissed.
+  claim every at, event in old @events { @events.get(at) is some(same) and same.is_like(event) }
+
   var event = found
   loop {
     event.id = clock.random_id(1 << 62)

@@ -32,6 +32,11 @@ pub spec fn covers(event: Event, frames: [Frame], at: Int) -> Bool {
   }
 }
 
+// The event's span reaches at least this far to each side of its frame.
+pub spec fn reaches(event: Event, around: Duration) -> Bool {
+  event.first <= event.name.time - around and event.name.time + around <= event.last
+}
+
 spec fn reports(
   finding: Finding,
   frames: [Frame],
@@ -46,8 +51,7 @@ spec fn reports(
       finding.event is some(event)
         and covers(event, frames, at)
         and event.name == finding.name
-        and event.first <= event.name.time - around
-        and event.name.time + around <= event.last
+        and reaches(event, around)
         and min(frames[max(at - 3, 0)].name.time, event.name.time - around) <= event.first
         and event.last
           <= max(frames[min(at + 3, frames.size - 1)].name.time, event.name.time + around)
@@ -75,6 +79,10 @@ pub fn judge_due_frames(
     }
   }
 
+  claim every finding in result {
+    if finding.event is some(event) { reaches(event, around) }
+  }
+
   claim every at in 0..timeline.frames.size { not can_be_judged(timeline.frames, at, now) }
 
   var findings = List<Finding>(), grids = Map<Int, Grid>()
@@ -92,6 +100,8 @@ pub fn judge_due_frames(
           and any finding in findings { reports(finding, was, i, verdict, around) }
       }
     }
+
+    invariant every i in 0..at { not can_be_judged(timeline.frames, i, now) }
 
     if not is_due(timeline, at, now) { continue }
     grids.retain((position, _) => position >= at - neighbor_count)

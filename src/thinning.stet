@@ -32,6 +32,16 @@ pub fn plan(
       }
   }
 
+  // An event that's still to be found, under the same setting, loses nothing from its clip.
+  claim every stretch in result.stretches {
+    every at in stretch.before + 1..stretch.after {
+      every other in timeline.frames {
+        other.state is :judged(_)
+          or (other.name.time - timeline.frames[at].name.time).abs() > around
+      }
+    }
+  }
+
   // No stretch deletes a frame that another counts on, so gaps never join up.
   claim are_apart(result.stretches)
 
