@@ -270,13 +270,24 @@ fn Archive.delete_between(
   // just been rewritten may be an event.
   (start, _) = @timeline.wide_window(stretch.before + 1, @settings.around)
   (_, end) = @timeline.wide_window(stretch.after - 1, @settings.around)
+  spec was = old @timeline.frames
   for at in start..end {
+    invariant @timeline.frames == was
+    invariant every near in start..at { confirmed.has(near) }
+    invariant every near in confirmed {
+      (old confirmed).has(near) or (was.get(near) is some(frame) and was_confirmed(frame))
+    }
+
     if @timeline.frames[at].state is not :judged(_) { return }
     if not confirmed.has(at) and not @confirm(at) { return }
     confirmed.add(at)
   }
 
+  prove every near in start..end { (old confirmed).has(near) or was_confirmed(was[near]) }
   for at in stretch.before + 1..stretch.after {
+    invariant are_same_files(was, @timeline.frames)
+
+    prove was[stretch.before + 1].name.time <= was[at].name.time <= was[stretch.after - 1].name.time
     frame = copy @timeline.frames[at]
     fate = deleting.delete_unless_wanted(@sky, frame, releases) catch e {
       return @give_up_on(frame.night, e)
