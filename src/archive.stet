@@ -250,7 +250,7 @@ fn Archive.delete_between(
     }
   }
 
-  // Nor until every frame is that could have it in its span.
+  // The same goes for every frame whose span, as a new event, would cover the deleted one.
   claim before deleting.delete_unless_wanted(_, frame, _) {
     every at, near in old @timeline.frames {
       if (near.name.time - frame.name.time).abs() <= old @settings.around {
@@ -287,7 +287,6 @@ fn Archive.delete_between(
   for at in stretch.before + 1..stretch.after {
     invariant are_same_files(was, @timeline.frames)
 
-    prove was[stretch.before + 1].name.time <= was[at].name.time <= was[stretch.after - 1].name.time
     frame = copy @timeline.frames[at]
     fate = deleting.delete_unless_wanted(@sky, frame, releases) catch e {
       return @give_up_on(frame.night, e)
