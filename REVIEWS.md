@@ -47,3 +47,59 @@ README.md or NOTES.md allows each of these, but each could hurt a ranger. The fr
 - 16 MiB frames (16 s and 933 MB for twelve, with a flash), 50,000 sightings passed from `events` to `dismiss` (1.4 s), and 300,000 frames at 25 a second with `--around 15m` (15 s).
 
 I didn't try a full disk, a power cut, NFS or another user's files.
+
+## 2027-01-08, a second review, at 31419db
+Three more bugs, two of which lose meteors. The code hasn't changed since the review above, so its bug is still open.
+
+Unless it says otherwise, each sky has frames 0 to 59 in the night 2020-01-01, 20 s apart from 22:00:00. They're 8-bit, 16 by 16, and all 20. Rows and columns count from 0. "The meteor" is 80 in row 8, columns 2 to 6, of frame 20, and "thinning" is `thin sky --budget 0`.
+
+### Bug 1: a meteor is deleted if something beside it brightens a frame or two later
+Take the meteor, and one cell below its middle that comes on in frame 22 and stays on:
+
+    import datetime, os
+    os.makedirs("sky/2020-01-01")
+    for i in range(60):
+        cells = bytearray([20] * 256)
+        if i == 20: cells[130:135] = [80] * 5
+        if i >= 22: cells[148] = 80
+        t = datetime.datetime(2020, 1, 1, 22) + datetime.timedelta(seconds=20 * i)
+        open(f"sky/2020-01-01/{t:%Y%m%dT%H%M%S}Z.pgm", "wb").write(b"P5 16 16 255\n" + cells)
+
+**The right answer:** one streak, and frames 17 to 23 stay, by rule 5 of NOTES.md. Frames 19 and 21 are wholly dark, and no light dims, so the exception for a light that "dims in the same frame" doesn't apply. The meteor is found if the cell comes on in frame 0, 19, 20 or 23.
+
+**What it did:** `thin sky --budget 130K` said "0 events", deleted frames 1 to 31, and exited with 0 and no warning. The meteor is lost too if the cell comes on in frame 21. So it is without that cell, in these skies:
+- **A lit cloud comes over.** From frame 15 on, one more row is 70 in each frame, from the top down. In frame 20 it covers rows 0 to 5, so the meteor is in clear sky. Thinning found no event, and left only frames 0 and 54 to 59.
+- **Lightning follows.** Frames 22 and 23 are all 120. `events` lists only "sudden", and thinning deleted frames 17 and 18. Once frames 22 and 23 were dismissed, the meteor went too. A meteor of 12 cells at 200 is also missed before a flash of 255.
+
+### Bug 2: a moving streak is deleted if each part of it glows for three frames
+There's no meteor but this one, which is 255 in row 8:
+
+| Frame | 20 | 21 | 22 | 23 | 24 | 25 |
+|-|-|-|-|-|-|-|
+| Columns | 2 to 4 | 2 to 7 | 2 to 10 | 5 to 13 | 8 to 13 | 11 to 13 |
+
+**The right answer:** a streak, by README.md and rule 5, since it "stays in one place for at most three frames" and isn't twinkling. It's found if each part glows for one frame or two, or if all 12 cells glow together for three. NOTES.md's line on a light that "has only moved" could be stretched to the later frames, but nothing dims in frames 20 to 22, and rule 5 has no such exception.
+
+**What it did:** thinning found no event, and deleted all six frames. A streak that crosses the whole of a frame 48 cells wide is missed too, if it's 5 or 6 cells long and moves 2 a frame, or is 9 long and moves 3.
+
+### Bug 3: `favorite` can fail when a pass removes some other night
+Make 60 nights from 2020-01-01, each with 288 dull frames, all five minutes apart. While `thin sky --budget 1M` runs, which removes 50 of the nights, run `favorite` on the newest frame again and again, removing its mark in between.
+
+**The right answer:** the frame is marked each time. It's there throughout, and README.md says that `favorite` works while the watcher runs.
+
+**What it did:** 10 of about 2,900 calls, in 5 of 10 passes, failed with a line like `skythin: "sky/2020-02-07": no such file or folder`, and left the frame unmarked. It's a rare race, and the exit code is 1. The same happens every time, with "access is denied", if an earlier night's folder can't be opened.
+
+### For the owner to decide
+1. **A star or a small moon that drifts more than a cell a frame makes nearly every frame an event.** README.md calls drifting stars and moonrise dull, but these also fit its definition of a streak. Ten stars at 1.5 cells a frame made 56 events in 60 frames, and a moon three cells wide made 47. At 0.7 cells a frame there was at most one. A camera with 640 cells across 60 degrees reaches 1.5 at about 35 s a frame, and would then thin nothing.
+2. **One large file in a night costs every dull frame that the gap limits allow.** 1,000 frames took 4 MiB of a budget of 8M. With a 9 MiB video beside them, the next pass deleted 993, though that couldn't meet the budget, and only then warned.
+3. **The safe way to copy a night in can still cut a clip,** if the next night is already there and follows with no break. With frames 21 on thinned first under `--around 2m`, the meteor's clip lacked frames 22 to 26.
+4. **A favorite can lose its mark unnoticed.** `unfavorite` with the path of a copy in another night unmarks the original too. And `mv 2020-01-01/*.pgm 2020-01-02/` leaves the marks behind, with no warning of a mark whose frame is elsewhere. Thinning then deleted the favorite, in both cases.
+5. **One twinkling cell can hide a meteor,** as NOTES.md allows. With a star of 100 in row 9, column 4, that dips to 65 in frame 20, the meteor was deleted.
+6. **The gap limits are blamed for room that no gap could free.** A night of 200,000 frames and 60,000 dismissed events was thinned to 7 frames, but its folder and skythin's records still took 17 MiB of a budget of 1M. They're also blamed while newly copied frames, 10 minutes apart, only wait to be judged. A ranger may widen them, and lose frames.
+
+### What else I tried, and found right
+- A watcher at `--every 5ms --around 2m`, suspended now and then, while 6,000 frames came into 120 folders: renamed in, linked in, written in two parts, or rewritten while open. All 62 clips were whole, and its memory and open files stayed small.
+- A full disk, a full quota and I/O errors, injected by strace into writes, syncs, renames, deletions and locks. A read-only night with an event at its edge, and 300 nights with a limit of 32 open files.
+- 60,000 events in 200,000 frames at 25 a second, with `--around 15m` (8 s). Marking 3,600 favorites is slow among 1,096 nights, at 28 s, against 0.3 s in one.
+
+I didn't try a real full disk, a power cut, NFS or another user's files.
