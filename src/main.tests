@@ -1747,6 +1747,51 @@ test "the watcher lets those frames go once it can read that they're in no span"
   })
 }
 
+// The plain sky has frames 0 to 59, which are 20 wherever `light` gives no other brightness. It
+// takes the frame's number, the column and the row.
+fn film_plain_sky(light: fn(Int, Int, Int) -> Int?, side: Int = 16) {
+  for number in 0..60 {
+    cells = List.filled_by(side * side, i => u8(light(number, i % side, i / side) else 20))
+    write_file(small_path(number), concat(["P5 {side} {side} 255\n", cells]))
+  }
+}
+
+fn meteor_light(t: Int, x: Int, y: Int) -> Int? {
+  if t == 20 and y == 8 and 2 <= x <= 6 { 80 } else { none }
+}
+
+// Returns the frames of the plain sky that were found to be streaks.
+fn streaks() -> List<Int> {
+  page = scenarios.read_file("sky/2020-01-01/index.txt") else ""
+  List.filled_by(60, t => t).filter(t => page.contains("{small_name(t)}  a streak"))
+}
+
+const no_clip = "0 54-59"
+const meteor_clip = "0 17-23 54-59"
+
+test "a meteor is kept though a cell beside it comes on, or a lit cloud comes over" with scenarios {
+  at_dawn(() => {
+    (has_meteor, cell_comes_on) = (each(true, false), each<Int?>(21, 22, none))
+    film_plain_sky((t, x, y) => {
+      if has_meteor and meteor_light(t, x, y) is some(level) { return level }
+      first = cell_comes_on else return if t >= 15 + y { 70 } else { none }
+      if t >= first and (x, y) == (4, 9) { 80 } else { none }
+    })
+
+    expect thinning_leaves() == if has_meteor { meteor_clip } else { no_clip }
+    expect listed().size == streaks().size and streaks() == if has_meteor { [20] } else { [] }
+  })
+}
+
+test "a meteor is kept though lightning follows, and when that's dismissed" with scenarios {
+  at_dawn(() => {
+    film_plain_sky((t, x, y) => if t is 22 | 23 { 120 } else { meteor_light(t, x, y) })
+    expect thinning_leaves() == "0 17-27 54-59" and streaks() == [20]
+    expect_prints("dismiss sky {small_name(22)}..{small_name(24)}", "dismissed 3 events")
+    expect thinning_leaves() == meteor_clip
+  })
+}
+
 test "mistakes on the command line are refused" with scenarios {
   at_dawn(() => {
     expect run_command("status nowhere --budget 1M")
