@@ -1792,6 +1792,33 @@ test "a meteor is kept though lightning follows, and when that's dismissed" with
   })
 }
 
+test "a moving streak is kept though each part of it glows for three frames" with scenarios {
+  at_dawn(() => {
+    columns = [(2, 4), (2, 7), (2, 10), (5, 13), (8, 13), (11, 13)]
+    film_plain_sky((t, x, y) => {
+      (first, last) = try columns.get(t - 20)
+      if y == 8 and first <= x <= last { 255 } else { none }
+    })
+
+    expect thinning_leaves() == "0 18-25 54-59" and streaks() == [21, 22]
+  })
+}
+
+// Films a streak that enters row 8 from the left in frame 20, and crosses a wider sky.
+fn film_crossing(length: Int, speed: Int) {
+  film_plain_sky(side: 48, light: (t, x, y) => {
+    end = speed * (t - 19)
+    if y == 8 and end - length <= x < end { 255 } else { none }
+  })
+}
+
+test "so is one that crosses the whole frame" with scenarios {
+  at_dawn(() => {
+    film_crossing(length: 9, speed: 3)
+    expect thinning_leaves() == "0 18-25 54-59" and streaks() == [21, 22]
+  })
+}
+
 test "mistakes on the command line are refused" with scenarios {
   at_dawn(() => {
     expect run_command("status nowhere --budget 1M")
