@@ -126,6 +126,99 @@ test "any brief line but a twinkle is an event, on any scenery, in a noisy sky t
   expect events.all(at => 4 <= at < 4 + stay)
 }
 
+// A box that's lit for a while, from a frame or more after a streak has gone.
+data Glow {
+  corner: (Place, Place),
+  size: (Length, Length),
+  is_one_cell: Bool,
+  delay: Stay,
+  stay: Stay,
+}
+
+type Glows = List<Glow> where it.size <= 4
+
+fn Glow.covers(self, frames_later: Int, x: Int, y: Int) -> Bool {
+  (width, height) = if @is_one_cell { (1, 1) } else { @size }
+  @delay <= frames_later < @delay + @stay
+    and 0 <= x - @corner.0 < width
+    and 0 <= y - @corner.1 < height
+}
+
+// The line is in row 8. A star that's well away from it dims in its last frame.
+test "a brief line is a streak, whatever brightens beside it afterward" (
+  glows: Glows,
+  stay: Stay,
+  seed: u8,
+) {
+  (length, first, has_lightning) = (each(3, 5), each(0, 1, 3), each(false, true))
+  last = first - 1 + if first == 0 { min(stay, 2) } else { stay }
+  var rng = random.new(Int(seed))
+  frames = film(count: 10, (t, x, y) => {
+    noise = rng.below(5)
+    is_line = y == 8 and 4 <= x < 4 + length
+    if is_line and first <= t <= last { return 80 + noise }
+    if has_lightning and 2 <= t - last <= 3 { return 120 + noise }
+    if (x, y) == (5, 3) { return 200 - light(t == last) }
+    20 + noise + light(not is_line and glows.any(glow => glow.covers(t - last, x, y)))
+  })
+
+  expect any at in first..last + 1 { verdict_at(frames, at) == :streak }
+}
+
+test "nor is it hidden by a light beside it that goes out in some other frame" {
+  (pattern, row) = (each(0..1 << 7), each(7, 9))
+  is_on = List.filled_by(7, t => (pattern >> t) & 1 == 1)
+  if is_on[2] and not is_on[3] { return }
+  expect verdict((t, x, y) => {
+    light(t == 3 and y == 8 and 4 <= x < 9, 60) + light(is_on[t] and (x, y) == (6, row))
+  }) == :streak
+}
+
+// Films a streak that enters from the left in frame 3.
+fn film_crossing(length: Int, speed: Int) -> List<Grid> {
+  film(count: 12, (t, x, y) => {
+    end = speed * (t - 2)
+    20 + light(y == 8 and end - length <= x < end)
+  })
+}
+
+test "a moving line is a streak if no part of it glows for over three frames" {
+  (speed, stay) = (each(3..=5), each(1..=4))
+  frames = film_crossing(speed * stay, speed)
+  expect (any at in 3..6 { verdict_at(frames, at) == :streak }) == (stay <= 3)
+}
+
+type Drift = Int where -30 <= it <= 30  // In hundredths of a cell a frame.
+type Offset = Int where 0 <= it < 100
+type Peak = Int where 30 <= it <= 235
+
+fn film_star(drift: (Int, Int), offset: (Int, Int), peak: Int) -> List<Grid> {
+  film(count: 9, (t, x, y) => {
+    across = F64(100 * (x - 7) - offset.0 - drift.0 * t) / 100.0
+    down = F64(100 * (y - 7) - offset.1 - drift.1 * t) / 100.0
+    20 + (F64(peak) * F64(0.5).pow(across * across + down * down)).to_int_clamped(0, peak)
+  })
+}
+
+test "a star that drifts slowly is no event" (
+  drift: (Drift, Drift),
+  offset: (Offset, Offset),
+  peak: Peak,
+) {
+  frames = film_star(drift, offset, peak)
+  for at in 1..6 { expect verdict_at(frames, at).is_dull }
+}
+
+test "nor is a bright one in a night's first frame, with none before to show it drifting" {
+  (drift, offset) = (each((10, 0), (-20, 0), (0, 30)), each(0, 25, 50, 75))
+  expect verdict_at(film_star(drift, (offset, offset), peak: 200), 0).is_dull
+}
+
+test "nor is a row of stars that shakes for up to three frames, or shakes again" {
+  shakes = each("..xx...", "...xx..", "..xxx..", "xx.x...", "...x.xx", "x..x..x")
+  expect verdict((t, x, y) => light(x < 6 and y == if shakes[t] == 'x' { 8 } else { 7 })) == :quiet
+}
+
 test "a streak is found during moonrise, and at either end of the night" {
   at = each(0, 3, 6)
   frames = film((t, x, y) => 10 + 4 * t + light(t == at and x == 2 and y < 5))
