@@ -8,7 +8,7 @@ None.
 2. A protected event's frame and the frames around it are never deleted. An event loses its protection only because a ranger dismissed that very event after it was found, and hasn't restored it.
 3. No frame is thinned before it and its following neighbors have been judged, and so has every frame within the pass's `--around` of it, on either side.
 4. Thinning never opens a gap wider than the limit for that age.
-5. A brief local streak, which stays in one place for at most three frames, is an event, unless it's only twinkling, as README.md defines that. Twinkling alone never makes a streak, and a gradual change such as moonrise is no event.
+5. A brief local streak, which stays in one place for at most three frames, is an event, whatever brightens beside it afterward, unless it's only twinkling, as README.md defines that, or a light beside it dims in that very frame. Twinkling alone never makes a streak, and a gradual change such as moonrise is no event.
 6. After each pass the frames are within the budget, or else the watcher warns. It says so if favorites and protected frames alone exceed it, and otherwise gives the first of README.md's three causes that applies.
 7. The watcher deletes nothing but dull frames and its own files, and being stopped at any moment breaks none of these rules. A dismissed event's frame counts as dull.
 8. Dismissing never costs a favorite or a frame that another event protects, and never opens a gap beyond the limit.
@@ -29,7 +29,8 @@ None.
 - A frame that's unfinished, unreadable or damaged is kept, and so are the three on each side, and any within `--around` of it or of a neighbor that it keeps from being judged. Removing it by hand releases them.
 - Two frames of the same time, as when a night is copied under another date, are both kept, with up to five on each side, and any within `--around` of those that aren't judged. Neither is judged until the other is removed.
 - Frames are compared only if they have the same shape and are at most 15 minutes apart. A frame with nothing to compare it with is kept for good.
-- A cell that brightens beside a light is no part of a streak if that light dims in the same frame, by more than the threshold and by over half as much, since the light has only moved. Stars that twinkle by more than the threshold can hide a streak in that way. A light that shakes is taken for a streak if it's over 16 cells wide or runs off the frame.
+- A cell that brightens beside a light is no part of a streak if that light dims in the same frame, by more than the threshold and by over half as much, since the light has only moved. For a cell that stays bright for two or three frames, the light may have dimmed in the frame that it came on. Stars that twinkle by more than the threshold can hide a streak in that way. A light that shakes is taken for a streak if it's over 16 cells wide or runs off the frame.
+- In a night's first frame nothing can be seen to dim. There a light has moved if it already touches the cell, and its far side brightens as the cell goes dark. A drifting star or moon may still make that one frame an event, as may a star that enters the frame at half a cell a frame.
 - Twinkling cells count toward a sudden change, which takes over a quarter of the frame's cells. Stars that touch and brighten together are one patch, so they're a streak if it's over four cells across.
 - Brightness is scaled to 65,535 and rounded down before it's compared. So where a camera's white doesn't divide that, as 4,095 doesn't, a light that exactly doubles may be a streak.
 - A streak that's already there in a night's first frame, or still there in its last, is brief for only two frames, since it may have lasted longer. With just one neighbor in reach on each side, it's brief for only one.

@@ -36,9 +36,10 @@ pub fn judge(before: [Grid], frame: Grid, after: [Grid], sensitivity: Sensitivit
   if before.is_empty() and after.is_empty() { return :alone }
   threshold = Int(sensitivity.threshold)
   levels = before.map(other => other.mean()) + [frame.mean()] + after.map(other => other.mean())
-  lit = lit_cells(before, frame, after, threshold + twilight(levels, before.size))
+  sky = frame.median()
+  lit = lit_cells(before, frame, after, sky, threshold + twilight(levels, before.size))
   if 4 * lit.size > frame.cells.size { return :sudden }
-  if shows_streak(frame, lit, sensitivity.streak_cells) { return :streak }
+  if shows_streak(frame, lit, sky, sensitivity.streak_cells) { return :streak }
   if is_jump(levels, before.size, threshold) { return :sudden }
 
   // Noise cancels out in a mean, so a far smaller change shows there than in one cell.
@@ -69,7 +70,13 @@ fn twilight(levels: [Int], at: Int) -> Int {
 // Returns the cells that are brighter than they were before and than they are after, each with its
 // rise, which is the lesser of those two amounts. A cell that's steadily brightening or fading
 // never is, however quickly it changes.
-fn lit_cells(before: [Grid], frame: Grid, after: [Grid], threshold: Int) -> Map<Int, Int> {
+fn lit_cells(
+  before: [Grid],
+  frame: Grid,
+  after: [Grid],
+  sky: Int,
+  threshold: Int,
+) -> Map<Int, Int> {
   claim if threshold >= 0 and (never_outshines(frame, before) or never_outshines(frame, after)) {
     result.is_empty()
   }
@@ -80,8 +87,8 @@ fn lit_cells(before: [Grid], frame: Grid, after: [Grid], threshold: Int) -> Map<
     if Int(brightness) - earlier <= threshold { continue }
     later = resting_brightness(after, after.first_items(2), cell, threshold)
     if Int(brightness) - later <= threshold { continue }
-    if has_moved_here(before, frame, after, cell, threshold) { continue }
-    lit[cell] = Int(brightness) - max(earlier, later)
+    rise = Int(brightness) - max(earlier, later)
+    if not has_moved_here(before, frame, after, cell, rise, sky, threshold) { lit[cell] = rise }
   }
 
   lit
@@ -89,15 +96,39 @@ fn lit_cells(before: [Grid], frame: Grid, after: [Grid], threshold: Int) -> Map<
 
 // A star or the moon that has moved by one cell is no new light. It's told from a streak that only
 // passes it by the cell on its far side, which has lost much of what this one has gained.
-fn has_moved_here(before: [Grid], frame: Grid, after: [Grid], cell: Int, threshold: Int) -> Bool {
+fn has_moved_here(
+  before: [Grid],
+  frame: Grid,
+  after: [Grid],
+  cell: Int,
+  rise: Int,
+  sky: Int,
+  threshold: Int,
+) -> Bool {
   brightness = Int(frame.cells[cell])
-  least_loss = max(threshold, (brightness - background(before, after, cell)) / 2)
+  least_loss = max(threshold, rise / 2)
+  least_light = min(sky, brightness - rise) + threshold
+  unlit = before.last_where(other => brightness - other.cells[cell] > threshold)
+
+  // In a night's first frame, a light can only be seen to move by leaving this cell.
+  if unlit is none and brightness - usual_brightness(after, cell) <= threshold { return false }
+
   for direction in grid.directions {
     for distance in 1..=widest_moon {
       other = frame.cell_from(cell, direction, distance) else break
-      usual = background(before, after, other)
+      (usual, now) = (background(before, after, other), Int(frame.cells[other]))
       if usual < brightness - threshold { break }
-      if usual - frame.cells[other] > least_loss { return true }
+
+      // What only brightens afterward hasn't moved. The light has to be there just before this cell
+      // came on, and to have dimmed since. In a first frame, it has to touch this cell already.
+      if unlit is some(earlier) {
+        if earlier.cells[other] <= least_light { break }
+        if earlier.cells[other] - now <= threshold { continue }
+      } else if distance == 1 and now <= least_light {
+        break
+      }
+
+      if usual - now > least_loss { return true }
     }
   }
 
@@ -156,13 +187,10 @@ fn is_jump(levels: [Int], at: Int, threshold: Int) -> Bool {
 fn median(values: [Int]) -> Int { values.sorted()[(values.size - 1) / 2] }
 
 // Each patch is decided by itself, so a twinkling star excuses no other.
-fn shows_streak(frame: Grid, lit: Map<Int, Int>, least_cells: Int) -> Bool {
+fn shows_streak(frame: Grid, lit: Map<Int, Int>, sky: Int, least_cells: Int) -> Bool {
   claim if lit.is_empty() { not result }
 
-  large = patches(frame, lit, least_cells)
-  if large.is_empty() { return false }  // Most frames need no median.
-  sky = frame.median()
-  large.any(patch => not is_twinkling(frame, patch, lit, sky))
+  patches(frame, lit, least_cells).any(patch => not is_twinkling(frame, patch, lit, sky))
 }
 
 // Whether a small light was already there, and has at most doubled its height above the sky.
