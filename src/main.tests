@@ -1792,6 +1792,13 @@ test "a meteor is kept though lightning follows, and when that's dismissed" with
   })
 }
 
+test "it's kept even if the lightning outshines it from the very next frame" with scenarios {
+  at_dawn(() => {
+    film_plain_sky((t, x, y) => if t is 21 | 22 { 120 } else { meteor_light(t, x, y) })
+    expect thinning_leaves() == "0 17-26 54-59" and streaks() == [20]
+  })
+}
+
 test "a moving streak is kept though each part of it glows for three frames" with scenarios {
   at_dawn(() => {
     columns = [(2, 4), (2, 7), (2, 10), (5, 13), (8, 13), (11, 13)]
