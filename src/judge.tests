@@ -165,6 +165,26 @@ test "a brief line is a streak, whatever brightens beside it afterward" (
   expect any at in first..last + 1 { verdict_at(frames, at) == :streak }
 }
 
+test "nor is it hidden by one or two frames of lightning afterward, whenever they come" {
+  (flashes, level, length) = (each(0..1 << 3), each(60, 120, 255), each(3, 5))
+  (first, stay) = each((0, 1), (1, 1), (3, 1), (3, 2))
+  if flashes == 0b111 { return }  // No neighbor shows that the line has gone.
+  last = first + stay - 1
+  frames = film(count: 10, (t, x, y) => {
+    if 1 <= t - last <= 3 and (flashes >> (t - last - 1)) & 1 == 1 { return level }
+    20 + light(first <= t <= last and y == 8 and x < length, 60)
+  })
+
+  expect any at in first..last + 1 { verdict_at(frames, at) == :streak }
+}
+
+test "lightning makes no streak of a lamp that has just come on" {
+  flashes = each(0..1 << 3)
+  expect verdict((t, x, y) => {
+    20 + light(t >= 3 and y == 8 and x < 5, 60) + light(t > 3 and (flashes >> (t - 4)) & 1 == 1)
+  }) != :streak
+}
+
 test "nor is it hidden by a light beside it that goes out in some other frame" {
   (pattern, row) = (each(0..1 << 7), each(7, 9))
   is_on = List.filled_by(7, t => (pattern >> t) & 1 == 1)
