@@ -37,7 +37,15 @@ pub fn judge(before: [Grid], frame: Grid, after: [Grid], sensitivity: Sensitivit
   threshold = Int(sensitivity.threshold)
   levels = before.map(other => other.mean()) + [frame.mean()] + after.map(other => other.mean())
   sky = frame.median()
-  lit = lit_cells(before, frame, after, sky, threshold + twilight(levels, before.size))
+  least_rise = threshold + twilight(levels, before.size)
+  lit = lit_cells(
+    before,
+    frame,
+    after,
+    sky,
+    least_rise,
+    is_flash_next(levels[before.size..], threshold),
+  )
   if 4 * lit.size > frame.cells.size { return :sudden }
   if shows_streak(frame, lit, sky, sensitivity.streak_cells) { return :streak }
   if is_jump(levels, before.size, threshold) { return :sudden }
@@ -67,6 +75,12 @@ fn twilight(levels: [Int], at: Int) -> Int {
   2 * max(steps.min() else panic("there are at least two steps"), 0)
 }
 
+// Whether the whole sky is lit up for just the two frames after the first of these.
+fn is_flash_next(levels: [Int], threshold: Int) -> Bool {
+  [now, first, second, third] = levels else return false
+  min(first, second) - now > threshold and third - now <= threshold
+}
+
 // Returns the cells that are brighter than they were before and than they are after, each with its
 // rise, which is the lesser of those two amounts. A cell that's steadily brightening or fading
 // never is, however quickly it changes.
@@ -76,6 +90,7 @@ fn lit_cells(
   after: [Grid],
   sky: Int,
   threshold: Int,
+  has_flash_next: Bool,
 ) -> Map<Int, Int> {
   claim if threshold >= 0 and (never_outshines(frame, before) or never_outshines(frame, after)) {
     result.is_empty()
@@ -85,7 +100,10 @@ fn lit_cells(
   for cell, brightness in frame.cells {
     earlier = resting_brightness(before, before.last_items(2), cell, threshold)
     if Int(brightness) - earlier <= threshold { continue }
-    later = resting_brightness(after, after.first_items(2), cell, threshold)
+    var later = resting_brightness(after, after.first_items(2), cell, threshold)
+
+    // Only the frame after a flash can show whether the cell has gone out.
+    if has_flash_next { later = min(later, after[2].cells[cell]) }
     if Int(brightness) - later <= threshold { continue }
     rise = Int(brightness) - max(earlier, later)
     if not has_moved_here(before, frame, after, cell, rise, sky, threshold) { lit[cell] = rise }
