@@ -1826,6 +1826,29 @@ test "so is one that crosses the whole frame" with scenarios {
   })
 }
 
+// A fireball lights columns 2 to `last` in frame 20, and then fades by `rate` in each frame.
+fn film_fireball(rate: Int, last: Int = 9) {
+  film_plain_sky((t, x, y) => {
+    if t >= 20 and y == 8 and 2 <= x <= last { max(170 - rate * (t - 20), 20) } else { none }
+  })
+}
+
+test "a fireball is kept with its lasting train" with scenarios {
+  at_dawn(() => {
+    film_fireball(rate: each(10, 5))
+    expect thinning_leaves("--around 5m") == "0 5-35 42-59"
+    expect listed() == ["{small_name(20)} protected streak, 1 event, 31 frames"]
+  })
+}
+
+test "a light that holds steady is no fireball, and nor is a small one that fades" with scenarios {
+  at_dawn(() => {
+    (rate, last) = each((0, 9), (10, 5))
+    film_fireball(rate, last)
+    expect thinning_leaves("--around 5m") == "0 42-59" and listed().is_empty()
+  })
+}
+
 test "mistakes on the command line are refused" with scenarios {
   at_dawn(() => {
     expect run_command("status nowhere --budget 1M")
