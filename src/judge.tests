@@ -239,6 +239,62 @@ test "nor is a row of stars that shakes for up to three frames, or shakes again"
   expect verdict((t, x, y) => light(x < 6 and y == if shakes[t] == 'x' { 8 } else { 7 })) == :quiet
 }
 
+type Fade = Int where 1 <= it <= 9  // This is too slow for a cell to count as brief.
+
+// One cell's brightness in seven frames, which may be changed to break the rule for fading.
+data Train { fades: [Fade; 3], flaw: TrainFlaw, at: Stay }
+
+type TrainFlaw = flawless | barely_rises | barely_too_faint | holds | brightens
+
+fn Train.level(self, t: Int) -> Int {
+  if t == 3 - @at and @flaw is :barely_rises { return 149 }
+  if t == 3 - @at and @flaw is :barely_too_faint { return 150 }
+  if t <= 3 {
+    return if t == 3 { 170 } else { 20 }
+  }
+
+  if t == 3 + @at and @flaw is :holds | :brightens {
+    return @level(t - 1) + light(@flaw is :brightens, 1)
+  }
+
+  170 - @fades[..t - 3].sum(fade => fade)
+}
+
+// The drawn train is in one cell of the shape, and the others fade evenly.
+test "a lasting light is a streak exactly if its fading cells make a patch that's wide enough" (
+  train: Train,
+  shape: Flare,
+  odd_cell: Place,
+) {
+  cells = shape.cells(0)
+  odd = cells[odd_cell % cells.size]
+  frames = film((t, x, y) => {
+    if (x, y) == odd { return train.level(t) }
+    if t >= 3 and cells.has((x, y)) { 173 - t } else { 20 }
+  })
+
+  // Without one cell, a filled box is still whole and as wide, but a line is cut short.
+  is_whole = train.flaw is :flawless | :barely_rises
+    or (shape.is_filled and min(shape.width, shape.height) > 1)
+  is_streak = is_whole and max(shape.width, shape.height) > 4
+  expect (verdict_at(frames, 3) == :streak) == is_streak
+}
+
+fn train_light(t: Int, x: Int, y: Int) -> Int { light(t >= 3 and y == 8 and x < 6, 153 - t) }
+
+test "a train needs all six neighbors, and as many cells as any streak" {
+  frames = film(train_light)
+  (first, end, streak_cells) = (each(0, 1), each(7, 6), each(6, 7))
+  sensitivity = Sensitivity { threshold: 20 * 257, streak_cells }
+  result = judge(frames[first..3], frames[3], frames[4..end], sensitivity)
+  expect (result == :streak) == (end - first == 7 and streak_cells == 6)
+}
+
+test "a train is a streak though a light beside it goes out, but a sudden change stays one" {
+  expect verdict((t, x, y) => train_light(t, x, y) + light(t < 3 and y == 7, 200)) == :streak
+  expect verdict((t, _, _) => light(t >= 3, 153 - t)) == :sudden
+}
+
 test "a streak is found during moonrise, and at either end of the night" {
   at = each(0, 3, 6)
   frames = film((t, x, y) => 10 + 4 * t + light(t == at and x == 2 and y < 5))
