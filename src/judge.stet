@@ -1,4 +1,5 @@
 // Decides what a frame shows, by comparing it with its neighbors in time.
+import ./frames { neighbor_count }
 import ./grid { Grid }
 
 // How many cells across a light can be, and still be seen to have moved. A wider one that shakes is
@@ -49,6 +50,7 @@ pub fn judge(before: [Grid], frame: Grid, after: [Grid], sensitivity: Sensitivit
   if 4 * lit.size > frame.cells.size { return :sudden }
   if shows_streak(frame, lit, sky, sensitivity.streak_cells) { return :streak }
   if is_jump(levels, before.size, threshold) { return :sudden }
+  if shows_train(before, frame, after, sensitivity) { return :streak }
 
   // Noise cancels out in a mean, so a far smaller change shows there than in one cell.
   drift = (median(levels[before.size..]) - median(levels[..before.size + 1])).abs()
@@ -208,7 +210,8 @@ fn median(values: [Int]) -> Int { values.sorted()[(values.size - 1) / 2] }
 fn shows_streak(frame: Grid, lit: Map<Int, Int>, sky: Int, least_cells: Int) -> Bool {
   claim if lit.is_empty() { not result }
 
-  patches(frame, lit, least_cells).any(patch => not is_twinkling(frame, patch, lit, sky))
+  patches(frame, lit.keys(), cell => lit.has(cell), least_cells)
+    .any(patch => not is_twinkling(frame, patch, lit, sky))
 }
 
 // Whether a small light was already there, and has at most doubled its height above the sky.
@@ -217,17 +220,40 @@ fn is_twinkling(frame: Grid, patch: [Int], rises: Map<Int, Int>, sky: Int) -> Bo
     and patch.all(cell => 2 * rises[cell] <= Int(frame.cells[cell]) - sky)
 }
 
-// Returns the groups of lit cells that touch, of those that have at least `least_cells`.
-fn patches(frame: Grid, lit: Map<Int, Int>, least_cells: Int) -> List<List<Int>> {
-  claim if lit.is_empty() { result.is_empty() }
+// Whether a light that's too wide for a star has just come on, and fades in every frame afterward.
+fn shows_train(before: [Grid], frame: Grid, after: [Grid], sensitivity: Sensitivity) -> Bool {
+  claim if never_outshines(frame, before) or never_outshines(frame, after) { not result }
+
+  if before.size < neighbor_count or after.size < neighbor_count { return false }
+  var fading = Set<Int>()
+  for cell, brightness in frame.cells {
+    if before.all(other => Int(brightness) - other.cells[cell] > sensitivity.threshold)
+        and brightness > after[0].cells[cell] > after[1].cells[cell] > after[2].cells[cell] {
+      fading.add(cell)
+    }
+  }
+
+  large = patches(frame, fading.keys(), cell => fading.has(cell), sensitivity.streak_cells)
+  large.any(patch => not frame.fits_in_square(patch, widest_star))
+}
+
+// Returns the groups of touching cells that spread from `starts` over the cells that belong, of
+// those that have at least `least_cells`.
+fn patches(
+  frame: Grid,
+  starts: [Int],
+  belongs: fn(Int) -> Bool,
+  least_cells: Int,
+) -> List<List<Int>> {
+  claim if starts.is_empty() { result.is_empty() }
 
   var seen = Set<Int>(), found = List<List<Int>>()
-  for start, _ in lit {
+  for start in starts {
     if not seen.add(start) { continue }
     var patch: List<Int> = [start], visited = 0
     while visited < patch.size {
       for near in frame.around(patch[visited]) {
-        if lit.has(near) and seen.add(near) { patch.push(near) }
+        if belongs(near) and seen.add(near) { patch.push(near) }
       }
 
       visited += 1
