@@ -1826,6 +1826,14 @@ test "so is one that crosses the whole frame" with scenarios {
   })
 }
 
+test "and one that moves by fewer cells a frame than a streak needs" with scenarios {
+  at_dawn(() => {
+    film_crossing(length: each(5, 6), speed: 2)
+    _ = thinning_leaves()
+    expect streaks().any(number => 20 <= number <= 22)
+  })
+}
+
 // A fireball lights columns 2 to `last` in frame 20, and then fades by `rate` in each frame.
 fn film_fireball(rate: Int, last: Int = 9) {
   film_plain_sky((t, x, y) => {
