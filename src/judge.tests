@@ -208,6 +208,25 @@ test "a moving line is a streak if no part of it glows for over three frames" {
   expect (any at in 3..6 { verdict_at(frames, at) == :streak }) == (stay <= 3)
 }
 
+test "one that's longer than a star needn't move by as many cells as a streak has" {
+  (speed, streak_cells) = (each(2..=5), each(3..=15))
+  length = each(5..=3 * speed)
+  frames = film_crossing(length, speed)
+  sensitivity = Sensitivity { threshold: 20 * 257, streak_cells }
+  is_found = any at in 3..9 {
+    judge(frames[at - 3..at], frames[at], frames[at + 1..at + 4], sensitivity) == :streak
+  }
+
+  expect is_found == (length >= streak_cells)
+}
+
+test "a hot cell makes no streak of a lamp that comes on or goes off beside it" {
+  (first, stay) = (each(0..=3), each(4..=7))
+  expect verdict((t, x, y) => {
+    light(y == 8 and x < 6 and first <= t < first + stay) + light(t == 3 and (x, y) == (6, 8), 200)
+  }).is_dull
+}
+
 type Drift = Int where -30 <= it <= 30  // In hundredths of a cell a frame.
 type Offset = Int where 0 <= it < 100
 type Peak = Int where 30 <= it <= 235
