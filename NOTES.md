@@ -21,6 +21,7 @@ None.
 - When the budget and the gap limits disagree, the budget gives way, and the watcher warns.
 - A small light that comes on and stays on is no event. A streak that stays in one place for four frames or more is taken for such a light, so its frames may be thinned unless they're favorites, or it's a fading train as README.md defines that.
 - A streak is taken for such a light, too, if something about as bright covers its own cells from the very next frame on, as a cloud may. One or two frames of lightning don't hide it, but three may.
+- A moving streak whose parts each glow for three frames may be an event only until its tail dims, and then it takes `--around` to keep the rest. If it moves by fewer than `--streak-cells` cells a frame, it takes all six neighbors, and has to be over four cells long. A shorter one is taken for a drifting star.
 - Only touching cells make a streak. A short one is missed if a saturated star, or one that dims in that frame, leaves no piece of `--streak-cells` cells.
 - The budget covers each night's folder and every file directly in it. It can be exceeded between passes, by what the camera has written since the last one.
 - Ages are by this machine's clock. A frame that's dated in the future isn't thinned.

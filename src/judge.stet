@@ -50,7 +50,12 @@ pub fn judge(before: [Grid], frame: Grid, after: [Grid], sensitivity: Sensitivit
   if 4 * lit.size > frame.cells.size { return :sudden }
   if shows_streak(frame, lit, sky, sensitivity.streak_cells) { return :streak }
   if is_jump(levels, before.size, threshold) { return :sudden }
-  if shows_train(before, frame, after, sensitivity) { return :streak }
+  if before.size == neighbor_count
+      and after.size == neighbor_count
+      and (shows_train(before, frame, after, sensitivity)
+        or shows_moving_streak(before, frame, after, lit, sky, sensitivity)) {
+    return :streak
+  }
 
   // Noise cancels out in a mean, so a far smaller change shows there than in one cell.
   drift = (median(levels[before.size..]) - median(levels[..before.size + 1])).abs()
@@ -210,21 +215,52 @@ fn median(values: [Int]) -> Int { values.sorted()[(values.size - 1) / 2] }
 fn shows_streak(frame: Grid, lit: Map<Int, Int>, sky: Int, least_cells: Int) -> Bool {
   claim if lit.is_empty() { not result }
 
-  patches(frame, lit.keys(), cell => lit.has(cell), least_cells)
+  patches(frame, lit.keys(), least_cells, cell => lit.has(cell))
     .any(patch => not is_twinkling(frame, patch, lit, sky))
 }
 
 // Whether a small light was already there, and has at most doubled its height above the sky.
 fn is_twinkling(frame: Grid, patch: [Int], rises: Map<Int, Int>, sky: Int) -> Bool {
   frame.fits_in_square(patch, widest_star)
-    and patch.all(cell => 2 * rises[cell] <= Int(frame.cells[cell]) - sky)
+    and not patch.any(cell => more_than_doubles(frame, cell, rises[cell], sky))
+}
+
+fn more_than_doubles(frame: Grid, cell: Int, rise: Int, sky: Int) -> Bool {
+  2 * rise > Int(frame.cells[cell]) - sky
+}
+
+// If each part of a moving streak glows for three frames, only its middle is lit, which may be too
+// few cells. So its two ends count too, if that makes it too wide for a drifting star.
+fn shows_moving_streak(
+  before: [Grid],
+  frame: Grid,
+  after: [Grid],
+  lit: Map<Int, Int>,
+  sky: Int,
+  sensitivity: Sensitivity,
+) -> Bool {
+  claim if lit.is_empty() { not result }
+
+  middles = lit.keys().filter(cell => more_than_doubles(frame, cell, lit[cell], sky))
+  large = patches(frame, middles, sensitivity.streak_cells, cell => {
+    lit.has(cell)
+      or glows_between(before[2], frame, after[2], cell, sensitivity.threshold)
+      or glows_between(before[0], frame, after[0], cell, sensitivity.threshold)
+  })
+
+  large.any(patch => not frame.fits_in_square(patch, widest_star))
+}
+
+// Whether a cell has come on since the earlier frame, and is back as it was by the later one.
+fn glows_between(earlier: Grid, frame: Grid, later: Grid, cell: Int, threshold: Int) -> Bool {
+  (first, last) = (Int(earlier.cells[cell]), Int(later.cells[cell]))
+  (first - last).abs() <= threshold and frame.cells[cell] - max(first, last) > threshold
 }
 
 // Whether a light that's too wide for a star has just come on, and fades in every frame afterward.
 fn shows_train(before: [Grid], frame: Grid, after: [Grid], sensitivity: Sensitivity) -> Bool {
   claim if never_outshines(frame, before) or never_outshines(frame, after) { not result }
 
-  if before.size < neighbor_count or after.size < neighbor_count { return false }
   var fading = Set<Int>()
   for cell, brightness in frame.cells {
     if before.all(other => Int(brightness) - other.cells[cell] > sensitivity.threshold)
@@ -233,7 +269,7 @@ fn shows_train(before: [Grid], frame: Grid, after: [Grid], sensitivity: Sensitiv
     }
   }
 
-  large = patches(frame, fading.keys(), cell => fading.has(cell), sensitivity.streak_cells)
+  large = patches(frame, fading.keys(), sensitivity.streak_cells, cell => fading.has(cell))
   large.any(patch => not frame.fits_in_square(patch, widest_star))
 }
 
@@ -242,8 +278,8 @@ fn shows_train(before: [Grid], frame: Grid, after: [Grid], sensitivity: Sensitiv
 fn patches(
   frame: Grid,
   starts: [Int],
-  belongs: fn(Int) -> Bool,
   least_cells: Int,
+  belongs: fn(Int) -> Bool,
 ) -> List<List<Int>> {
   claim if starts.is_empty() { result.is_empty() }
 

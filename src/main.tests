@@ -1807,7 +1807,7 @@ test "a moving streak is kept though each part of it glows for three frames" wit
       if y == 8 and first <= x <= last { 255 } else { none }
     })
 
-    expect thinning_leaves() == "0 18-25 54-59" and streaks() == [21, 22]
+    expect thinning_leaves() == "0 18-26 54-59" and streaks() == [21, 22, 23]
   })
 }
 
@@ -1822,7 +1822,7 @@ fn film_crossing(length: Int, speed: Int) {
 test "so is one that crosses the whole frame" with scenarios {
   at_dawn(() => {
     film_crossing(length: 9, speed: 3)
-    expect thinning_leaves() == "0 18-25 54-59" and streaks() == [21, 22]
+    expect thinning_leaves() == "0 18-38 54-59" and streaks() == List.filled_by(15, i => 21 + i)
   })
 }
 
