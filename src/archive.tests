@@ -2,6 +2,7 @@
 import file_details
 import system { FakeDisk }
 import tasks
+import time
 import ./dismissing
 import ./samples { at_second, frame_at }
 
@@ -150,9 +151,9 @@ fn film_across_nights(first: Int, end: Int, flash: Int) {
   }
 }
 
-fn Archive.pass(edit self) {
-  @refresh(at_second(500))
-  _ = @tend(at_second(500))
+fn Archive.pass(edit self, now: Moment = at_second(500)) {
+  @refresh(now)
+  _ = @tend(now)
 }
 
 fn expect_protected(flash: Int) {
@@ -167,6 +168,112 @@ test "a night's last frames are seen before the next night is thinned, with no w
   film_across_nights(19, 40, flash: 19)
   archive.pass()
   expect_protected(flash: 19)
+}
+
+// While a folder is being listed, the camera writes some frames. Linux may leave any of the new
+// names out of that listing, and here it leaves out a run of them.
+data Burst { frames: BurstSize, first_missed: BurstSize, missed: HoleSize }
+
+type BurstSize = Int where 0 <= it <= 24
+type HoleSize = Int where 0 <= it <= 3
+
+// It has a burst for each listing in turn, and takes a flash in every twelfth frame.
+type QuickCamera { bursts: List<Burst>, night_length: Int, listings: Int = 0, end: Int = 0 }
+
+fn is_flash(number: Int) -> Bool { number % 12 == 11 }
+
+fn quick_night(number: Int, night_length: Int) -> Text {
+  "sky/{time.date(at_second(0) + 24h * (number / night_length))}"
+}
+
+fn quick_path(number: Int, night_length: Int) -> Text {
+  "{quick_night(number, night_length)}/{frame_at(10 * number).name.file()}"
+}
+
+fn QuickCamera.film(edit self, count: Int) {
+  for number in @end..@end + count {
+    Fs.write_file(
+      quick_path(number, @night_length),
+      if is_flash(number) { "P5 2 1 255\nzz" } else { dull },
+    )
+  }
+
+  @end += count
+}
+
+// Returns the names that the listing misses.
+fn QuickCamera.race(edit self, at: system.At) -> List<Text> {
+  burst = @bursts.get(@listings) else return []
+  @listings += 1
+  :ok(earlier) = Fs.list(at) else return []
+  @film(burst.frames)
+  :ok(later) = Fs.list(at) else return []
+  added = later.filter(name => not earlier.has(name))
+  copy added.first_items(burst.first_missed + burst.missed).last_items(burst.missed)
+}
+
+QuickCamera is Fs {
+  forward begin, read, write, stat_path, prefetch, mkdir, mkdir_above, rename, remove
+
+  fn list(edit self, at: system.At) -> Fs.list {
+    missed = @race(at)
+    :ok(names) = Fs.list(at) else return :failed(:missing)
+    :ok(names.filter(name => not missed.has(name)))
+  }
+
+  fn list_with_stat(edit self, at: system.At) -> Fs.list_with_stat {
+    missed = @race(at)
+    :ok(entries) = Fs.list_with_stat(at) else return :failed(:missing)
+    :ok(entries.filter(entry => not missed.has(entry.name)))
+  }
+}
+
+type Bursts = List<Burst> where it.size <= 12
+type NightLength = Int where 1 <= it <= 40
+
+// A watcher keeps its archive, and here gets no word of a change. `thin` starts with a new one.
+fn expect_whole_clips(bursts: Bursts, night_length: Int, is_watcher: Bool, has_next_folders: Bool) {
+  var camera = QuickCamera { bursts, night_length }
+  io.make_folders("sky")
+  if has_next_folders {
+    for night in 1..4 { io.make_folders(system.any_path(quick_night(night, 1))) }
+  }
+
+  camera.film(1)
+  var archive = open_archive(budget: 0)
+  while camera.listings < bursts.size {
+    if not is_watcher { archive = open_archive(budget: 0) }
+    with Fs = edit camera { archive.pass(at_second(5000)) }
+  }
+
+  // The last flash gets its neighbors, and dull frames have to go.
+  camera.film(12)
+  archive.note_all_changed()
+  archive.pass(at_second(5000))
+  is_kept = List.filled_by(camera.end, number => Fs.files.has(quick_path(number, night_length)))
+  for number in 0..camera.end {
+    if is_flash(number) {
+      expect is_kept[number - 3..min(number + 4, camera.end)].all(kept => kept)
+    }
+  }
+
+  expect not is_kept[..8].all(kept => kept)
+}
+
+test "however many frames arrive in order while folders are listed, every clip is whole" (
+  bursts: Bursts,
+  night_length: NightLength,
+  is_watcher: Bool,
+  has_next_folders: Bool,
+) {
+  expect_whole_clips(bursts, night_length, is_watcher, has_next_folders)
+}
+
+test "whichever listing misses a flash, or the night that it's in, its clip is whole" {
+  rest = List.filled(each(0..12), Burst { frames: 0, first_missed: 0, missed: 0 })
+  (night_length, first_missed) = each((40, 10), (11, 0), (12, 10), (1, 10))
+  bursts = rest + [Burst { frames: 24, first_missed, missed: 1 }]
+  expect_whole_clips(bursts, night_length, each(false, true), each(false, true))
 }
 
 // Only frame 6 differs, by less than the usual threshold. Under a lower one, it would be an event.
