@@ -5,7 +5,7 @@ None.
 
 ## Rules that must always hold
 1. A favorite is never deleted.
-2. A protected event's frame and the frames around it are never deleted. An event loses its protection only because a ranger dismissed that very event after it was found, and hasn't restored it.
+2. A protected event's frame and the frames around it are never deleted. An event loses its protection only because a ranger dismissed that very event after it was found, and hasn't restored it. This holds however fast frames arrive, so long as it's in order of time.
 3. No frame is thinned before it and its following neighbors have been judged, and so has every frame within the pass's `--around` of it, on either side.
 4. Thinning never opens a gap wider than the limit for that age.
 5. A brief local streak, which stays in one place for at most three frames, is an event, whatever brightens beside it afterward, unless it's only twinkling, as README.md defines that, or a light beside it dims in that very frame. Twinkling alone never makes a streak, and a gradual change such as moonrise is no event.
@@ -28,6 +28,7 @@ None.
 - A gap that's already wider than the limit, such as the day between two nights, is never widened.
 - Thinning can't bring frames back to space them better, so the gaps may be as little as half the limit when the watcher warns that no more may go.
 - A frame is finished once it's a whole picture and nobody has it open for writing. Where Linux can't tell that, as for another user's file, it has to be unchanged for 10 s.
+- A frame that arrives while a pass is reading the folders counts as unfinished until the next pass.
 - A frame that's unfinished, unreadable or damaged is kept, and so are the three on each side, and any within `--around` of it or of a neighbor that it keeps from being judged. Removing it by hand releases them.
 - Two frames of the same time, as when a night is copied under another date, are both kept, with up to five on each side, and any within `--around` of those that aren't judged. Neither is judged until the other is removed.
 - Frames are compared only if they have the same shape and are at most 15 minutes apart. A frame with nothing to compare it with is kept for good.

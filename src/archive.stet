@@ -49,18 +49,19 @@ pub fn Archive.refresh(edit self, now: Moment) {
     if frame.state is :unfinished { @changed.add(frame.night) }
   }
 
+  // The camera goes on writing, and a listing may miss a new frame or night and show a later one.
+  // So everything is listed twice, and only what the first look saw may be judged. The second look
+  // sees every frame that came before those.
+  var first_look = @list_changed_nights()
   var current = Map<Date, Night>(), unchanged = Set<Date>(), all = List<Frame>()
   folders = nights.list(@sky)
-
-  // The camera goes on writing. With the newest night first, each of its frames that's older than
-  // one that has been seen is seen too.
   for (date, folder) in folders.reversed() {
     if @folders.get(date) != folder { @changed.add(date) }
     if @nights.get(date) is some(known) and not @changed.has(date) {
       current[date] = known
       unchanged.add(date)
     } else {
-      (night, found) = nights.load(@sky, date, now)
+      (night, found) = nights.load(@sky, date, now, first_look.swap_remove(date) else Set())
       current[date] = night
       all.append(found)
     }
@@ -73,6 +74,27 @@ pub fn Archive.refresh(edit self, now: Moment) {
   @folders = Map.of_pairs(folders)
   @changed.clear()
   @spare_neighbors_of_unknown_events()
+}
+
+// Notes which nights have to be read again, and returns the names of their files.
+fn Archive.list_changed_nights(edit self) -> Map<Date, Set<Text>> {
+  folders = nights.list(@sky)
+  for (date, folder) in folders {
+    if @folders.get(date) != folder { @changed.add(date) }
+  }
+
+  if @changed.is_empty() { return Map() }
+
+  // A folder's time may miss a change by a tick. So no night is read without those that the next
+  // frames would have gone to.
+  newest = @timeline.frames.last()?.night
+  var names = Map<Date, Set<Text>>()
+  for (date, _) in folders {
+    if newest is not some(night) or date >= night { @changed.add(date) }
+    if @changed.has(date) { names[date] = Set.of(@sky.subfolder("{date}").list_names()) }
+  }
+
+  names
 }
 
 // A night that's off limits as soon as it's loaded has a ledger that can't be read. Any of its

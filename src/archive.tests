@@ -170,6 +170,17 @@ test "a night's last frames are seen before the next night is thinned, with no w
   expect_protected(flash: 19)
 }
 
+test "so they are if they come too quickly to change their folder's time" {
+  film_across_nights(0, 19, flash: 19)
+  var archive = open_archive(budget: 0)
+  for _ in 0..2 { archive.pass() }
+  modified = io.stat("sky/2027-01-14")?.modified else panic("there's no such night")
+  film_across_nights(19, 40, flash: 19)
+  file_details.set_times("sky/2027-01-14", modified, modified)
+  archive.pass()
+  expect_protected(flash: 19)
+}
+
 // While a folder is being listed, the camera writes some frames. Linux may leave any of the new
 // names out of that listing, and here it leaves out a run of them.
 data Burst { frames: BurstSize, first_missed: BurstSize, missed: HoleSize }

@@ -59,7 +59,8 @@ pub fn list(sky: io.Folder) -> List<(Date, io.Stat)> {
   folders.filter_map(entry => (try date_of(entry.name), entry.stat))
 }
 
-pub fn load(sky: io.Folder, date: Date, now: Moment) -> (Night, List<Frame>) {
+// `seen` has the files that an earlier listing showed. Any other new frame counts as unfinished.
+pub fn load(sky: io.Folder, date: Date, now: Moment, seen: Set<Text>) -> (Night, List<Frame>) {
   folder = sky.subfolder("{date}")
   var night = Night { date, own_bytes: own_bytes(folder) }
   night.dismissals = night.read_dismissals(folder)
@@ -85,7 +86,10 @@ pub fn load(sky: io.Folder, date: Date, now: Moment) -> (Night, List<Frame>) {
       }
 
       entry = unclaimed.swap_remove(name)
-      if not night.is_off_limits { night.identify(folder, edit frame, entry, now) }
+      if not night.is_off_limits {
+        night.identify(folder, edit frame, entry, now, seen.has(file))
+      }
+
       found.push(frame)
     } else if is_favorite_mark(file) or dismissals.is_draft(file) {
       night.mark_bytes += room_taken(metadata)
@@ -169,10 +173,22 @@ pub fn Night.give_up(edit self, reason: Str) {
 
 // Fills in a frame's state and checksum. A saved verdict stands if the file's contents are the
 // same.
-fn Night.identify(edit self, folder: io.Folder, edit frame: Frame, saved: Entry?, now: Moment) {
+fn Night.identify(
+  edit self,
+  folder: io.Folder,
+  edit frame: Frame,
+  saved: Entry?,
+  now: Moment,
+  was_seen: Bool,
+) {
   if saved is some(entry) and entry.version.looks_like(frame.version.size, frame.version.modified) {
     frame.version = entry.version
     frame.state = :judged(entry.verdict)
+    return
+  }
+
+  if not was_seen {
+    frame.state = :unfinished
     return
   }
 

@@ -10,7 +10,8 @@ fn write_frame(contents: [u8]) {
 }
 
 fn load_at(now: Moment) -> (Night, List<Frame>) {
-  load(io.Folder.open_to_read("sky"), date_of("2027-01-07") else panic("that's a date"), now)
+  date = date_of("2027-01-07") else panic("that's a date")
+  load(io.Folder.open_to_read("sky"), date, now, seen: Set.of(io.list_names("sky/2027-01-07")))
 }
 
 // Writes one frame, and returns its state when that's `age` old.
