@@ -1857,6 +1857,23 @@ test "a light that holds steady is no fireball, and nor is a small one that fade
   })
 }
 
+fn is_marked(day: Int, number: Int) -> Bool {
+  read_file_bytes("{path_on(day, number)}.favorite") is not none
+}
+
+test "a night that can't be opened is named, and a frame in another is still marked"
+    with scenarios {
+  at_dawn(() => {
+    for number in 0..60 { write_file(path_on(1 + number / 30, number), flat(20)) }
+    set_mode("sky/2020-01-01", 0)
+    for command in ["favorite", "unfavorite"] {
+      expect run_command("{command} sky {small_name(40)}")
+        == CommandResult { exit_code: 1, stderr: "skythin: \"sky/2020-01-01\": access is denied\n" }
+      expect is_marked(2, 40) == (command == "favorite")
+    }
+  })
+}
+
 test "mistakes on the command line are refused" with scenarios {
   at_dawn(() => {
     expect run_command("status nowhere --budget 1M")
