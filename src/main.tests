@@ -1874,6 +1874,95 @@ test "a night that can't be opened is named, and a frame in another is still mar
   })
 }
 
+type NightTrouble = sound | closed | unsearchable | read_only | locked
+
+// Each of three nights has a frame of its own, numbered for its day, and maybe a copy of frame 0.
+test "whatever is wrong with some nights, the frames in the others are marked and unmarked" (
+  troubles: [NightTrouble; 3],
+  has_copy: [Bool; 3],
+  is_favorite: Bool,
+) with scenarios {
+  at_dawn(() => {
+    numbers: List<List<Int>> =
+      List.filled_by(3, i => if has_copy[i] { [0, i + 1] } else { [i + 1] })
+    var locks = List<io.Lock>()
+    for i, trouble in troubles {
+      for number in numbers[i] {
+        write_file(path_on(i + 1, number), flat(20))
+        if not is_favorite { write_file("{path_on(i + 1, number)}.favorite", "") }
+      }
+
+      night = "sky/2020-01-0{i + 1}"
+      match trouble {
+        :sound => {}
+        :closed => set_mode(night, 0)
+        :unsearchable => set_mode(night, 0o600)
+        :read_only => set_mode(night, 0o555)
+        :locked => locks.push(main_host().run_function(() => {
+          io.lock(system.any_path("{night}/")) catch e { panic("{e}") }
+        }))
+      }
+    }
+
+    names = Set.of(numbers.flat_map(own => copy own)).map(number => small_name(number)).join(" ")
+    marking = start_command("{if is_favorite { "favorite" } else { "unfavorite" }} sky {names}")
+
+    // The locks are released one at a time, the latest night's first.
+    for held in reverse 0..=locks.size {
+      locks.truncate(held)
+      wait(1m)
+      for i, trouble in troubles {
+        is_released = troubles[..i].count(other => other is :locked) >= held
+        is_done = trouble is :sound or (trouble is :locked and is_released)
+        for number in numbers[i] { expect is_marked(i + 1, number) == (is_favorite == is_done) }
+      }
+    }
+
+    has_failed = troubles.map(trouble => trouble is not :sound | :locked)
+    expect marking.exit_code() == if has_failed.has(true) { 1 } else { 0 }
+    for i in 0..3 {
+      expect marking.stderr().contains("2020-01-0{i + 1}") == has_failed[i]
+    }
+  })
+}
+
+test "a night that's locked, and doesn't have the frame, holds nothing up" with scenarios {
+  at_dawn(() => {
+    for day in 1..=2 { write_file(path_on(day, day), flat(20)) }
+    _lock = main_host().run_function(() => io.lock("sky/2020-01-01/") catch e { panic("{e}") })
+    expect start_command("favorite sky {small_name(2)}").wait_for_exit(1s) == 0
+  })
+}
+
+test "a night that goes at any point is no failure, for a command that works beside a pass"
+    with scenarios {
+  in_busy_sky(is_split: true, scene: () => {
+    for number in 0..9 { scenarios.remove_file(split_path(number)) }
+    _ = run_command("favorite sky {small_name(30)}")
+    command = each(
+      "favorite sky {small_name(40)}",
+      "unfavorite sky {small_name(30)}",
+      "dismiss sky {small_name(17)}",
+      "events sky",
+      "status sky --budget 1G",
+    )
+
+    operation = each(1..=120)
+    (result, removed) = sim.pause_at_file_operation(
+      operation,
+      5s,
+      () => run_command(command),
+      _ => main_host()
+        .run_function(() => io.remove_tree("sky/2020-01-01") catch e { panic("{e}") }),
+    )
+
+    if operation == 120 { expect removed is none }  // So no operation was left out.
+    expect result.exit_code == 0 and result.stderr == ""
+    expect is_marked(3, 40) == command.starts_with("favorite")
+    expect is_marked(3, 30) != command.starts_with("unfavorite")
+  })
+}
+
 test "mistakes on the command line are refused" with scenarios {
   at_dawn(() => {
     expect run_command("status nowhere --budget 1M")
