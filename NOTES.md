@@ -16,6 +16,7 @@ None.
 10. What `dismiss` and `restore` did survives a kill or a power cut. A damaged or unreadable record of dismissals releases no frame.
 11. An event's span reaches at least `--around` to each side of its frame, as that was set for the pass that found it. It also covers those of its six neighbors that are at most 15 minutes away.
 12. No later setting changes a saved event's span.
+13. Trouble with one night never keeps a favorite in another from being marked or unmarked.
 
 ## Other rules
 - When the budget and the gap limits disagree, the budget gives way, and the watcher warns.
@@ -46,6 +47,8 @@ None.
 - On a full disk, thinning goes ahead before the verdicts can be saved, but not in a night whose frames can't be synced. An event that was never saved is found again by the next run, with that run's `--around`.
 - A night's folder is removed once it has lost all its frames, if it's over two days old and has no protected events and nobody else's files. Its dismissed events go with it.
 - `favorite`, `unfavorite`, `dismiss` and `restore` go by a frame's name, in every night that has it, even if they're given a path.
+- `favorite` and `unfavorite` name a night that can't be opened, and exit with 1, since it may hold a copy of the frame. They wait for a locked night only if it has the frame, and do the others meanwhile.
+- A night that goes while a command is reading the nights is no failure.
 - Either end of a range may be a path. A range that runs backward, a path to a night's folder and any other text match no event.
 - If a night's dismissed.bin is damaged or unreadable, passes warn, protect all its events and still thin its dull frames. `events` leaves the night out, and a `dismiss` or `restore` of its events fails. Removing the file restores them all.
 - `dismiss` and `restore` skip a night whose verdicts.bin is damaged or unreadable, with a warning. That gives exit code 1 only if it leaves a name unmatched, or an event dismissed that was to be restored.

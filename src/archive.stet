@@ -41,6 +41,19 @@ pub fn Archive.note_all_changed(edit self) { @changed.extend(@nights.keys()) }
 // Brings what's in memory up to date, by reading the nights that are new or may have changed. If it
 // fails, the next call reads them again.
 pub fn Archive.refresh(edit self, now: Moment) {
+  loop {
+    entries = @sky.list_names()
+    @read_nights(now) catch e {
+      // A night that has gone is no failure. It may only have been renamed, so this starts again.
+      if e.reason is :missing and @sky.list_names() != entries { continue }
+      fail e
+    }
+
+    return
+  }
+}
+
+fn Archive.read_nights(edit self, now: Moment) {
   for date, night in @nights {
     if night.trouble is not none { @changed.add(date) }
   }

@@ -8,7 +8,7 @@ import ./deleting
 import ./dismissals
 import ./dismissing
 import ./favorites
-import ./frames { Around }
+import ./frames { Around, Name }
 import ./gaps { GapLimits }
 import ./grid
 import ./judge { Sensitivity }
@@ -155,11 +155,18 @@ fn status(sky: Path, rules: Rules) -> u8 {
 }
 
 // One wrong name doesn't keep the other frames from being marked.
-fn mark(sky: Path, frames: [Text], is_favorite: Bool) -> u8 {
-  folder = io.Folder.open_to_edit(sky)
+fn mark(sky: Path, paths: [Text], is_favorite: Bool) -> u8 {
+  names = paths.filter_map(path => Name.of_path(path))
+  outcome = favorites.set(io.Folder.open_to_edit(sky), names, is_favorite)
   var exit_code: u8 = 0
-  for frame in frames {
-    favorites.set(folder, frame, is_favorite) catch e { exit_code = io.report(1, "skythin: {e}") }
+  for e in outcome.errors { exit_code = io.report(1, "skythin: {e}") }
+  for path in paths {
+    if Name.of_path(path) is some(name) and outcome.done.has(name) { continue }
+    exit_code = if outcome.errors.is_empty() {
+      io.report(1, "skythin: there's no frame named {path}")
+    } else {
+      io.report(1, "skythin: no other night has a frame named {path}")
+    }
   }
 
   exit_code

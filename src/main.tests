@@ -1874,6 +1874,17 @@ test "a night that can't be opened is named, and a frame in another is still mar
   })
 }
 
+test "a frame that may be in that night isn't said to be nowhere" with scenarios {
+  at_dawn(() => {
+    write_file(small_path(0), flat(20))
+    set_mode("sky/2020-01-01", 0)
+    result = run_command("favorite sky {small_name(0)}")
+    expect result.exit_code == 1
+    expect result.stderr.lines()[1..]
+      == ["skythin: no other night has a frame named {small_name(0)}"]
+  })
+}
+
 type NightTrouble = sound | closed | unsearchable | read_only | locked
 
 // Each of three nights has a frame of its own, numbered for its day, and maybe a copy of frame 0.
@@ -1920,9 +1931,10 @@ test "whatever is wrong with some nights, the frames in the others are marked an
 
     has_failed = troubles.map(trouble => trouble is not :sound | :locked)
     expect marking.exit_code() == if has_failed.has(true) { 1 } else { 0 }
-    for i in 0..3 {
-      expect marking.stderr().contains("2020-01-0{i + 1}") == has_failed[i]
-    }
+
+    // A long wait for a lock is logged too, but not as an error.
+    errors = marking.stderr().lines().filter(line => line.starts_with("skythin:")).join("\n")
+    for i in 0..3 { expect errors.contains("2020-01-0{i + 1}") == has_failed[i] }
   })
 }
 
