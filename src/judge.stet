@@ -37,16 +37,13 @@ pub fn judge(before: [Grid], frame: Grid, after: [Grid], sensitivity: Sensitivit
   if before.is_empty() and after.is_empty() { return :alone }
   threshold = Int(sensitivity.threshold)
   levels = before.map(other => other.mean()) + [frame.mean()] + after.map(other => other.mean())
-  sky = frame.median()
   least_rise = threshold + twilight(levels, before.size)
-  lit = lit_cells(
-    before,
-    frame,
-    after,
-    sky,
-    least_rise,
-    is_flash_next(levels[before.size..], threshold),
-  )
+  has_flash_next = is_flash_next(levels[before.size..], threshold)
+  var lit = lit_cells(before, frame, after, least_rise, has_flash_next)
+
+  // Only lit cells are compared with the sky, so most frames need no median.
+  sky = if lit.is_empty() { 0 } else { frame.median() }
+  lit.retain((cell, rise) => not has_moved_here(before, frame, after, cell, rise, sky, least_rise))
   if 4 * lit.size > frame.cells.size { return :sudden }
   if shows_streak(frame, lit, sky, sensitivity.streak_cells) { return :streak }
   if is_jump(levels, before.size, threshold) { return :sudden }
@@ -95,7 +92,6 @@ fn lit_cells(
   before: [Grid],
   frame: Grid,
   after: [Grid],
-  sky: Int,
   threshold: Int,
   has_flash_next: Bool,
 ) -> Map<Int, Int> {
@@ -112,8 +108,7 @@ fn lit_cells(
     // Only the frame after a flash can show whether the cell has gone out.
     if has_flash_next { later = min(later, after[2].cells[cell]) }
     if Int(brightness) - later <= threshold { continue }
-    rise = Int(brightness) - max(earlier, later)
-    if not has_moved_here(before, frame, after, cell, rise, sky, threshold) { lit[cell] = rise }
+    lit[cell] = Int(brightness) - max(earlier, later)
   }
 
   lit
