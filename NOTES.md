@@ -33,8 +33,9 @@ None.
 - A frame that's unfinished, unreadable or damaged is kept, and so are the three on each side, and any within `--around` of it or of a neighbor that it keeps from being judged. Removing it by hand releases them.
 - Two frames of the same time, as when a night is copied under another date, are both kept, with up to five on each side, and any within `--around` of those that aren't judged. Neither is judged until the other is removed.
 - Frames are compared only if they have the same shape and are at most 15 minutes apart. A frame with nothing to compare it with is kept for good.
-- A cell that brightens beside a light is no part of a streak if that light dims in the same frame, by more than the threshold and by over half as much, since the light has only moved. For a cell that stays bright for two or three frames, the light may have dimmed in the frame that it came on. Stars that twinkle by more than the threshold can hide a streak in that way. A light that shakes is taken for a streak if it's over 16 cells wide or runs off the frame.
-- In a night's first frame nothing can be seen to dim. There a light has moved if it already touches the cell, and its far side brightens as the cell goes dark. A drifting star or moon may still make that one frame an event, as may a star that enters the frame at half a cell a frame.
+- A cell that brightens beside a light is no part of a streak if that light has only moved. That is, it's dimmer than usual, by more than the threshold and by over half as much, and it has dimmed in the same frame, by more than the threshold or by over half as much. For a cell that stays bright for two or three frames, it may have dimmed in the frame that the cell came on. Stars that twinkle by more than the threshold can hide a streak in that way. A light that shakes is taken for a streak if it's over 16 cells wide or runs off the frame.
+- In a night's first frame nothing can be seen to dim. There a light has moved if it already touches the cell, and its far side brightens as the cell goes dark.
+- A drifting star or moon may make a night's first or last frame an event. At half a cell a frame or more it may make others, as when it enters the frame.
 - Twinkling cells count toward a sudden change, which takes over a quarter of the frame's cells. Stars that touch and brighten together are one patch, so they're a streak if it's over four cells across.
 - Brightness is scaled to 65,535 and rounded down before it's compared. So where a camera's white doesn't divide that, as 4,095 doesn't, a light that exactly doubles may be a streak.
 - A streak that's already there in a night's first frame, or still there in its last, is brief for only two frames, since it may have lasted longer. With just one neighbor in reach on each side, it's brief for only one.

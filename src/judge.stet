@@ -142,8 +142,9 @@ fn has_moved_here(
       // What only brightens afterward hasn't moved. The light has to be there just before this cell
       // came on, and to have dimmed since. In a first frame, it has to touch this cell already.
       if unlit is some(earlier) {
+        least_dimming = min(threshold, (brightness - earlier.cells[cell]) / 2)
         if earlier.cells[other] <= least_light { break }
-        if earlier.cells[other] - now <= threshold { continue }
+        if earlier.cells[other] - now <= least_dimming { continue }
       } else if distance == 1 and now <= least_light {
         break
       }

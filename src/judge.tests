@@ -253,6 +253,17 @@ test "nor is a bright one in a night's first frame, with none before to show it 
   expect verdict_at(film_star(drift, (offset, offset), peak: 200), 0).is_dull
 }
 
+test "nor is a moon in a night's last frame, whose far side has dimmed by just under the threshold" {
+  (drift, offset, peak) = each((10, 15, 200), (15, 55, 150), (15, 60, 150))
+  frames = film((t, x, y) => {
+    across = F64(100 * (x - 7) - offset - drift * t) / 100.0
+    inside = 3.5 - (across * across + F64((y - 7).pow(2))).sqrt()
+    20 + (F64(peak) * inside).to_int_clamped(0, peak)
+  })
+
+  expect verdict_at(frames, 6).is_dull
+}
+
 test "nor is a row of stars that shakes for up to three frames, or shakes again" {
   shakes = each("..xx...", "...xx..", "..xxx..", "xx.x...", "...x.xx", "x..x..x")
   expect verdict((t, x, y) => light(x < 6 and y == if shakes[t] == 'x' { 8 } else { 7 })) == :quiet
