@@ -1,7 +1,7 @@
 # Notes
 
 ## Open questions
-None.
+- Rule 5 has two cases that look just like a slowly drifting star, which has to stay dull. Should they be events, at the cost of thinning less? For now they aren't. One is a moving streak of up to four cells, each of which glows for three frames. The other is a streak in a night's first frame, beside a light that then spreads away from it.
 
 ## Rules that must always hold
 1. A favorite is never deleted.
@@ -48,7 +48,7 @@ None.
 - On a full disk, thinning goes ahead before the verdicts can be saved, but not in a night whose frames can't be synced. An event that was never saved is found again by the next run, with that run's `--around`.
 - A night's folder is removed once it has lost all its frames, if it's over two days old and has no protected events and nobody else's files. Its dismissed events go with it.
 - `favorite`, `unfavorite`, `dismiss` and `restore` go by a frame's name, in every night that has it, even if they're given a path.
-- `favorite` and `unfavorite` name a night that can't be opened, and exit with 1, since it may hold a copy of the frame. They wait for a locked night only if it has the frame, and do the others meanwhile.
+- `favorite` and `unfavorite` wait for a locked night only if it has the frame, and do the others meanwhile.
 - A night that goes while a command is reading the nights is no failure.
 - Either end of a range may be a path. A range that runs backward, a path to a night's folder and any other text match no event.
 - If a night's dismissed.bin is damaged or unreadable, passes warn, protect all its events and still thin its dull frames. `events` leaves the night out, and a `dismiss` or `restore` of its events fails. Removing the file restores them all.
