@@ -1,4 +1,5 @@
 # Reviews
+The four bugs below have since been fixed, and a fading train is now an event. The other cases for the owner to decide are as they were.
 
 ## 2027-01-08, at 094522d
 One bug, which loses protected frames.
