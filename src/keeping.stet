@@ -11,7 +11,7 @@ pub type Hold =
   | waiting  // A frame nearby is still to come or to be judged, and may be an event.
   | near_unread_events
 
-// Rules 1 to 3 of NOTES.md.
+// Rules 1 and 3 of NOTES.md.
 pub spec fn may_be_thinned(frames: [Frame], events: [Event], around: Duration, at: Int) -> Bool {
   0 <= at
     and at + 3 < frames.size
