@@ -1768,6 +1768,7 @@ fn streaks() -> List<Int> {
 
 const no_clip = "0 54-59"
 const meteor_clip = "0 17-23 54-59"
+const meteor_sighting = "20200101T220640Z.pgm protected streak, 1 event, 7 frames"
 
 test "a meteor is kept though a cell beside it comes on, or a lit cloud comes over" with scenarios {
   at_dawn(() => {
@@ -1780,6 +1781,112 @@ test "a meteor is kept though a cell beside it comes on, or a lit cloud comes ov
 
     expect thinning_leaves() == if has_meteor { meteor_clip } else { no_clip }
     expect listed().size == streaks().size and streaks() == if has_meteor { [20] } else { [] }
+  })
+}
+
+test "a star that dims beside a meteor hides it only if it's up to four cells long" with scenarios {
+  at_dawn(() => {
+    (last_column, is_found) = each((6, true), (5, false))
+    film_plain_sky((t, x, y) => {
+      if (x, y) == (4, 9) {
+        return if t == 20 { 65 } else { 100 }
+      }
+
+      if x <= last_column { meteor_light(t, x, y) } else { none }
+    })
+
+    expect thinning_leaves() == if is_found { meteor_clip } else { no_clip }
+    expect listed() == if is_found { [meteor_sighting] } else { [] }
+  })
+}
+
+test "a 12-bit camera that declares a white of 65,535 needs a lower threshold" with scenarios {
+  at_dawn(() => {
+    for number in 0..60 {
+      var file = copy "P5 16 16 65535\n".bytes
+      for i in 0..256 {
+        file.put_be16(if meteor_light(number, i % 16, i / 16) is none { 300 } else { 4095 })
+      }
+
+      write_file(small_path(number), file)
+    }
+
+    (option, is_found) = each(("", false), ("--threshold 0.5", true))
+    expect thinning_leaves(option) == if is_found { meteor_clip } else { no_clip }
+    expect listed() == if is_found { [meteor_sighting] } else { [] }
+  })
+}
+
+test "an event gets the span of the new setting if its night's verdicts are removed"
+    with scenarios {
+  at_dawn(() => {
+    film_plain_sky(meteor_light)
+    expect thinning_leaves("--around 2m") == "0 14-26 51-59"
+    scenarios.remove_file("sky/2020-01-01/verdicts.bin")
+    expect thinning_leaves() == meteor_clip
+  })
+}
+
+test "a PGM file that's only nearly standard is kept as damaged, with its neighbors"
+    with scenarios {
+  at_dawn(() => {
+    film_plain_sky((_, _, _) => none)
+    file = each(
+      concat([flat(20), "\n"]),
+      concat(["P5\n16 16# c\n255\n", List.filled(256, u8(20))]),
+      concat(["P2 16 16 255\n", "20 ".repeat(255), "20"]),
+    )
+
+    write_file(small_path(30), file)
+    wait(11s)
+    expect thinning_leaves() == "0 27-33 54-59"
+    page = scenarios.read_file("sky/2020-01-01/index.txt") else ""
+    expect page.contains("not judged: not a whole PGM picture of up to 16 MiB")
+  })
+}
+
+test "frames that aren't in a night's folder below the sky are ignored, with no warning"
+    with scenarios {
+  at_dawn(() => {
+    (folder, given) = each(("sky/20200101", "sky"), ("sky/2020-01-01", "sky/2020-01-01"))
+    for number in 0..60 { write_file("{folder}/{small_name(number)}", flat(20)) }
+    expect_prints(
+      "thin {given} --budget 1K",
+      "0 frames in 0 nights, 0 events; 0 bytes of 1.0 KiB used, 0 bytes by favorites and protected frames",
+    )
+
+    for number in 0..60 {
+      expect read_file_bytes("{folder}/{small_name(number)}") is not none
+    }
+  })
+}
+
+test "the rangers' commands pass over a file or a link that's named like a night" with scenarios {
+  at_dawn(() => {
+    film_plain_sky(meteor_light)
+    _ = run_command("thin sky --budget 1G")
+    write_file("sky/2020-01-02", "")
+    link("2020-01-01", at: "sky/2020-01-03")
+    link("nowhere", at: "sky/2020-01-04")
+    expect_prints("events sky", meteor_sighting)
+    for command in ["favorite", "unfavorite"] {
+      expect run_command("{command} sky {small_name(20)}") == CommandResult {}
+    }
+
+    expect_prints("dismiss sky {small_name(20)}", "dismissed 1 event")
+    expect_prints("restore sky {small_name(20)}", "restored 1 event")
+  })
+}
+
+test "unfavorite, given the path of a copy, removes the marks in both nights" with scenarios {
+  at_dawn(() => {
+    for day in 1..=2 {
+      for number in 0..60 { write_file(path_on(day, number), flat(20)) }
+      write_file("{path_on(day, 30)}.favorite", "")
+    }
+
+    expect run_command("unfavorite sky {path_on(2, 30)}") == CommandResult {}
+    expect not is_marked(1, 30) and not is_marked(2, 30)
   })
 }
 
@@ -1831,6 +1938,14 @@ test "and one that moves by fewer cells a frame than a streak needs" with scenar
     film_crossing(length: each(5, 6), speed: 2)
     _ = thinning_leaves()
     expect streaks().any(number => 20 <= number <= 22)
+  })
+}
+
+test "a light of three cells that moves by one a frame is taken for a drifting star"
+    with scenarios {
+  at_dawn(() => {
+    film_crossing(length: 3, speed: 1)
+    expect thinning_leaves() == no_clip and listed().is_empty()
   })
 }
 
