@@ -1,6 +1,7 @@
 // Decides what a frame shows, by comparing it with its neighbors in time.
 import ./frames { neighbor_count }
 import ./grid { Grid }
+import ./whole_sky { WholeSky }
 
 // How many cells across a light can be, and still be seen to have moved. A wider one that shakes is
 // taken for a streak, which only costs room.
@@ -35,18 +36,16 @@ pub fn judge(before: [Grid], frame: Grid, after: [Grid], sensitivity: Sensitivit
   }
 
   if before.is_empty() and after.is_empty() { return :alone }
-  threshold = Int(sensitivity.threshold)
-  levels = before.map(other => other.mean()) + [frame.mean()] + after.map(other => other.mean())
-  least_rise = threshold + twilight(levels, before.size)
-  has_flash_next = is_flash_next(levels[before.size..], threshold)
-  var lit = lit_cells(before, frame, after, least_rise, has_flash_next)
+  whole_sky = WholeSky.around(before, frame, after, sensitivity.threshold)
+  least_rise = whole_sky.twilight() + sensitivity.threshold
+  var lit = lit_cells(before, frame, after, least_rise, whole_sky.is_lightning_next())
 
   // Only lit cells are compared with the sky, so most frames need no median.
   sky = if lit.is_empty() { 0 } else { frame.median() }
   lit.retain((cell, rise) => not has_moved_here(before, frame, after, cell, rise, sky, least_rise))
   if 4 * lit.size > frame.cells.size { return :sudden }
   if shows_streak(frame, lit, sky, sensitivity.streak_cells) { return :streak }
-  if is_jump(levels, before.size, threshold) { return :sudden }
+  if whole_sky.has_jumped() { return :sudden }
   if before.size == neighbor_count
       and after.size == neighbor_count
       and (shows_train(before, frame, after, sensitivity)
@@ -54,9 +53,7 @@ pub fn judge(before: [Grid], frame: Grid, after: [Grid], sensitivity: Sensitivit
     return :streak
   }
 
-  // Noise cancels out in a mean, so a far smaller change shows there than in one cell.
-  drift = (median(levels[before.size..]) - median(levels[..before.size + 1])).abs()
-  if drift > threshold / 32 { :gradual } else { :quiet }
+  if whole_sky.is_changing() { :gradual } else { :quiet }
 }
 
 spec fn never_outshines(frame: Grid, side: [Grid]) -> Bool {
@@ -64,25 +61,6 @@ spec fn never_outshines(frame: Grid, side: [Grid]) -> Bool {
     other.cells.size == frame.cells.size
       and every cell, brightness in frame.cells { brightness <= other.cells[cell] }
   }
-}
-
-// In a steady dusk or dawn, the frame at that end of the night outshines all its neighbors. Returns
-// by how much, over the two frames to the one that gives each cell its usual brightness.
-fn twilight(levels: [Int], at: Int) -> Int {
-  claim result >= 0
-  claim if 0 < at < levels.size - 1 { result == 0 }
-
-  // One step can't be told from a flash.
-  if 0 < at < levels.size - 1 or levels.size < 3 { return 0 }
-  rising = if at == 0 { levels.reversed() } else { copy levels }
-  steps = List.filled_by(rising.size - 1, i => rising[i + 1] - rising[i])
-  2 * max(steps.min() else panic("there are at least two steps"), 0)
-}
-
-// Whether the whole sky is lit up for just the two frames after the first of these.
-fn is_flash_next(levels: [Int], threshold: Int) -> Bool {
-  [now, first, second, third] = levels else return false
-  min(first, second) - now > threshold and third - now <= threshold
 }
 
 // Returns the cells that are brighter than they were before and than they are after, each with its
@@ -190,22 +168,6 @@ fn usual_brightness(side: [Grid], cell: Int) -> Int {
 
   if side.size == 1 { brightest } else { second }
 }
-
-// Whether the whole sky's brightness changed between `at - 1` and `at`, far more than it does
-// between the other frames. The return to normal after a flash doesn't count.
-fn is_jump(levels: [Int], at: Int, threshold: Int) -> Bool {
-  if at == 0 { return false }
-  var other_steps = List<Int>()
-  for i in 1..levels.size {
-    if i != at { other_steps.push((levels[i] - levels[i - 1]).abs()) }
-  }
-
-  step = (levels[at] - levels[at - 1]).abs()
-  usual_step = if other_steps.is_empty() { 0 } else { median(other_steps) }
-  step > threshold + 2 * usual_step and (levels[at] - median(levels[..at])).abs() > threshold
-}
-
-fn median(values: [Int]) -> Int { values.sorted()[(values.size - 1) / 2] }
 
 // Each patch is decided by itself, so a twinkling star excuses no other.
 fn shows_streak(frame: Grid, lit: Map<Int, Int>, sky: Int, least_cells: Int) -> Bool {
