@@ -52,10 +52,9 @@ pub fn Grid.around(self, cell: Int) -> List<Int> {
 // The steps to the cells that touch one, as rows down and columns to the right.
 pub const directions = [(-1, -1), (-1, 0), (-1, 1), (0, -1), (0, 1), (1, -1), (1, 0), (1, 1)]
 
-// Returns the position that's `distance` steps from a cell, or none if that's over the edge.
-pub fn Grid.cell_from(self, cell: Int, direction: (Int, Int), distance: Int) -> Int? {
-  row = cell / @width + distance * direction.0
-  column = cell % @width + distance * direction.1
+// Returns the position that's one step from a cell, or none if that's over the edge.
+pub fn Grid.step(self, cell: Int, direction: (Int, Int)) -> Int? {
+  (row, column) = (cell / @width + direction.0, cell % @width + direction.1)
   if 0 <= row < @height() and 0 <= column < @width { row * @width + column } else { none }
 }
 

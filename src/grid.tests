@@ -51,8 +51,9 @@ test "a cell's surroundings stop at the edges" {
 
 test "so do steps from a cell" {
   grid = Grid { width: 3, cells: List.filled(9, u16(0)) }
-  expect directions.filter_map(direction => grid.cell_from(5, direction, 1)) == [1, 2, 4, 7, 8]
-  expect directions.filter_map(direction => grid.cell_from(2, direction, 2)) == [0, 6, 8]
+  expect directions.filter_map(direction => grid.step(5, direction)) == [1, 2, 4, 7, 8]
+  expect directions.filter_map(direction => grid.step(try grid.step(2, direction), direction))
+    == [0, 6, 8]
 }
 
 test "the median is the middle cell of a sorted frame, or the lower of two" (
