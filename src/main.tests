@@ -1,20 +1,21 @@
 // These tests run the real main on a simulated machine.
-import file_details
 import io
 import sim
-import system
 import tasks
 import time
 import server/scenarios {
-  CommandResult, checkpoint, main_host, read_file_bytes, run_command, start_command, wait,
-  write_file,
+  CommandResult, main_host, read_file_bytes, run_command, start_command, wait, write_file,
 }
 import ./frames { Name }
+import ./scenes/machine {
+  disk_usage, has_file, has_folder, hold_lock, is_locked, link, make_folder, move, set_clock,
+  set_mode, zeros,
+}
 
 // Runs a scene whose clock starts at 06:00 on the morning after the night of 2027-01-07.
 fn at_dawn(scene: fn()) {
   scenarios.run(main, autostart: false, () => {
-    scenarios.move_clock(taken(8 * 360) - Moment.from_ms(checkpoint().at))
+    set_clock(taken(8 * 360))
     scene()
   })
 }
@@ -43,24 +44,10 @@ fn film(first: Int, end: Int) {
 
 // Returns the numbers of the frames that are on the disk, of those below `end`.
 fn kept(end: Int) -> List<Int> {
-  List
-    .filled_by(end, number => number)
-    .filter(number => read_file_bytes(path_of(number)) is not none)
+  List.filled_by(end, number => number).filter(number => has_file(path_of(number)))
 }
 
 fn index() -> Text { scenarios.read_file("sky/2027-01-07/index.txt") else "" }
-
-fn set_mode(path: Str, mode: Int) {
-  main_host().run_function(() => {
-    file_details.chmod(system.any_path(path), mode) catch e { panic("chmod failed: {e}") }
-  })
-}
-
-fn link(target: Str, at: Str) {
-  main_host().run_function(() => {
-    file_details.make_symlink(system.any_path(target), system.any_path(at)) catch e { panic("{e}") }
-  })
-}
 
 test "status counts the frames, and all that's in the nights' folders" with scenarios {
   at_dawn(() => {
@@ -168,7 +155,7 @@ test "with no budget at all, what has to be kept is kept" with scenarios {
     scenarios.move_clock(24h * 7)
     _ = run_command("thin sky --budget 0 --threshold 90")
     expect kept(40) == [0, 9, 17, 18, 19, 20, 21, 22, 23, 34, 35, 36, 37, 38, 39]
-    expect read_file_bytes("sky/2027-01-07/log.txt") is not none
+    expect has_file("sky/2027-01-07/log.txt")
   })
 }
 
@@ -212,7 +199,7 @@ fn expect_streak(has_streak: Bool) {
   expect page?.contains("EVENT: a streak at 22:03:20") == has_streak
   for number in 0..21 {
     is_kept = number == 0 or number >= 15 or (has_streak and 7 <= number <= 13)
-    expect (read_file_bytes(small_path(number)) is not none) == is_kept
+    expect has_file(small_path(number)) == is_kept
   }
 }
 
@@ -334,11 +321,11 @@ test "an old night with no frames stays if its verdicts are damaged, or it never
     with scenarios {
   at_dawn(() => {
     write_file("sky/2027-01-07/verdicts.bin", "rubbish")
-    main_host().edit_disk(disk => disk.folders["sky/2027-01-04"] = true)
+    make_folder("sky/2027-01-04")
     scenarios.move_clock(24h * 10)
     _ = run_command("thin sky --budget 0")
     expect read_file_bytes("sky/2027-01-07/verdicts.bin") == "rubbish".bytes
-    expect main_host().edit_disk(disk => disk.is_folder("sky/2027-01-04"))
+    expect has_folder("sky/2027-01-04")
   })
 }
 
@@ -349,7 +336,7 @@ test "a night whose verdicts are damaged is left alone, and the others are thinn
     write_file("sky/2027-01-07/verdicts.bin", "rubbish")
     result = run_command("thin sky --budget 200K")
     expect result.exit_code == 3 and result.stderr.contains("verdicts.bin is damaged")
-    expect kept(40).size == 40 and read_file_bytes(path_of(-8639)) is none
+    expect kept(40).size == 40 and not has_file(path_of(-8639))
     expect read_file_bytes("sky/2027-01-07/verdicts.bin") == "rubbish".bytes
   })
 }
@@ -419,11 +406,11 @@ test "a night that's thinned to nothing is removed, unless someone else's file i
   at_dawn(() => {
     for night in 0..4 { film(8640 * night, 8640 * night + 8) }
     write_file("sky/2027-01-09/log.txt", "cloudy")
-    main_host().edit_disk(disk => disk.folders["sky/2028-02-11"] = true)
+    make_folder("sky/2028-02-11")
     scenarios.move_clock(24h * 400)
     _ = run_command("thin sky --budget 0")
     is_there = ["2027-01-07", "2027-01-08", "2027-01-09", "2027-01-10", "2028-02-11"].map(night => {
-      main_host().edit_disk(disk => disk.is_folder("sky/{night}"))
+      has_folder("sky/{night}")
     })
 
     expect is_there == [true, false, true, true, true]
@@ -444,7 +431,7 @@ test "a folder stays two days for the camera, even if a ranger removes all its f
     }
 
     _ = run_command("thin sky --budget 1M")
-    expect not main_host().edit_disk(disk => disk.is_folder("sky/2027-01-07"))
+    expect not has_folder("sky/2027-01-07")
   })
 }
 
@@ -470,7 +457,7 @@ fn expect_unmet(command: Str, budget: Str, cause: Str) {
 test "a video is blamed if the budget would be met without it" with scenarios {
   at_dawn(() => {
     film_small_sky((_, x, y) => one_star(x, y))
-    write_file("sky/2020-01-01/timelapse.mp4", List.filled(2 << 20, u8(0)))
+    write_file("sky/2020-01-01/timelapse.mp4", zeros(2 << 20))
     (budget, size, cause) =
       each(("1M", "1.0 MiB", files_cause("2020-01-01")), ("0", "0 bytes", "{gap_cause}"))
     for command in ["status", "thin"] {
@@ -490,14 +477,14 @@ test "a slow camera's frames all stay, and are blamed" with scenarios {
       expect_unmet("{command} sky --budget 64K", "64.0 KiB", unjudged_cause)
     }
 
-    for number in 0..21 { expect read_file_bytes(small_path(number, 20m)) is not none }
+    for number in 0..21 { expect has_file(small_path(number, 20m)) }
   })
 }
 
 test "status gives the cause that will be left after thinning" with scenarios {
   at_dawn(() => {
     film(0, 40)
-    write_file("sky/2027-01-07/timelapse.mp4", List.filled(100 << 10, u8(0)))
+    write_file("sky/2027-01-07/timelapse.mp4", zeros(100 << 10))
     for command in ["status", "thin"] {
       expect_unmet("{command} sky --budget 100K", "100.0 KiB", files_cause("2027-01-07"))
     }
@@ -506,7 +493,7 @@ test "status gives the cause that will be left after thinning" with scenarios {
 
 test "frames that can't be judged are still blamed when their night is set aside" with scenarios {
   at_dawn(() => {
-    file = if each(true, false) { picture() } else { List.filled(4096, u8(0)) }
+    file = if each(true, false) { picture() } else { zeros(4096) }
     for number in 0..21 { write_file(path_of(120 * number), file) }
     set_mode("sky/2027-01-07", 0o555)
     wait(16m)
@@ -545,7 +532,7 @@ fn leave_items(items: Items) -> Room {
     }
 
     if bytes > 0 {
-      write_file(path, if item.kind is :lone_frame { picture() } else { List.filled(bytes, u8(0)) })
+      write_file(path, if item.kind is :lone_frame { picture() } else { zeros(bytes) })
     }
 
     if item.is_marked { write_file("{path}.favorite", "wow!".repeat(256)) }
@@ -560,17 +547,8 @@ fn leave_items(items: Items) -> Room {
   room
 }
 
-// What the four nights take, as `du` would count it on this disk.
-fn four_nights_room() -> Int {
-  sizes = main_host().edit_disk(disk => {
-    disk.files.map((path, file) => if path.contains("sky/") { file.size.round_up(512) } else { 0 })
-  })
-
-  4 * 4096 + sizes.sum()
-}
-
 fn Room.expect_warning(self, budget: Int, stderr: Str) {
-  used = four_nights_room()
+  used = disk_usage(night_count: 4)
   expect stderr.lines().size == if used > budget { 1 } else { 0 }
   if used <= budget { return }
 
@@ -595,7 +573,7 @@ test "whatever takes the room, each command gives the first cause that applies" 
     room.expect_warning(0, run_command("thin sky --budget 0").stderr)
 
     // These are the budgets at which the warning changes, so each is tried with a byte less too.
-    used = four_nights_room()
+    used = disk_usage(night_count: 4)
     for edge in Set.of([
       used,
       used - room.others.sum(),
@@ -676,9 +654,7 @@ test "a camera that changes folders at any point of a pass loses nothing around 
     scenarios.move_clock(7h)
     (event, operation) = (each(5039, 5040), each(1..=200))  // The folders change at frame 5040.
     film(5031, 5039)
-    if each(true, false) {
-      main_host().edit_disk(disk => disk.folders["sky/2027-01-08"] = true)
-    }
+    if each(true, false) { make_folder("sky/2027-01-08") }
 
     (_, filmed) = sim.pause_at_file_operation(
       operation,
@@ -691,27 +667,19 @@ test "a camera that changes folders at any point of a pass loses nothing around 
 
     if operation == 200 { expect filmed is none }  // So no operation was left out.
     if filmed is none { return }
-    for number in event - 3..=event + 3 { expect read_file_bytes(path_of(number)) is not none }
+    for number in event - 3..=event + 3 { expect has_file(path_of(number)) }
   })
 }
 
 test "while a night's lock is held, marking waits and thinning gives way" with scenarios {
   at_dawn(() => {
     film(0, 10)
-    lock = main_host().run_function(() => io.lock("sky/2027-01-07/") catch e { panic("{e}") })
+    lock = hold_lock("sky/2027-01-07")
     marking = start_command("favorite sky {file_name(2)}")
     expect run_command("thin sky --budget 0").stderr.contains("busy") and kept(10).size == 10
     expect marking.exit_code() is none
     _ = take lock
     expect marking.wait_for_exit(1s) == 0
-  })
-}
-
-// Returns whether someone else holds this folder's lock.
-fn is_locked(folder: Str) -> Bool {
-  main_host().run_function(() => {
-    _lock = io.lock(system.any_path(folder), 0s) catch e { return e.reason is :busy }
-    false
   })
 }
 
@@ -721,15 +689,15 @@ test "a night stays locked until the mark is made" with scenarios {
     scenarios.set_disk_fault(:slow(1s))
     marking = start_command("favorite sky {file_name(2)}")
     wait(500ms)
-    expect marking.exit_code() is none and is_locked("sky/2027-01-07/")
-    expect marking.wait_for_exit(1m) == 0 and not is_locked("sky/2027-01-07/")
+    expect marking.exit_code() is none and is_locked("sky/2027-01-07")
+    expect marking.wait_for_exit(1m) == 0 and not is_locked("sky/2027-01-07")
   })
 }
 
 test "the sky folder stays locked until a pass ends" with scenarios {
   at_dawn(() => {
     film(0, 10)
-    _lock = main_host().run_function(() => io.lock("sky/2027-01-07/") catch e { panic("{e}") })
+    _lock = hold_lock("sky/2027-01-07")
     _ = start_command("thin sky --budget 0")
     wait(1s)
     expect run_command("thin sky --budget 0").stderr.contains("already thinning")
@@ -738,7 +706,7 @@ test "the sky folder stays locked until a pass ends" with scenarios {
 
 // The camera writes each frame at its time, with a meteor in frame 20.
 fn film_live(first: Int, end: Int) {
-  scenarios.move_clock(taken(first) - Moment.from_ms(checkpoint().at))
+  set_clock(taken(first))
   for number in first..end {
     write_file(path_of(number), if number == 20 { meteor() } else { picture() })
     wait(10s)
@@ -787,12 +755,6 @@ test "the watcher thins nothing while a night can't be listed, and then goes on"
     set_mode("sky/2027-01-06", 0o755)
     wait(1m)
     expect kept(40) == essentials
-  })
-}
-
-fn move(from: Str, to: Str) {
-  main_host().run_function(() => {
-    io.rename(system.any_path(from), system.any_path(to)) catch e { panic("{e}") }
   })
 }
 
@@ -847,7 +809,7 @@ test "a warning that has stopped applying is given again when it next does" with
     film(0, 3)
     watching = start_command("watch sky --budget 20K")
     for count in 1..=2 {
-      write_file("sky/2027-01-07/log.txt", List.filled(20_000, u8(0)))
+      write_file("sky/2027-01-07/log.txt", zeros(20_000))
       wait(1m)
       expect watching.stderr().count("can't be met") == count
       scenarios.remove_file("sky/2027-01-07/log.txt")
@@ -917,9 +879,7 @@ type Steps = List<Step> where it.size <= 12
 
 fn History.filmed(self) -> List<Int> { List.filled_by(@end - first_filmed, i => first_filmed + i) }
 
-fn History.left(self) -> List<Int> {
-  @filmed().filter(number => read_file_bytes(path_of(number)) is not none)
-}
+fn History.left(self) -> List<Int> { @filmed().filter(number => has_file(path_of(number))) }
 
 fn History.treasures(self, meteors: [Int]) -> List<Int> {
   @filmed().filter(n => @favorites.has(n) or meteors.any(meteor => (meteor - n).abs() <= 3))
@@ -1114,7 +1074,7 @@ test "dismiss and restore count only the events that they change" with scenarios
     expect_prints("restore sky {small_path(17)}", "restored 0 events")
     expect standings() == "dpd"
     expect_prints("restore sky 2020-01-01", "restored 4 events")
-    expect listed() == busy_sightings and read_file_bytes(record) is none
+    expect listed() == busy_sightings and not has_file(record)
   })
 }
 
@@ -1181,7 +1141,7 @@ test "a night whose verdicts can't be read is left out, which fails a restore th
 fn left() -> Text {
   var runs = List<Text>(), start = 0
   for number in 0..=67 {
-    if [1, 2, 3].any(day => read_file_bytes(path_on(day, number)) is not none) { continue }
+    if [1, 2, 3].any(day => has_file(path_on(day, number))) { continue }
 
     if start < number {
       runs.push(if start == number - 1 { "{start}" } else { "{start}-{number - 1}" })
@@ -1267,7 +1227,7 @@ test "the record of dismissals takes room, but isn't blamed as another file" wit
   in_busy_sky(() => {
     _ = run_command("dismiss sky 2020-01-01")
     _ = thinning_leaves()
-    used = four_nights_room() - 3 * 4096
+    used = disk_usage(night_count: 1)
     expect run_command("thin sky --budget {used}").exit_code == 0
     expect run_command("thin sky --budget {used - 1}").stderr.contains(gap_cause)
   })
@@ -1329,9 +1289,7 @@ test "the watcher thins what's dismissed while it runs" with scenarios {
 }
 
 fn left_of_span(event: Int) -> List<Int> {
-  List
-    .filled_by(7, i => event - 3 + i)
-    .filter(number => read_file_bytes(split_path(number)) is not none)
+  List.filled_by(7, i => event - 3 + i).filter(number => has_file(split_path(number)))
 }
 
 test "whenever in a pass a restore returns, its frames are safe from then on, in every night"
@@ -1356,16 +1314,12 @@ test "whenever in a pass a restore returns, its frames are safe from then on, in
   })
 }
 
-fn has_middle_night() -> Bool {
-  main_host().edit_disk(disk => disk.is_folder("sky/2020-01-02"))
-}
-
 test "a night whose events are all dismissed is removed with its last frame" with scenarios {
   in_busy_sky(is_split: true, scene: () => {
     expect_prints("dismiss sky 2020-01-02", "dismissed 2 events")
     expect thinning_leaves() == "0 9-20 25-31 35-40"
     expect_prints("dismiss sky {small_name(12)}", "dismissed 1 event")
-    expect thinning_leaves() == "0 14-20 25-31 35-40" and not has_middle_night()
+    expect thinning_leaves() == "0 14-20 25-31 35-40" and not has_folder("sky/2020-01-02")
     expect listed()[0] == "20200101T220400Z.pgm dismissed streak, 1 event, 2 frames"
   })
 }
@@ -1392,7 +1346,10 @@ test "an event that's restored as its night is being removed stays, or the range
       () => run_command("thin sky --budget 1G"),
       _ => run_command("restore sky 2020-01-02"),
     )
-    if operation == 250 { expect restoring is none and not has_middle_night() }
+    if operation == 250 {
+      expect restoring is none and not has_folder("sky/2020-01-02")
+    }
+
     result = restoring else return
     expect (result.exit_code == 0) == listed()[0].starts_with("{aircraft} protected")
   })
@@ -1402,7 +1359,7 @@ test "a released frame isn't deleted while its event's night is locked, though i
     with scenarios {
   in_busy_sky(is_split: true, scene: () => {
     _ = run_command("dismiss sky {aircraft}")
-    _lock = main_host().run_function(() => io.lock("sky/2020-01-02/") catch e { panic("{e}") })
+    _lock = hold_lock("sky/2020-01-02")
     expect run_command("thin sky --budget 0").stderr.contains("busy")
     expect left_of_span(10).size == 7
 
@@ -1542,13 +1499,10 @@ test "what a killed dismiss left half saved isn't blamed, and doesn't keep its n
     with scenarios {
   in_busy_sky(is_split: true, scene: () => {
     _ = run_command("dismiss sky 2020-01-02")
-    write_file(
-      "sky/2020-01-02/.dismissed.bin.0123456789abcdef.saving~",
-      List.filled(100 << 10, u8(0)),
-    )
+    write_file("sky/2020-01-02/.dismissed.bin.0123456789abcdef.saving~", zeros(100 << 10))
     expect_unmet("thin sky --budget 100K", "100.0 KiB", gap_cause)
     _ = run_command("dismiss sky {small_name(12)}")
-    expect run_command("thin sky --budget 100K").exit_code == 0 and not has_middle_night()
+    expect run_command("thin sky --budget 100K").exit_code == 0 and not has_folder("sky/2020-01-02")
   })
 }
 
@@ -1725,7 +1679,7 @@ test "a wide span holds in the next folder while its night's verdicts can't be r
     if each(true, false) { write_file(ledger, "rubbish") } else { set_mode(ledger, 0o200) }
     _ = run_command("thin sky --budget 0 --gaps 0s=1h")
     for minute in 1..=16 {
-      expect (read_file_bytes(path_of(event + 6 * side * minute)) is not none) == (minute <= 15)
+      expect has_file(path_of(event + 6 * side * minute)) == (minute <= 15)
     }
 
     page = scenarios.read_file("{path_of(event + 6 * side).cut_last('/').0}/index.txt") else ""
@@ -1855,9 +1809,7 @@ test "frames that aren't in a night's folder below the sky are ignored, with no 
       "0 frames in 0 nights, 0 events; 0 bytes of 1.0 KiB used, 0 bytes by favorites and protected frames",
     )
 
-    for number in 0..60 {
-      expect read_file_bytes("{folder}/{small_name(number)}") is not none
-    }
+    for number in 0..60 { expect has_file("{folder}/{small_name(number)}") }
   })
 }
 
@@ -1972,9 +1924,7 @@ test "a light that holds steady is no fireball, and nor is a small one that fade
   })
 }
 
-fn is_marked(day: Int, number: Int) -> Bool {
-  read_file_bytes("{path_on(day, number)}.favorite") is not none
-}
+fn is_marked(day: Int, number: Int) -> Bool { has_file("{path_on(day, number)}.favorite") }
 
 test "a night that can't be opened is named, and a frame in another is still marked"
     with scenarios {
@@ -2024,9 +1974,7 @@ test "whatever is wrong with some nights, the frames in the others are marked an
         :closed => set_mode(night, 0)
         :unsearchable => set_mode(night, 0o600)
         :read_only => set_mode(night, 0o555)
-        :locked => locks.push(main_host().run_function(() => {
-          io.lock(system.any_path("{night}/")) catch e { panic("{e}") }
-        }))
+        :locked => locks.push(hold_lock(night))
       }
     }
 
@@ -2056,7 +2004,7 @@ test "whatever is wrong with some nights, the frames in the others are marked an
 test "a night that's locked, and doesn't have the frame, holds nothing up" with scenarios {
   at_dawn(() => {
     for day in 1..=2 { write_file(path_on(day, day), flat(20)) }
-    _lock = main_host().run_function(() => io.lock("sky/2020-01-01/") catch e { panic("{e}") })
+    _lock = hold_lock("sky/2020-01-01")
     expect start_command("favorite sky {small_name(2)}").wait_for_exit(1s) == 0
   })
 }
