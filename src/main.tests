@@ -11,50 +11,22 @@ import ./scenes/machine {
   disk_usage, has_file, has_folder, hold_lock, is_locked, link, make_folder, move, set_clock,
   set_mode, zeros,
 }
+import ./scenes/skies { essentials, film_a_night, recent, recent_frame, recent_meteor }
 
 // Runs a scene whose clock starts at 06:00 on the morning after the night of 2027-01-07.
 fn at_dawn(scene: fn()) {
   scenarios.run(main, autostart: false, () => {
-    set_clock(taken(8 * 360))
+    set_clock(recent.taken(8 * 360))
     scene()
   })
 }
 
-// The camera takes frame 0 at 22:00, and then one every ten seconds.
-fn taken(number: Int) -> Moment {
-  (time.parse("2027-01-07T22:00:00Z") else panic("that's a time")) + 10s * number
-}
-
-fn file_name(number: Int) -> Text { Name { time: taken(number) }.file() }
-
-fn path_of(number: Int) -> Text { "sky/{time.date(taken(number) - 12h)}/{file_name(number)}" }
-
-// A picture of 64 by 63 cells, which fills one block of the disk.
-fn picture(level: u8 = 10) -> List<u8> { concat(["P5 64 63 255\n", List.filled(64 * 63, level)]) }
-
-fn meteor(column: Int = 27) -> List<u8> {
-  var file = picture()
-  for i in 0..5 { file[973 + column + 65 * i] = 110 }
-  file
-}
-
-fn film(first: Int, end: Int) {
-  for number in first..end { write_file(path_of(number), picture()) }
-}
-
-// Returns the numbers of the frames that are on the disk, of those below `end`.
-fn kept(end: Int) -> List<Int> {
-  List.filled_by(end, number => number).filter(number => has_file(path_of(number)))
-}
-
-fn index() -> Text { scenarios.read_file("sky/2027-01-07/index.txt") else "" }
-
 test "status counts the frames, and all that's in the nights' folders" with scenarios {
   at_dawn(() => {
-    film(0, 3)
-    film(8640, 8641)
-    write_file("sky/2027-01-07/log.txt", picture())
-    write_file("sky/best/{file_name(0)}", picture())
+    recent.film(0, 3)
+    recent.film(8640, 8641)
+    write_file("sky/2027-01-07/log.txt", recent_frame())
+    write_file("sky/best/{recent.name(0)}", recent_frame())
     expect run_command("status sky --budget 1M") == CommandResult {
       stdout: "4 frames in 2 nights, 0 events; 28.0 KiB of 1.0 MiB used, 0 bytes by favorites and protected frames\n",
     }
@@ -63,8 +35,8 @@ test "status counts the frames, and all that's in the nights' folders" with scen
 
 test "status finds events, and warns when their frames alone exceed the budget" with scenarios {
   at_dawn(() => {
-    film(0, 20)
-    write_file(path_of(8), meteor())
+    recent.film(0, 20)
+    recent.write(8, recent_meteor())
     expect run_command("status sky --budget 28K").stderr.contains("can't be met")
     expect run_command("status sky --budget 27K") == CommandResult {
       exit_code: 3,
@@ -81,11 +53,12 @@ test "status finds events, and warns when their frames alone exceed the budget" 
 test "a favorite is marked by its name or its path, and the mark survives a power cut"
     with scenarios {
   at_dawn(() => {
-    film(0, 5)
-    expect run_command("favorite sky {file_name(1)} {path_of(2)} {path_of(2)}") == CommandResult {}
+    recent.film(0, 5)
+    expect run_command("favorite sky {recent.name(1)} {recent.path(2)} {recent.path(2)}")
+      == CommandResult {}
     scenarios.power_loss()
     expect run_command("status sky --budget 1M").stdout.contains("8.0 KiB by favorites")
-    expect run_command("unfavorite sky {file_name(1)} {file_name(3)}") == CommandResult {}
+    expect run_command("unfavorite sky {recent.name(1)} {recent.name(3)}") == CommandResult {}
     expect run_command("status sky --budget 1M").stdout.contains("4.0 KiB by favorites")
   })
 }
@@ -93,17 +66,20 @@ test "a favorite is marked by its name or its path, and the mark survives a powe
 test "a frame that's in two folders is marked in both" with scenarios {
   at_dawn(() => {
     folders = ["sky/2027-01-06", "sky/2027-01-07"]
-    for folder in folders { write_file("{folder}/{file_name(0)}", picture()) }
-    expect run_command("favorite sky {file_name(0)}") == CommandResult {}
+    for folder in folders { write_file("{folder}/{recent.name(0)}", recent_frame()) }
+    expect run_command("favorite sky {recent.name(0)}") == CommandResult {}
     expect run_command("status sky --budget 1M").stdout.contains("8.0 KiB by favorites")
   })
 }
 
 test "a frame that isn't there is reported, and the others are still marked" with scenarios {
   at_dawn(() => {
-    film(0, 2)
-    expect run_command("favorite sky {file_name(7)} {file_name(1)}")
-      == CommandResult { exit_code: 1, stderr: "skythin: there's no frame named {file_name(7)}\n" }
+    recent.film(0, 2)
+    expect run_command("favorite sky {recent.name(7)} {recent.name(1)}") == CommandResult {
+      exit_code: 1,
+      stderr: "skythin: there's no frame named {recent.name(7)}\n",
+    }
+
     expect run_command("status sky --budget 1M").stdout.contains("4.0 KiB by favorites")
   })
 }
@@ -111,37 +87,27 @@ test "a frame that isn't there is reported, and the others are still marked" wit
 test "a verdict stands under other settings, and when its file is copied, but not when it changes"
     with scenarios {
   at_dawn(() => {
-    film(0, 20)
-    write_file(path_of(8), meteor())
+    recent.film(0, 20)
+    recent.write(8, recent_meteor())
     expect run_command("thin sky --budget 1M --threshold 50").stdout.contains("0 events")
     wait(1m)
-    write_file(path_of(8), meteor())
+    recent.write(8, recent_meteor())
     expect run_command("thin sky --budget 1M").stdout.contains("0 events")
-    write_file(path_of(12), meteor())
+    recent.write(12, recent_meteor())
     expect run_command("thin sky --budget 1M").stdout.contains("1 event;")
     expect run_command("thin sky --budget 1M --threshold 50").stdout.contains("1 event;")
   })
 }
 
-// Forty frames, with a meteor in frame 20 and frame 9 as a favorite.
-fn film_a_night() {
-  film(0, 40)
-  write_file(path_of(20), meteor())
-  write_file("{path_of(9)}.favorite", "")
-}
-
-// What's left of that night when it's thinned to gaps of a minute.
-const essentials: List<Int> = [0, 6, 9, 15, 17, 18, 19, 20, 21, 22, 23, 29, 34, 35, 36, 37, 38, 39]
-
 test "nothing is thinned while the budget has room, and then only what it needs" with scenarios {
   at_dawn(() => {
     film_a_night()
-    expect run_command("thin sky --budget 168K").exit_code == 0 and kept(40).size == 40
+    expect run_command("thin sky --budget 168K").exit_code == 0 and recent.kept().size == 40
     expect run_command("status sky --budget 160K").stdout.starts_with("would thin 2 frames\n")
-    expect kept(40).size == 40
+    expect recent.kept().size == 40
     result = run_command("thin sky --budget 160K")
     expect result.exit_code == 0 and result.stdout.contains("159.0 KiB of 160.0 KiB used")
-    expect kept(6) == [0, 2, 4, 5]
+    expect recent.kept(0, 6) == [0, 2, 4, 5]
   })
 }
 
@@ -149,12 +115,12 @@ test "with no budget at all, what has to be kept is kept" with scenarios {
   at_dawn(() => {
     film_a_night()
     write_file("sky/2027-01-07/log.txt", "clear")
-    expect run_command("thin sky --budget 0").exit_code == 3 and kept(40) == essentials
+    expect run_command("thin sky --budget 0").exit_code == 3 and recent.kept() == essentials
 
     // A week on, the gaps may be wider, but a new threshold doesn't undo the event.
     scenarios.move_clock(24h * 7)
     _ = run_command("thin sky --budget 0 --threshold 90")
-    expect kept(40) == [0, 9, 17, 18, 19, 20, 21, 22, 23, 34, 35, 36, 37, 38, 39]
+    expect recent.kept() == [0, 9, 17, 18, 19, 20, 21, 22, 23, 34, 35, 36, 37, 38, 39]
     expect has_file("sky/2027-01-07/log.txt")
   })
 }
@@ -162,13 +128,13 @@ test "with no budget at all, what has to be kept is kept" with scenarios {
 test "a meteor that passes a bright star is protected" with scenarios {
   at_dawn(() => {
     for number in 0..40 {
-      var file = if number == 20 { meteor() } else { picture() }
+      var file = if number == 20 { recent_meteor() } else { recent_frame() }
       file[1131] = 120  // This cell touches the middle of the meteor.
-      write_file(path_of(number), file)
+      recent.write(number, file)
     }
 
     _ = run_command("thin sky --budget 0")
-    expect kept(30) == [0, 6, 12, 17, 18, 19, 20, 21, 22, 23, 29]
+    expect recent.kept(0, 30) == [0, 6, 12, 17, 18, 19, 20, 21, 22, 23, 29]
   })
 }
 
@@ -248,41 +214,44 @@ test "on a lit horizon, a streak is over four cells long, or more than doubles t
 
 test "a streak that flares twice in one place is protected" with scenarios {
   at_dawn(() => {
-    film(0, 40)
-    for number in [18, 19, 21, 22] { write_file(path_of(number), meteor()) }
+    recent.film()
+    for number in [18, 19, 21, 22] { recent.write(number, recent_meteor()) }
     _ = run_command("thin sky --budget 0")
-    expect kept(30) == [0, 6, 12, 15, 16, 17, 18, 19, 20, 21, 22, 23, 24, 25]
+    expect recent.kept(0, 30) == [0, 6, 12, 15, 16, 17, 18, 19, 20, 21, 22, 23, 24, 25]
   })
 }
 
 test "dusk and dawn are no events, though the night begins and ends in them" with scenarios {
   at_dawn(() => {
     for number in 0..30 {
-      write_file(path_of(number), picture(u8(10 + 12 * max((number - 15).abs() - 5, 0))))
+      recent.write(number, recent_frame(u8(10 + 12 * max((number - 15).abs() - 5, 0))))
     }
 
-    film(8640, 8646)
+    recent.film(8640, 8646)
     wait(15m)
     expect run_command("thin sky --budget 1M").stdout.contains("0 events")
-    expect not index().contains("waiting")
+    expect not recent.index().contains("waiting")
   })
 }
 
 test "a meteor isn't lost when its night has been copied under another date" with scenarios {
   at_dawn(() => {
     for number in 0..40 {
-      file = if number is 20 | 21 { meteor() } else { picture() }
-      write_file(path_of(number), file)
-      write_file("sky/2027-01-08/{file_name(number)}", file)
+      file = if number is 20 | 21 { recent_meteor() } else { recent_frame() }
+      recent.write(number, file)
+      write_file("sky/2027-01-08/{recent.name(number)}", file)
     }
 
     _ = run_command("thin sky --budget 0")
-    expect kept(25).last_items(8) == [17, 18, 19, 20, 21, 22, 23, 24]
-    expect index().contains("40  another frame has the same time")
+    expect recent.kept(0, 25).last_items(8) == [17, 18, 19, 20, 21, 22, 23, 24]
+    expect recent.index().contains("40  another frame has the same time")
 
-    for number in 0..40 { scenarios.remove_file("sky/2027-01-08/{file_name(number)}") }
+    for number in 0..40 {
+      scenarios.remove_file("sky/2027-01-08/{recent.name(number)}")
+    }
+
     _ = run_command("thin sky --budget 0")
-    expect kept(25) == [0, 6, 12, 17, 18, 19, 20, 21, 22, 23, 24]
+    expect recent.kept(0, 25) == [0, 6, 12, 17, 18, 19, 20, 21, 22, 23, 24]
   })
 }
 
@@ -290,12 +259,12 @@ test "an event protects frames in the next folder, even once its own frame is re
     with scenarios {
   at_dawn(() => {
     scenarios.move_clock(7h)
-    film(5030, 5055)  // The folders change at frame 5040.
-    write_file(path_of(5039), meteor())
+    recent.film(5030, 5055)  // The folders change at frame 5040.
+    recent.write(5039, recent_meteor())
     _ = run_command("thin sky --budget 1M")
-    scenarios.remove_file(path_of(5039))
+    recent.remove(5039)
     _ = run_command("thin sky --budget 0 --gaps 0s=1h")
-    expect kept(5050) == [5030, 5036, 5037, 5038, 5040, 5041, 5042, 5049]
+    expect recent.kept(0, 5050) == [5030, 5036, 5037, 5038, 5040, 5041, 5042, 5049]
   })
 }
 
@@ -303,17 +272,17 @@ test "a night with an event stays when its frames are gone, and still protects t
     with scenarios {
   at_dawn(() => {
     scenarios.move_clock(7h)
-    film(5030, 5055)
-    write_file(path_of(5039), meteor())
+    recent.film(5030, 5055)
+    recent.write(5039, recent_meteor())
     _ = run_command("thin sky --budget 1M")
-    for number in 5030..5040 { scenarios.remove_file(path_of(number)) }
+    for number in 5030..5040 { recent.remove(number) }
     scenarios.move_clock(24h * 10)
     set_mode("sky/2027-01-07/verdicts.bin", each(0o644, 0o200))
     _ = run_command("thin sky --budget 0")
     set_mode("sky/2027-01-07/verdicts.bin", 0o644)
     _ = run_command("thin sky --budget 0")
-    expect kept(5050) == [5040, 5041, 5042, 5049]
-    expect index().contains("a streak at 11:59:50")
+    expect recent.kept(0, 5050) == [5040, 5041, 5042, 5049]
+    expect recent.index().contains("a streak at 11:59:50")
   })
 }
 
@@ -332,11 +301,11 @@ test "an old night with no frames stays if its verdicts are damaged, or it never
 test "a night whose verdicts are damaged is left alone, and the others are thinned" with scenarios {
   at_dawn(() => {
     film_a_night()
-    film(-8640, -8620)
+    recent.film(-8640, -8620)
     write_file("sky/2027-01-07/verdicts.bin", "rubbish")
     result = run_command("thin sky --budget 200K")
     expect result.exit_code == 3 and result.stderr.contains("verdicts.bin is damaged")
-    expect kept(40).size == 40 and not has_file(path_of(-8639))
+    expect recent.kept().size == 40 and not recent.has(-8639)
     expect read_file_bytes("sky/2027-01-07/verdicts.bin") == "rubbish".bytes
   })
 }
@@ -347,16 +316,16 @@ test "so is a night whose verdicts can't be read, whatever the threshold now is"
     _ = run_command("thin sky --budget 1M")
     set_mode("sky/2027-01-07/verdicts.bin", 0o200)
     result = run_command("thin sky --budget 0 --threshold 90")
-    expect result.stderr.contains("2027-01-07 isn't being thinned") and kept(40).size == 40
+    expect result.stderr.contains("2027-01-07 isn't being thinned") and recent.kept().size == 40
   })
 }
 
 test "a link or a folder with a frame's name is no frame, and a link is no night" with scenarios {
   at_dawn(() => {
-    film(0, 20)
-    for number in [2, 3] { scenarios.remove_file(path_of(number)) }
-    link(file_name(0), at: path_of(2))
-    write_file("{path_of(3)}/notes.txt", "hazy")
+    recent.film(0, 20)
+    for number in [2, 3] { recent.remove(number) }
+    link(recent.name(0), at: recent.path(2))
+    write_file("{recent.path(3)}/notes.txt", "hazy")
     link("2027-01-07", at: "sky/2027-01-06")
     write_file("sky/2027-01-05", "not a folder")
     wait(1m)
@@ -365,18 +334,18 @@ test "a link or a folder with a frame's name is no frame, and a link is no night
     result = run_command("thin sky --budget 0")
     expect result.stdout.starts_with("thinned 9 frames\n9 frames in 1 night")
     expect result.stderr.lines().size == 1 and result.stderr.contains("can't be met")
-    expect kept(20).filter(number => number != 2) == [0, 6, 12, 14, 15, 16, 17, 18, 19]
-    expect scenarios.read_file("{path_of(3)}/notes.txt") == "hazy"
+    expect recent.kept(0, 20).filter(number => number != 2) == [0, 6, 12, 14, 15, 16, 17, 18, 19]
+    expect scenarios.read_file("{recent.path(3)}/notes.txt") == "hazy"
     expect main_host().run_function(() => {
       night = io.Folder.open_to_read("sky/2027-01-07") catch e { panic("{e}") }
-      (night.stat(file_name(2)) catch e { panic("{e}") })?.kind == :link
+      (night.stat(recent.name(2)) catch e { panic("{e}") })?.kind == :link
     })
   })
 }
 
 test "a read-only night is reported, and the room is found elsewhere" with scenarios {
   at_dawn(() => {
-    film(-8640, -8620)
+    recent.film(-8640, -8620)
     film_a_night()
     _ = run_command("thin sky --budget 1M")
     set_mode("sky/2027-01-06", 0o555)
@@ -390,21 +359,23 @@ test "the index follows thinning, favorites and frames that are removed by hand"
   at_dawn(() => {
     film_a_night()
     _ = run_command("thin sky --budget 0")
-    expect index().contains("18 frames kept, and 22 thinned or removed.")
-    expect index().contains("EVENT: a streak at 22:03:20") and index().count("FAVORITE") == 1
+    expect recent.index().contains("18 frames kept, and 22 thinned or removed.")
+    expect recent.index().contains("EVENT: a streak at 22:03:20")
+      and recent.index().count("FAVORITE") == 1
 
-    _ = run_command("favorite sky {file_name(0)}")
-    scenarios.remove_file(path_of(20))
+    _ = run_command("favorite sky {recent.name(0)}")
+    recent.remove(20)
     _ = run_command("thin sky --budget 0")
-    expect index().contains("17 frames kept, and 23 thinned or removed.")
-    expect index().contains("6  protected: around a streak") and index().count("FAVORITE") == 2
+    expect recent.index().contains("17 frames kept, and 23 thinned or removed.")
+    expect recent.index().contains("6  protected: around a streak")
+      and recent.index().count("FAVORITE") == 2
   })
 }
 
 test "a night that's thinned to nothing is removed, unless someone else's file is in it"
     with scenarios {
   at_dawn(() => {
-    for night in 0..4 { film(8640 * night, 8640 * night + 8) }
+    for night in 0..4 { recent.film(8640 * night, 8640 * night + 8) }
     write_file("sky/2027-01-09/log.txt", "cloudy")
     make_folder("sky/2028-02-11")
     scenarios.move_clock(24h * 400)
@@ -421,12 +392,12 @@ test "a night that's thinned to nothing is removed, unless someone else's file i
 test "a folder stays two days for the camera, even if a ranger removes all its frames"
     with scenarios {
   at_dawn(() => {
-    film(0, 8)
+    recent.film(0, 8)
     _ = run_command("thin sky --budget 1M")
-    for number in 0..8 { scenarios.remove_file(path_of(number)) }
+    for number in 0..8 { recent.remove(number) }
     for _ in 0..2 {
       _ = run_command("thin sky --budget 1M")
-      expect index().contains("0 frames kept")
+      expect recent.index().contains("0 frames kept")
       scenarios.move_clock(24h)
     }
 
@@ -483,7 +454,7 @@ test "a slow camera's frames all stay, and are blamed" with scenarios {
 
 test "status gives the cause that will be left after thinning" with scenarios {
   at_dawn(() => {
-    film(0, 40)
+    recent.film()
     write_file("sky/2027-01-07/timelapse.mp4", zeros(100 << 10))
     for command in ["status", "thin"] {
       expect_unmet("{command} sky --budget 100K", "100.0 KiB", files_cause("2027-01-07"))
@@ -493,8 +464,8 @@ test "status gives the cause that will be left after thinning" with scenarios {
 
 test "frames that can't be judged are still blamed when their night is set aside" with scenarios {
   at_dawn(() => {
-    file = if each(true, false) { picture() } else { zeros(4096) }
-    for number in 0..21 { write_file(path_of(120 * number), file) }
+    file = if each(true, false) { recent_frame() } else { zeros(4096) }
+    for number in 0..21 { recent.write(120 * number, file) }
     set_mode("sky/2027-01-07", 0o555)
     wait(16m)
     warnings = run_command("thin sky --budget 64K").stderr
@@ -523,7 +494,7 @@ data Room { others: [Int; 4] = [0; 4], unjudged: Int = 0, favorites: Int = 0 }
 fn leave_items(items: Items) -> Room {
   var room = Room {}
   for i, item in items {
-    frame = path_of(100 * (i + 2) - 8640 * item.night)
+    frame = recent.path(100 * (i + 2) - 8640 * item.night)
     path = if item.kind is :video { "{frame}.mp4" } else { frame }
     bytes = match item.kind {
       :video | :damaged_frame => 4096 * item.blocks
@@ -532,7 +503,7 @@ fn leave_items(items: Items) -> Room {
     }
 
     if bytes > 0 {
-      write_file(path, if item.kind is :lone_frame { picture() } else { zeros(bytes) })
+      write_file(path, if item.kind is :lone_frame { recent_frame() } else { zeros(bytes) })
     }
 
     if item.is_marked { write_file("{path}.favorite", "wow!".repeat(256)) }
@@ -567,7 +538,7 @@ fn Room.expect_warning(self, budget: Int, stderr: Str) {
 test "whatever takes the room, each command gives the first cause that applies" (items: Items)
     with scenarios {
   at_dawn(() => {
-    for night in 0..4 { film(-8640 * night, -8640 * night + 4) }
+    for night in 0..4 { recent.film(-8640 * night, -8640 * night + 4) }
     room = leave_items(items)
     wait(16m)
     room.expect_warning(0, run_command("thin sky --budget 0").stderr)
@@ -614,7 +585,7 @@ test "whatever fails while thinning, what has to be kept is kept" with scenarios
     expect run_command("thin sky --budget 0").stdout.contains("1 event;")
 
     // A frame that's held up by a fault changes which dull frames stay to bridge the gaps.
-    left = kept(40)
+    left = recent.kept()
     held = essentials.filter(number => number is not 6 | 15 | 29)
     expect held.all(number => left.has(number))
     for i in 1..left.size {
@@ -627,23 +598,23 @@ test "whatever fails while thinning, what has to be kept is kept" with scenarios
 test "a frame that's marked while it's being thinned is kept, or the ranger is told"
     with scenarios {
   at_dawn(() => {
-    film(0, 10)
+    recent.film(0, 10)
     (_, marking) = simulate(
       only: [],
       () => tasks.all(
         () => run_command("thin sky --budget 0"),
-        () => run_command("favorite sky {file_name(2)}"),
+        () => run_command("favorite sky {recent.name(2)}"),
       ),
     )
 
-    expect (marking.exit_code == 0) == kept(10).has(2)
+    expect (marking.exit_code == 0) == recent.kept(0, 10).has(2)
   })
 }
 
 test "marking at any point of a pass acts as if it came before or after" with scenarios {
   at_dawn(() => {
-    film(0, 10)
-    marking = "favorite sky {file_name(2)}"
+    recent.film(0, 10)
+    marking = "favorite sky {recent.name(2)}"
     scenarios.check_concurrent("thin sky --budget 0", marking, reads: ["status sky --budget 1M"])
   })
 }
@@ -653,7 +624,7 @@ test "a camera that changes folders at any point of a pass loses nothing around 
   at_dawn(() => {
     scenarios.move_clock(7h)
     (event, operation) = (each(5039, 5040), each(1..=200))  // The folders change at frame 5040.
-    film(5031, 5039)
+    recent.film(5031, 5039)
     if each(true, false) { make_folder("sky/2027-01-08") }
 
     (_, filmed) = sim.pause_at_file_operation(
@@ -661,22 +632,23 @@ test "a camera that changes folders at any point of a pass loses nothing around 
       1m,
       () => run_command("thin sky --budget 0"),
       _ => for number in 5039..5052 {
-        write_file(path_of(number), if number == event { meteor() } else { picture() })
+        recent.write(number, if number == event { recent_meteor() } else { recent_frame() })
       },
     )
 
     if operation == 200 { expect filmed is none }  // So no operation was left out.
     if filmed is none { return }
-    for number in event - 3..=event + 3 { expect has_file(path_of(number)) }
+    for number in event - 3..=event + 3 { expect recent.has(number) }
   })
 }
 
 test "while a night's lock is held, marking waits and thinning gives way" with scenarios {
   at_dawn(() => {
-    film(0, 10)
+    recent.film(0, 10)
     lock = hold_lock("sky/2027-01-07")
-    marking = start_command("favorite sky {file_name(2)}")
-    expect run_command("thin sky --budget 0").stderr.contains("busy") and kept(10).size == 10
+    marking = start_command("favorite sky {recent.name(2)}")
+    expect run_command("thin sky --budget 0").stderr.contains("busy")
+      and recent.kept(0, 10).size == 10
     expect marking.exit_code() is none
     _ = take lock
     expect marking.wait_for_exit(1s) == 0
@@ -685,9 +657,9 @@ test "while a night's lock is held, marking waits and thinning gives way" with s
 
 test "a night stays locked until the mark is made" with scenarios {
   at_dawn(() => {
-    film(0, 10)
+    recent.film(0, 10)
     scenarios.set_disk_fault(:slow(1s))
-    marking = start_command("favorite sky {file_name(2)}")
+    marking = start_command("favorite sky {recent.name(2)}")
     wait(500ms)
     expect marking.exit_code() is none and is_locked("sky/2027-01-07")
     expect marking.wait_for_exit(1m) == 0 and not is_locked("sky/2027-01-07")
@@ -696,7 +668,7 @@ test "a night stays locked until the mark is made" with scenarios {
 
 test "the sky folder stays locked until a pass ends" with scenarios {
   at_dawn(() => {
-    film(0, 10)
+    recent.film(0, 10)
     _lock = hold_lock("sky/2027-01-07")
     _ = start_command("thin sky --budget 0")
     wait(1s)
@@ -706,9 +678,9 @@ test "the sky folder stays locked until a pass ends" with scenarios {
 
 // The camera writes each frame at its time, with a meteor in frame 20.
 fn film_live(first: Int, end: Int) {
-  set_clock(taken(first))
+  set_clock(recent.taken(first))
   for number in first..end {
-    write_file(path_of(number), if number == 20 { meteor() } else { picture() })
+    recent.write(number, if number == 20 { recent_meteor() } else { recent_frame() })
     wait(10s)
   }
 }
@@ -719,13 +691,14 @@ test "the watcher thins frames as they arrive, and follows the camera to the nex
     write_file("sky/about.txt", "")
     watching = start_command("watch sky --budget 0 --gaps 0s=1h --every 7s")
     film_live(0, 10)
-    expect run_command("favorite sky {file_name(9)}") == CommandResult {}
+    expect run_command("favorite sky {recent.name(9)}") == CommandResult {}
     film_live(10, 40)
-    expect kept(40) == [0, 9, 17, 18, 19, 20, 21, 22, 23, 34, 35, 36, 37, 38, 39]
-    expect index().contains("6  waiting")
+    expect recent.kept() == [0, 9, 17, 18, 19, 20, 21, 22, 23, 34, 35, 36, 37, 38, 39]
+    expect recent.index().contains("6  waiting")
 
     film_live(8640, 8650)
-    expect kept(40) == [0, 9, 17, 18, 19, 20, 21, 22, 23, 39] and not index().contains("waiting")
+    expect recent.kept() == [0, 9, 17, 18, 19, 20, 21, 22, 23, 39]
+      and not recent.index().contains("waiting")
     expect watching.stderr().count("alone exceed the budget") == 1
     watching.signal(:term)
     expect watching.wait_for_exit(1s) == 143
@@ -734,27 +707,27 @@ test "the watcher thins frames as they arrive, and follows the camera to the nex
 
 test "frames that are dated in the future don't stand in for the next ones" with scenarios {
   at_dawn(() => {
-    film(86_400, 86_406)
+    recent.film(86_400, 86_406)
     _ = start_command("watch sky --budget 0 --every 7s")
     film_live(0, 22)
-    expect kept(22).last_items(6) == [16, 17, 18, 19, 20, 21]
+    expect recent.kept(0, 22).last_items(6) == [16, 17, 18, 19, 20, 21]
     film_live(22, 40)
-    expect [17, 18, 19, 20, 21, 22, 23].all(number => kept(40).has(number))
+    expect [17, 18, 19, 20, 21, 22, 23].all(number => recent.kept().has(number))
   })
 }
 
 test "the watcher thins nothing while a night can't be listed, and then goes on" with scenarios {
   at_dawn(() => {
-    film(-8640, -8630)
+    recent.film(-8640, -8630)
     film_a_night()
     wait(15m)  // Until then, more frames of the earlier night might come.
     set_mode("sky/2027-01-06", 0)
     watching = start_command("watch sky --budget 0")
     wait(2m)
-    expect watching.stderr().count("nothing is being thinned") == 1 and kept(40).size == 40
+    expect watching.stderr().count("nothing is being thinned") == 1 and recent.kept().size == 40
     set_mode("sky/2027-01-06", 0o755)
     wait(1m)
-    expect kept(40) == essentials
+    expect recent.kept() == essentials
   })
 }
 
@@ -764,7 +737,7 @@ test "the watcher stops when its path leads to another folder" with scenarios {
     watching = start_command("watch park/sky --budget 0")
     wait(1m)
     move("park", "old")
-    write_file("park/{path_of(0)}", picture())
+    write_file("park/{recent.path(0)}", recent_frame())
     wait(1m)
     expect watching.exit_code() == 1
     expect watching.stderr()
@@ -798,7 +771,7 @@ test "whichever folder or link on its path is replaced, the watcher doesn't go o
     )
 
     move(replaced, "old")
-    write_file("{replaced}/{below}2027-01-07/{file_name(0)}", picture())
+    write_file("{replaced}/{below}2027-01-07/{recent.name(0)}", recent_frame())
     wait(1m)
     expect watching.exit_code() == 1 and watching.stderr().contains("park/east/sky")
   })
@@ -806,7 +779,7 @@ test "whichever folder or link on its path is replaced, the watcher doesn't go o
 
 test "a warning that has stopped applying is given again when it next does" with scenarios {
   at_dawn(() => {
-    film(0, 3)
+    recent.film(0, 3)
     watching = start_command("watch sky --budget 20K")
     for count in 1..=2 {
       write_file("sky/2027-01-07/log.txt", zeros(20_000))
@@ -820,7 +793,7 @@ test "a warning that has stopped applying is given again when it next does" with
 
 test "a second copy won't thin beside the watcher, but status works" with scenarios {
   at_dawn(() => {
-    film(0, 3)
+    recent.film(0, 3)
     _ = start_command("watch sky --budget 1M")
     wait(1s)
     expect run_command("{each("watch", "thin")} sky --budget 1M") == CommandResult {
@@ -834,36 +807,36 @@ test "a second copy won't thin beside the watcher, but status works" with scenar
 
 test "a frame that can't be read gets a warning" with scenarios {
   at_dawn(() => {
-    film(0, 3)
-    set_mode(path_of(1), 0)
+    recent.film(0, 3)
+    set_mode(recent.path(1), 0)
     wait(1m)
     result = run_command("status sky --budget 1M")
-    expect result.exit_code == 3 and result.stderr.contains(file_name(1))
+    expect result.exit_code == 3 and result.stderr.contains(recent.name(1))
   })
 }
 
 test "a judged frame that can no longer be read as a neighbor gets a warning" with scenarios {
   at_dawn(() => {
-    film(0, 8)
+    recent.film(0, 8)
     _ = run_command("thin sky --budget 1M")
-    set_mode(path_of(4), 0)
-    film(8, 10)
+    set_mode(recent.path(4), 0)
+    recent.film(8, 10)
     result = run_command("thin sky --budget 1M")
-    expect result.exit_code == 3 and result.stderr.contains(file_name(4))
+    expect result.exit_code == 3 and result.stderr.contains(recent.name(4))
   })
 }
 
 test "a frame keeps its verdict if it's touched, and can't be read for a while" with scenarios {
   at_dawn(() => {
-    for minute in 0..70 { write_file(path_of(6 * minute), picture()) }
+    for minute in 0..70 { recent.write(6 * minute, recent_frame()) }
     _ = run_command("thin sky --budget 0 --gaps 0s=20m")
-    for number in [120, 240] { write_file(path_of(number), picture()) }
-    set_mode(path_of(120), 0)
+    for number in [120, 240] { recent.write(number, recent_frame()) }
+    set_mode(recent.path(120), 0)
     _ = run_command("thin sky --budget 1M")
-    set_mode(path_of(120), 0o644)
+    set_mode(recent.path(120), 0o644)
     wait(15m)
     _ = run_command("thin sky --budget 0 --gaps 0s=1h")
-    expect kept(361) == [0, 360]
+    expect recent.kept(0, 361) == [0, 360]
   })
 }
 
@@ -879,7 +852,7 @@ type Steps = List<Step> where it.size <= 12
 
 fn History.filmed(self) -> List<Int> { List.filled_by(@end - first_filmed, i => first_filmed + i) }
 
-fn History.left(self) -> List<Int> { @filmed().filter(number => has_file(path_of(number))) }
+fn History.left(self) -> List<Int> { recent.kept(first_filmed, @end) }
 
 fn History.treasures(self, meteors: [Int]) -> List<Int> {
   @filmed().filter(n => @favorites.has(n) or meteors.any(meteor => (meteor - n).abs() <= 3))
@@ -888,18 +861,18 @@ fn History.treasures(self, meteors: [Int]) -> List<Int> {
 fn History.take_step(edit self, step: Step) {
   match step {
     :dull(count) => {
-      film(@end, @end + count)
+      recent.film(@end, @end + count)
       @end += count
     }
     :meteor => {
-      write_file(path_of(@end), meteor(column: 4 * (@end % 8)))
+      recent.write(@end, recent_meteor(column: 4 * (@end % 8)))
       @meteors.push(@end)
       @end += 1
     }
     :favorite(back) => {
       number = @end - 1 - back
       is_there = @left().has(number)
-      expect (run_command("favorite sky {file_name(number)}").exit_code == 0) == is_there
+      expect (run_command("favorite sky {recent.name(number)}").exit_code == 0) == is_there
       if is_there { @favorites.push(number) }
     }
     :age => if @limit == 1m {
@@ -927,7 +900,9 @@ fn History.expect_thinning_to(self, blocks: Int) {
 fn History.expect_nothing_lost(self) {
   left = @left()
   expect (@treasures(@meteors) + [first_filmed] + @filmed().last_items(6)).all(n => left.has(n))
-  for i in 1..left.size { expect taken(left[i]) - taken(left[i - 1]) <= @limit }
+  for i in 1..left.size {
+    expect recent.taken(left[i]) - recent.taken(left[i - 1]) <= @limit
+  }
 }
 
 test "no history of filming, marking, aging and thinning breaks a rule" (
@@ -1397,9 +1372,9 @@ fn Review.act(edit self, act: Act) {
     :rewrite_last_meteor => {
       number = @found.last() else return
       if @history.left().count(near => (near - number).abs() <= 3) < 7 { return }
-      var file = read_file_bytes(path_of(number)) else panic("it's one of the seven")
+      var file = read_file_bytes(recent.path(number)) else panic("it's one of the seven")
       file[file.size - 1] ^= 1
-      write_file(path_of(number), file)
+      recent.write(number, file)
       @dismissed.retain(other => other != number)
 
       // Only an event with the same span takes the saved one's place.
@@ -1417,7 +1392,7 @@ fn Review.set(edit self, command: Str, back: Int, length: Int) {
   if command == "dismiss" { @dismissed.extend(chosen) }
 
   frames = @history.left()
-  result = run_command("{command} sky {file_name(first)}..{file_name(last)}")
+  result = run_command("{command} sky {recent.name(first)}..{recent.name(last)}")
   expect result.stdout.contains(" {(@dismissed.size - earlier).abs()} event")
   expect result.exit_code == if chosen.is_empty() { 1 } else { 0 }
   expect @history.left() == frames
@@ -1440,8 +1415,9 @@ fn Review.thin(edit self) {
   frames = @history.left()
   expect held.all(number => frames.has(number))
   for i in 1..frames.size {
-    expect taken(frames[i]) - taken(frames[i - 1]) <= @history.limit
-    expect held.has(frames[i]) or taken(frames[i + 1]) - taken(frames[i - 1]) > @history.limit
+    expect recent.taken(frames[i]) - recent.taken(frames[i - 1]) <= @history.limit
+    expect held.has(frames[i])
+      or recent.taken(frames[i + 1]) - recent.taken(frames[i - 1]) > @history.limit
   }
 }
 
@@ -1456,7 +1432,12 @@ fn Review.sightings(self) -> List<Text> {
     }
 
     group = @found[start..i + 1]
-    names = if i == start { file_name(last) } else { "{file_name(group[0])}..{file_name(last)}" }
+    names = if i == start {
+      recent.name(last)
+    } else {
+      "{recent.name(group[0])}..{recent.name(last)}"
+    }
+
     frames = @history.left().count(number => group.any(event => @spans(event, number)))
     counts = "{group.size.with_noun("event", "events")}, {frames.with_noun("frame", "frames")}"
     lines.push("{names} {if is_dismissed { "dismissed" } else { "protected" }} streak, {counts}")
@@ -1630,12 +1611,13 @@ test "the time around an event is from 0s to 15m" with scenarios {
 test "a watcher with no room keeps the start of a clip until its event arrives" with scenarios {
   at_dawn(() => {
     write_file("sky/about.txt", "")
-    if each(false, true) { film(86_400, 86_406) }  // A wrong clock has left these.
+    if each(false, true) { recent.film(86_400, 86_406) }  // A wrong clock has left these.
     _ = start_command("watch sky --budget 0 --gaps 0s=1h --every 7s --around 2m")
     film_live(0, 20)
-    expect kept(20) == [0] + List.filled_by(15, i => 5 + i) and index().contains("15  waiting")
+    expect recent.kept(0, 20) == [0] + List.filled_by(15, i => 5 + i)
+      and recent.index().contains("15  waiting")
     film_live(20, 60)
-    expect kept(45) == [0] + List.filled_by(25, i => 8 + i)
+    expect recent.kept(0, 45) == [0] + List.filled_by(25, i => 8 + i)
   })
 }
 
@@ -1664,14 +1646,14 @@ test "a wide span holds in the next folder while its night's verdicts can't be r
     scenarios.move_clock(7h)
     side = each(1, -1)
     event = if side == 1 { 5034 } else { 5040 }  // The folders change at frame 5040.
-    for minute in -30..=30 { film(event + 6 * minute, event + 6 * minute + 1) }
-    write_file(path_of(event), meteor())
+    for minute in -30..=30 { recent.film(event + 6 * minute, event + 6 * minute + 1) }
+    recent.write(event, recent_meteor())
     _ = run_command("thin sky --budget 1G --around 15m")
 
-    night = path_of(event).cut_last('/').0
+    night = recent.folder(event)
     match each("nothing", "index", "clip") {
       "index" => scenarios.remove_file("{night}/index.txt")
-      "clip" => for minute in 0..=15 { scenarios.remove_file(path_of(event - 6 * side * minute)) }
+      "clip" => for minute in 0..=15 { recent.remove(event - 6 * side * minute) }
       else => {}
     }
 
@@ -1679,10 +1661,10 @@ test "a wide span holds in the next folder while its night's verdicts can't be r
     if each(true, false) { write_file(ledger, "rubbish") } else { set_mode(ledger, 0o200) }
     _ = run_command("thin sky --budget 0 --gaps 0s=1h")
     for minute in 1..=16 {
-      expect has_file(path_of(event + 6 * side * minute)) == (minute <= 15)
+      expect recent.has(event + 6 * side * minute) == (minute <= 15)
     }
 
-    page = scenarios.read_file("{path_of(event + 6 * side).cut_last('/').0}/index.txt") else ""
+    page = recent.index(beside: event + 6 * side)
     expect page.contains("12  near a night whose events can't be read")
   })
 }
