@@ -2,16 +2,18 @@
 import io
 import sim
 import tasks
-import time
 import server/scenarios {
   CommandResult, main_host, read_file_bytes, run_command, start_command, wait, write_file,
 }
-import ./frames { Name }
 import ./scenes/machine {
   disk_usage, has_file, has_folder, hold_lock, is_locked, link, make_folder, move, set_clock,
   set_mode, zeros,
 }
-import ./scenes/skies { essentials, film_a_night, recent, recent_frame, recent_meteor }
+import ./scenes/skies {
+  Sky, aircraft, busy, busy_sightings, flat, line_in, long, meteor_clip, meteor_light,
+  meteor_sighting, no_clip, one_star, plain, short, split_busy, split_long, two_minute_clips,
+  essentials, film_a_night, recent, recent_frame, recent_meteor,
+}
 
 // Runs a scene whose clock starts at 06:00 on the morning after the night of 2027-01-07.
 fn at_dawn(scene: fn()) {
@@ -138,40 +140,21 @@ test "a meteor that passes a bright star is protected" with scenarios {
   })
 }
 
-// The small sky has 21 frames of 16 by 16 cells, and is old enough for the widest gaps.
-fn small_path(number: Int, interval: Duration = 20s) -> Text {
-  dusk = time.parse("2020-01-01T22:00:00Z") else panic("that's a time")
-  "sky/2020-01-01/{Name { time: dusk + interval * number }.file()}"
-}
-
-// `brightness` takes the frame's number, the column and the row.
-fn film_small_sky(brightness: fn(Int, Int, Int) -> Int) {
-  for number in 0..21 {
-    cells = List.filled_by(256, i => u8(brightness(number, i % 16, i / 16)))
-    write_file(small_path(number), concat(["P5 16 16 255\n", cells]))
-  }
-}
-
-fn one_star(x: Int, y: Int, twinkles: Bool = false) -> Int {
-  levels = if twinkles { [245, 133, 76] } else { [200, 110, 65] }
-  levels.get((x - 8).pow(2) + (y - 8).pow(2)) else 20
-}
-
-// Thins the small sky, which has a streak in frame 10, or else no event.
+// Thins the short sky, which has a streak in frame 10, or else no event.
 fn expect_streak(has_streak: Bool) {
   result = run_command("thin sky --budget 0")
   expect result.stdout.contains(if has_streak { " 1 event;" } else { " 0 events;" })
-  page = scenarios.read_file("sky/2020-01-01/index.txt")
-  expect page?.contains("EVENT: a streak at 22:03:20") == has_streak
+  page = short.index()
+  expect page != "" and page.contains("EVENT: a streak at 22:03:20") == has_streak
   for number in 0..21 {
     is_kept = number == 0 or number >= 15 or (has_streak and 7 <= number <= 13)
-    expect has_file(small_path(number)) == is_kept
+    expect short.has(number) == is_kept
   }
 }
 
 test "a star that twinkles is no event" with scenarios {
   at_dawn(() => {
-    film_small_sky((t, x, y) => one_star(x, y, twinkles: t == 10))
+    short.paint((t, x, y) => one_star(x, y, twinkles: t == 10))
     expect_streak(false)
   })
 }
@@ -179,7 +162,7 @@ test "a star that twinkles is no event" with scenarios {
 test "it excuses no streak in its frame, even a smaller one" with scenarios {
   at_dawn(() => {
     (left, top, right, bottom) = each((6, 6, 10, 6), (2, 2, 3, 3))
-    film_small_sky((t, x, y) => {
+    short.paint((t, x, y) => {
       is_lit = t == 10 and left <= x <= right and top <= y <= bottom
       if is_lit { 60 } else { one_star(x, y, twinkles: t == 10) }
     })
@@ -190,7 +173,7 @@ test "it excuses no streak in its frame, even a smaller one" with scenarios {
 
 test "a faint meteor across a star is a streak" with scenarios {
   at_dawn(() => {
-    film_small_sky((t, x, y) => {
+    short.paint((t, x, y) => {
       one_star(x, y) + if t == 10 and y == 8 and 6 <= x <= 10 { 40 } else { 0 }
     })
 
@@ -203,7 +186,7 @@ test "on a lit horizon, a streak is over four cells long, or more than doubles t
   at_dawn(() => {
     (length, level, is_streak) =
       each((5, 160, true), (4, 160, false), (4, 220, false), (4, 221, true))
-    film_small_sky((t, x, y) => {
+    short.paint((t, x, y) => {
       if t == 10 and y == 14 and 4 <= x < 4 + length { return level }
       if y >= 13 { 120 } else { one_star(x, y) }
     })
@@ -427,7 +410,7 @@ fn expect_unmet(command: Str, budget: Str, cause: Str) {
 
 test "a video is blamed if the budget would be met without it" with scenarios {
   at_dawn(() => {
-    film_small_sky((_, x, y) => one_star(x, y))
+    short.paint((_, x, y) => one_star(x, y))
     write_file("sky/2020-01-01/timelapse.mp4", zeros(2 << 20))
     (budget, size, cause) =
       each(("1M", "1.0 MiB", files_cause("2020-01-01")), ("0", "0 bytes", "{gap_cause}"))
@@ -442,13 +425,14 @@ test "a slow camera's frames all stay, and are blamed" with scenarios {
     // A comment pads each frame to 4 KiB, since this disk's blocks are smaller.
     header = "P5 #".pad_end(4096 - 256 - 11) + "\n16 16 255\n"
     file = concat([header, List.filled_by(256, i => u8(one_star(i % 16, i / 16)))])
-    for number in 0..21 { write_file(small_path(number, 20m), file) }
+    slow = Sky { ..short, interval: 20m }
+    for number in 0..21 { slow.write(number, file) }
     wait(16m)
     for command in ["status", "thin"] {
       expect_unmet("{command} sky --budget 64K", "64.0 KiB", unjudged_cause)
     }
 
-    for number in 0..21 { expect has_file(small_path(number, 20m)) }
+    expect slow.kept().size == 21
   })
 }
 
@@ -932,60 +916,14 @@ test "no history of filming, marking, aging and thinning breaks a rule" (
   })
 }
 
-// Frames are 20 s apart up to number 60, and then 4 minutes apart.
-fn small_name(number: Int) -> Text {
-  small_path(number + 11 * max(number - 60, 0)).trim_prefix("sky/2020-01-01/")
-}
-
-// A small frame that's all 20, but for a line in one row.
-fn line_in(row: Int, left: Int, right: Int) -> List<u8> {
-  cells =
-    List.filled_by(256, i => u8(if i / 16 == row and left <= i % 16 <= right { 80 } else { 20 }))
-  concat(["P5 16 16 255\n", cells])
-}
-
-fn flat(level: u8) -> List<u8> { concat(["P5 16 16 255\n", List.filled(256, level)]) }
-
-// The busy sky has frames 0 to 40, with an aircraft in 10 to 12, a meteor in 17 and a flash in 28.
-fn busy_frame(number: Int) -> List<u8> {
-  match number {
-    10..=12 => line_in(4, 4 * (number - 10), 4 * (number - 10) + 3)
-    17 => line_in(10, 2, 6)
-    28 => flat(120)
-    else => flat(20)
-  }
-}
-
-fn path_on(day: Int, number: Int) -> Text { "sky/2020-01-0{day}/{small_name(number)}" }
-
-// Where a frame is if the camera changes folders at frames 9 and 12.
-fn split_path(number: Int) -> Text {
-  day = if number < 9 { 1 } else if number < 12 { 2 } else { 3 }
-  path_on(day, number)
-}
-
-fn film_busy_sky(first: Int = 0, last: Int = 40, is_split: Bool = false) {
-  for number in first..=last {
-    write_file(if is_split { split_path(number) } else { small_path(number) }, busy_frame(number))
-  }
-}
-
-// Runs a scene once a pass has saved the busy sky's events.
-fn in_busy_sky(scene: fn(), is_split: Bool = false) {
+// Runs a scene once the sky has been filmed, and a pass with room to spare has saved its events.
+fn after_first_pass(sky: Sky, scene: fn(Sky)) {
   at_dawn(() => {
-    film_busy_sky(is_split: is_split)
+    sky.film()
     expect run_command("thin sky --budget 1G").exit_code == 0
-    scene()
+    scene(sky)
   })
 }
-
-const aircraft = "20200101T220320Z.pgm..20200101T220400Z.pgm"
-
-const busy_sightings: List<Text> = [
-  "20200101T220320Z.pgm..20200101T220400Z.pgm protected streak, 3 events, 9 frames",
-  "20200101T220540Z.pgm protected streak, 1 event, 7 frames",
-  "20200101T220920Z.pgm protected sudden, 1 event, 7 frames",
-]
 
 fn listed() -> List<Text> {
   result = run_command("events sky")
@@ -995,7 +933,7 @@ fn listed() -> List<Text> {
 
 test "events lists the sightings once a pass has saved them" with scenarios {
   at_dawn(() => {
-    film_busy_sky(is_split: each(false, true))
+    each(busy, split_busy).film()
     expect run_command("events sky") == CommandResult {}
     _ = run_command("thin sky --budget 1G")
     expect listed() == busy_sightings
@@ -1005,17 +943,17 @@ test "events lists the sightings once a pass has saved them" with scenarios {
 test "a sighting takes in an event at the end of its span, and counts only the frames that are left"
     with scenarios {
   at_dawn(() => {
-    film_busy_sky()
-    write_file(small_path(20), flat(120))
+    busy.film()
+    busy.write(20, flat(120))
     _ = run_command("thin sky --budget 1G")
-    for number in [17, 23] { scenarios.remove_file(small_path(number)) }
-    link(small_name(0), at: small_path(23))
-    expect listed()[1] == "{small_name(17)}..{small_name(20)} protected mixed, 2 events, 8 frames"
+    for number in [17, 23] { busy.remove(number) }
+    link(busy.name(0), at: busy.path(23))
+    expect listed()[1] == "{busy.name(17)}..{busy.name(20)} protected mixed, 2 events, 8 frames"
   })
 }
 
 test "events warns of a night that it can't read, and lists the others" with scenarios {
-  in_busy_sky(is_split: true, scene: () => {
+  after_first_pass(split_busy, sky => {
     match each("damaged", "unreadable", "closed") {
       "damaged" => write_file("sky/2020-01-02/verdicts.bin", "rubbish")
       "unreadable" => set_mode("sky/2020-01-02/verdicts.bin", 0o200)
@@ -1024,7 +962,7 @@ test "events warns of a night that it can't read, and lists the others" with sce
 
     result = run_command("events sky")
     expect result.exit_code == 3 and result.stdout.lines().size == 3
-    expect result.stdout.starts_with("{small_name(12)} protected streak, 1 event")
+    expect result.stdout.starts_with("{sky.name(12)} protected streak, 1 event")
     expect result.stderr.starts_with("skythin: warning: the events of 2020-01-02 can't be listed")
   })
 }
@@ -1041,12 +979,12 @@ fn standings() -> Text {
 const record = "sky/2020-01-01/dismissed.bin"
 
 test "dismiss and restore count only the events that they change" with scenarios {
-  in_busy_sky(() => {
-    expect_prints("dismiss sky {aircraft} {small_name(11)}", "dismissed 3 events")
+  after_first_pass(busy, sky => {
+    expect_prints("dismiss sky {aircraft} {sky.name(11)}", "dismissed 3 events")
     expect standings() == "dpp"
     expect_prints("dismiss sky 2020-01-01", "dismissed 2 events")
-    expect_prints("restore sky {small_path(17)}", "restored 1 event")
-    expect_prints("restore sky {small_path(17)}", "restored 0 events")
+    expect_prints("restore sky {sky.path(17)}", "restored 1 event")
+    expect_prints("restore sky {sky.path(17)}", "restored 0 events")
     expect standings() == "dpd"
     expect_prints("restore sky 2020-01-01", "restored 4 events")
     expect listed() == busy_sightings and not has_file(record)
@@ -1054,10 +992,10 @@ test "dismiss and restore count only the events that they change" with scenarios
 }
 
 test "what matches no event is named, and the rest is still done" with scenarios {
-  in_busy_sky(() => {
-    wrong = each(small_name(5), "{small_name(0)}..{small_name(9)}", "2020-01-02", "planes")
+  after_first_pass(busy, sky => {
+    wrong = each(sky.name(5), "{sky.name(0)}..{sky.name(9)}", "2020-01-02", "planes")
     for (command, done) in [("dismiss", "dismissed"), ("restore", "restored")] {
-      expect run_command("{command} sky {wrong} {small_name(17)}") == CommandResult {
+      expect run_command("{command} sky {wrong} {sky.name(17)}") == CommandResult {
         exit_code: 1,
         stdout: "{done} 1 event\n",
         stderr: "skythin: no saved event matches {wrong}\n",
@@ -1067,7 +1005,7 @@ test "what matches no event is named, and the rest is still done" with scenarios
 }
 
 test "a kill, a power cut or a failing disk leaves a night's dismissals old or new" with scenarios {
-  in_busy_sky(() => {
+  after_first_pass(busy, _ => {
     _ = run_command("dismiss sky {aircraft}")
     command =
       each("dismiss sky 2020-01-01", "restore sky 2020-01-01", "restore sky 20200101T220340Z.pgm")
@@ -1076,9 +1014,9 @@ test "a kill, a power cut or a failing disk leaves a night's dismissals old or n
 }
 
 test "two rangers can change one night at the same time" with scenarios {
-  in_busy_sky(() => {
-    _ = run_command("dismiss sky {small_name(17)}")
-    scenarios.check_concurrent("dismiss sky {aircraft}", "restore sky {small_name(17)}", reads: [
+  after_first_pass(busy, sky => {
+    _ = run_command("dismiss sky {sky.name(17)}")
+    scenarios.check_concurrent("dismiss sky {aircraft}", "restore sky {sky.name(17)}", reads: [
       "events sky",
     ])
   })
@@ -1086,112 +1024,92 @@ test "two rangers can change one night at the same time" with scenarios {
 
 test "a damaged record of dismissals is reported and left, and the other nights are done"
     with scenarios {
-  in_busy_sky(is_split: true, scene: () => {
+  after_first_pass(split_busy, sky => {
     write_file("sky/2020-01-02/dismissed.bin", "rubbish")
     result = run_command("dismiss sky {aircraft}")
     expect result.exit_code == 1 and result.stdout == "dismissed 1 event\n"
     expect result.stderr.contains("2020-01-02/dismissed.bin is damaged")
-    expect_prints("dismiss sky {small_name(28)}", "dismissed 1 event")
+    expect_prints("dismiss sky {sky.name(28)}", "dismissed 1 event")
 
     listing = run_command("events sky")
     expect listing.exit_code == 3 and listing.stderr.contains("dismissed.bin is damaged")
-    expect listing.stdout.starts_with("{small_name(12)} dismissed streak, 1 event, 7 frames\n")
+    expect listing.stdout.starts_with("{sky.name(12)} dismissed streak, 1 event, 7 frames\n")
   })
 }
 
 test "a night whose verdicts can't be read is left out, which fails a restore that it matters to"
     with scenarios {
-  in_busy_sky(is_split: true, scene: () => {
+  after_first_pass(split_busy, sky => {
     _ = run_command("dismiss sky {aircraft}")
     set_mode("sky/2020-01-02/verdicts.bin", 0o200)
     expect_prints("dismiss sky 2020-01-03", "dismissed 2 events")
-    elsewhere = run_command("restore sky {small_name(17)}")
+    elsewhere = run_command("restore sky {sky.name(17)}")
     expect elsewhere.exit_code == 0 and elsewhere.stderr.contains("2020-01-02 were left out")
     partly = run_command("restore sky {aircraft}")
     expect partly.exit_code == 1 and partly.stdout == "restored 1 event\n"
   })
 }
 
-// Lists the busy or the long sky's frames that are on the disk, as in "0 7-20".
-fn left() -> Text {
-  var runs = List<Text>(), start = 0
-  for number in 0..=67 {
-    if [1, 2, 3].any(day => has_file(path_on(day, number))) { continue }
-
-    if start < number {
-      runs.push(if start == number - 1 { "{start}" } else { "{start}-{number - 1}" })
-    }
-
-    start = number + 1
-  }
-
-  runs.join(" ")
-}
-
-fn thinning_leaves(options: Str = "") -> Text {
-  expect run_command("thin sky --budget 0 {options}").exit_code == 3
-  left()
-}
-
 const all_protected = "0 7-20 25-31 35-40"
 
 test "a dismissed aircraft is thinned, and once restored protects what's left" with scenarios {
-  in_busy_sky(() => {
+  after_first_pass(busy, sky => {
     expect_prints("dismiss sky {aircraft}", "dismissed 3 events")
-    expect run_command("thin sky --budget 1G").stdout.contains(" 2 events;") and left() == "0-40"
-    expect thinning_leaves() == "0 14-20 25-31 35-40"
+    expect run_command("thin sky --budget 1G").stdout.contains(" 2 events;")
+      and sky.kept_ranges() == "0-40"
+    expect sky.thinning_leaves() == "0 14-20 25-31 35-40"
     expect listed()[0] == "{aircraft} dismissed streak, 3 events, 2 frames"
     expect_prints("restore sky {aircraft}", "restored 3 events")
-    expect_prints("dismiss sky {small_name(17)}", "dismissed 1 event")
-    expect thinning_leaves() == "0 14-15 25-31 35-40"
+    expect_prints("dismiss sky {sky.name(17)}", "dismissed 1 event")
+    expect sky.thinning_leaves() == "0 14-15 25-31 35-40"
   })
 }
 
 test "other events still protect a dismissed one's frame" with scenarios {
-  in_busy_sky(() => {
-    expect_prints("dismiss sky ../{small_path(11)}", "dismissed 1 event")
+  after_first_pass(busy, sky => {
+    expect_prints("dismiss sky ../{sky.path(11)}", "dismissed 1 event")
     expect standings() == "pdppp" and listed().all(line => line.ends_with(" 1 event, 7 frames"))
-    expect thinning_leaves() == all_protected
+    expect sky.thinning_leaves() == all_protected
   })
 }
 
 test "dismissing a night costs no favorite, and opens no gap beyond the limit" with scenarios {
-  in_busy_sky(() => {
-    _ = run_command("favorite sky {small_name(11)}")
+  after_first_pass(busy, sky => {
+    _ = run_command("favorite sky {sky.name(11)}")
     expect_prints("dismiss sky 2020-01-01", "dismissed 5 events")
-    expect thinning_leaves("--gaps 0s=2m") == "0 6 11 17 23 29 35-40"
+    expect sky.thinning_leaves("--gaps 0s=2m") == "0 6 11 17 23 29 35-40"
   })
 }
 
 test "an event that's found later in a dismissed range or night is protected" with scenarios {
   at_dawn(() => {
-    film_busy_sky(0, 19)
+    busy.film(0, 20)
     _ = run_command("thin sky --budget 1G")
     what = each("20200101T210000Z.pgm..20200101T230000Z.pgm", "2020-01-01")
     expect_prints("dismiss sky {what}", "dismissed 3 events")
-    film_busy_sky(20, 40)
-    expect thinning_leaves() == "0 14-20 25-31 35-40"
+    busy.film(20, 41)
+    expect busy.thinning_leaves() == "0 14-20 25-31 35-40"
   })
 }
 
 test "so is one that's found afresh" with scenarios {
-  in_busy_sky(() => {
-    expect_prints("dismiss sky {small_name(17)}", "dismissed 1 event")
+  after_first_pass(busy, sky => {
+    expect_prints("dismiss sky {sky.name(17)}", "dismissed 1 event")
     if each(true, false) {
-      write_file(small_path(17), line_in(12, 2, 6))
+      sky.write(17, line_in(12, 2, 6))
     } else {
       scenarios.remove_file("sky/2020-01-01/verdicts.bin")
     }
 
     expect run_command("status sky --budget 1G").stdout.contains(" 5 events;")
-    expect thinning_leaves() == all_protected and listed() == busy_sightings
+    expect sky.thinning_leaves() == all_protected and listed() == busy_sightings
   })
 }
 
 test "the summary and the warnings leave dismissed events out" with scenarios {
-  in_busy_sky(() => {
+  after_first_pass(busy, sky => {
     expect run_command("status sky --budget 4K").stderr.contains("alone exceed")
-    _ = run_command("dismiss sky {aircraft} {small_name(17)}")
+    _ = run_command("dismiss sky {aircraft} {sky.name(17)}")
     result = run_command("{each("status", "thin")} sky --budget 4K")
     expect result.stdout.contains(" 1 event;") and result.stdout.contains("3.5 KiB by favorites")
     expect result.stderr.contains(gap_cause)
@@ -1199,9 +1117,9 @@ test "the summary and the warnings leave dismissed events out" with scenarios {
 }
 
 test "the record of dismissals takes room, but isn't blamed as another file" with scenarios {
-  in_busy_sky(() => {
+  after_first_pass(busy, sky => {
     _ = run_command("dismiss sky 2020-01-01")
-    _ = thinning_leaves()
+    _ = sky.thinning_leaves()
     used = disk_usage(night_count: 1)
     expect run_command("thin sky --budget {used}").exit_code == 0
     expect run_command("thin sky --budget {used - 1}").stderr.contains(gap_cause)
@@ -1209,18 +1127,18 @@ test "the record of dismissals takes room, but isn't blamed as another file" wit
 }
 
 test "the index marks dismissed events, and says why their frames are still there" with scenarios {
-  in_busy_sky(() => {
-    _ = run_command("dismiss sky {small_name(12)} {small_name(28)}")
+  after_first_pass(busy, sky => {
+    _ = run_command("dismiss sky {sky.name(12)} {sky.name(28)}")
     _ = run_command("thin sky --budget 1G")
-    page = scenarios.read_file("sky/2020-01-01/index.txt") else ""
+    page = sky.index()
     expect page.contains("a streak at 22:04:00 (dismissed)\n") and page.count("(dismissed)") == 2
-    expect page.contains("{small_name(13)}          2  protected: around a streak at 22:03:40")
-    expect page.contains("{small_name(34)}         14  dull") and page.count("EVENT") == 3
+    expect page.contains("{sky.name(13)}          2  protected: around a streak at 22:03:40")
+    expect page.contains("{sky.name(34)}         14  dull") and page.count("EVENT") == 3
   })
 }
 
 test "a damaged or unreadable record of dismissals releases no frame" with scenarios {
-  in_busy_sky(() => {
+  after_first_pass(busy, sky => {
     _ = run_command("dismiss sky 2020-01-01")
     file = read_file_bytes(record) else panic("there's no record")
     match each("empty", "cut short", "flipped", "unreadable") {
@@ -1231,45 +1149,41 @@ test "a damaged or unreadable record of dismissals releases no frame" with scena
     }
 
     expect run_command("status sky --budget 1G").stderr.contains("2020-01-01 stay protected")
-    expect thinning_leaves() == all_protected
+    expect sky.thinning_leaves() == all_protected
   })
 }
 
 test "dismissals travel with a copy of the night" with scenarios {
-  in_busy_sky(() => {
+  after_first_pass(busy, sky => {
     _ = run_command("dismiss sky {aircraft}")
     move("sky/2020-01-01", "card")
     wait(1m)
-    for file in List.filled_by(41, small_name) + ["verdicts.bin", "dismissed.bin"] {
+    for file in List.filled_by(41, number => sky.name(number)) + ["verdicts.bin", "dismissed.bin"] {
       write_file("sky/2020-01-01/{file}", read_file_bytes("card/{file}") else panic("it's gone"))
     }
 
-    expect thinning_leaves() == "0 14-20 25-31 35-40"
+    expect sky.thinning_leaves() == "0 14-20 25-31 35-40"
   })
 }
 
 test "the watcher thins what's dismissed while it runs" with scenarios {
-  in_busy_sky(() => {
+  after_first_pass(busy, sky => {
     watching = start_command("watch sky --budget 0 --every 1s")
     wait(3s)
-    result = run_command("dismiss sky {small_name(5)} {small_name(17)}")
+    result = run_command("dismiss sky {sky.name(5)} {sky.name(17)}")
     expect result.exit_code == 1 and result.stdout == "dismissed 1 event\n"
-    expect result.stderr.contains(small_name(5))
+    expect result.stderr.contains(sky.name(5))
     wait(3s)
-    expect left() == "0 7-15 25-31 35-40"
+    expect sky.kept_ranges() == "0 7-15 25-31 35-40"
     watching.signal(:kill)
     _ = watching.wait_for_exit(1s)
-    expect_prints("dismiss sky {small_name(17)}", "dismissed 0 events")
+    expect_prints("dismiss sky {sky.name(17)}", "dismissed 0 events")
   })
-}
-
-fn left_of_span(event: Int) -> List<Int> {
-  List.filled_by(7, i => event - 3 + i).filter(number => has_file(split_path(number)))
 }
 
 test "whenever in a pass a restore returns, its frames are safe from then on, in every night"
     with scenarios {
-  in_busy_sky(is_split: true, scene: () => {
+  after_first_pass(split_busy, sky => {
     _ = run_command("dismiss sky {aircraft}")
     write_file("sky/2020-01-02/log.txt", "This keeps the night, and so its events.")
     operation = each(1..=500)
@@ -1278,41 +1192,41 @@ test "whenever in a pass a restore returns, its frames are safe from then on, in
       5s,
       () => run_command("thin sky --budget 0"),
       _ => {
-        expect_prints("restore sky {small_name(10)}", "restored 1 event")
-        left_of_span(10)
+        expect_prints("restore sky {sky.name(10)}", "restored 1 event")
+        sky.kept(7, 14)
       },
     )
 
     if operation == 500 { expect rescued is none }  // So no operation was left out.
     if rescued is none { return }
-    expect left_of_span(10) == rescued and standings() == "pdpp"
+    expect sky.kept(7, 14) == rescued and standings() == "pdpp"
   })
 }
 
 test "a night whose events are all dismissed is removed with its last frame" with scenarios {
-  in_busy_sky(is_split: true, scene: () => {
+  after_first_pass(split_busy, sky => {
     expect_prints("dismiss sky 2020-01-02", "dismissed 2 events")
-    expect thinning_leaves() == "0 9-20 25-31 35-40"
-    expect_prints("dismiss sky {small_name(12)}", "dismissed 1 event")
-    expect thinning_leaves() == "0 14-20 25-31 35-40" and not has_folder("sky/2020-01-02")
+    expect sky.thinning_leaves() == "0 9-20 25-31 35-40"
+    expect_prints("dismiss sky {sky.name(12)}", "dismissed 1 event")
+    expect sky.thinning_leaves() == "0 14-20 25-31 35-40" and not has_folder("sky/2020-01-02")
     expect listed()[0] == "20200101T220400Z.pgm dismissed streak, 1 event, 2 frames"
   })
 }
 
 test "no fault in that pass brings a dismissed event back, or costs a protected frame"
     with scenarios {
-  in_busy_sky(is_split: true, scene: () => {
+  after_first_pass(split_busy, sky => {
     _ = run_command("dismiss sky {aircraft}")
     simulate(() => { _ = run_command("thin sky --budget 0") })
-    expect thinning_leaves() == "0 14-20 25-31 35-40" and standings() == "dpp"
+    expect sky.thinning_leaves() == "0 14-20 25-31 35-40" and standings() == "dpp"
   })
 }
 
 test "an event that's restored as its night is being removed stays, or the ranger is told"
     with scenarios {
-  in_busy_sky(is_split: true, scene: () => {
-    _ = thinning_leaves()
-    for number in 9..12 { scenarios.remove_file(split_path(number)) }
+  after_first_pass(split_busy, sky => {
+    _ = sky.thinning_leaves()
+    for number in 9..12 { sky.remove(number) }
     _ = run_command("dismiss sky 2020-01-02")
     operation = each(1..=250)
     (_, restoring) = sim.pause_at_file_operation(
@@ -1332,14 +1246,14 @@ test "an event that's restored as its night is being removed stays, or the range
 
 test "a released frame isn't deleted while its event's night is locked, though it's in another"
     with scenarios {
-  in_busy_sky(is_split: true, scene: () => {
+  after_first_pass(split_busy, sky => {
     _ = run_command("dismiss sky {aircraft}")
     _lock = hold_lock("sky/2020-01-02")
     expect run_command("thin sky --budget 0").stderr.contains("busy")
-    expect left_of_span(10).size == 7
+    expect sky.kept(7, 14).size == 7
 
     // That lock holds up no command on another night's events.
-    expect_prints("restore sky {small_name(12)}", "restored 1 event")
+    expect_prints("restore sky {sky.name(12)}", "restored 1 event")
   })
 }
 
@@ -1478,35 +1392,21 @@ test "nor does one in which the time around events changes" (
 
 test "what a killed dismiss left half saved isn't blamed, and doesn't keep its night"
     with scenarios {
-  in_busy_sky(is_split: true, scene: () => {
+  after_first_pass(split_busy, sky => {
     _ = run_command("dismiss sky 2020-01-02")
     write_file("sky/2020-01-02/.dismissed.bin.0123456789abcdef.saving~", zeros(100 << 10))
     expect_unmet("thin sky --budget 100K", "100.0 KiB", gap_cause)
-    _ = run_command("dismiss sky {small_name(12)}")
+    _ = run_command("dismiss sky {sky.name(12)}")
     expect run_command("thin sky --budget 100K").exit_code == 0 and not has_folder("sky/2020-01-02")
   })
 }
 
-// The long sky has frames 0 to 66, with a meteor in 20 and a flash in 40. If it's split, the camera
-// changes folders at frame 25.
-fn film_long_sky(first: Int = 0, last: Int = 66, is_split: Bool = false) {
-  for number in first..=last {
-    file = match number {
-      20 => line_in(8, 2, 6)
-      40 => flat(120)
-      else => flat(20)
-    }
-
-    write_file(path_on(if is_split and number >= 25 { 2 } else { 1 }, number), file)
-  }
-}
-
 const narrow_clips = "0 17-23 37-43 61-66"
-const two_minute_clips = "0 14-26 34-46 61-66"
 
 test "an event keeps the time asked for, and never less than three frames a side" with scenarios {
   at_dawn(() => {
-    film_long_sky(is_split: each(false, true))
+    sky = each(long, split_long)
+    sky.film()
     (option, clips) = each(
       ("", narrow_clips),
       ("--around 0s", narrow_clips),
@@ -1515,23 +1415,23 @@ test "an event keeps the time asked for, and never less than three frames a side
       ("--around 2m", two_minute_clips),
     )
 
-    expect thinning_leaves(option) == clips
+    expect sky.thinning_leaves(option) == clips
   })
 }
 
 test "a wide span counts in status, the warning, the index and the sightings" with scenarios {
   at_dawn(() => {
-    film_long_sky()
+    long.film()
     preview = run_command("status sky --budget 0 --around 2m").stdout
     expect preview.starts_with("would thin 34 frames\n")
       and preview.contains("13.0 KiB by favorites")
     expect run_command("status sky --budget 12K --around 2m").stderr.contains("alone exceed")
     expect not run_command("status sky --budget 12K").stderr.contains("alone exceed")
 
-    expect thinning_leaves("--around 2m") == two_minute_clips
-    page = scenarios.read_file("sky/2020-01-01/index.txt") else ""
+    expect long.thinning_leaves("--around 2m") == two_minute_clips
+    page = long.index()
     expect page.contains(
-      "{small_name(14)}     {small_name(19)}          6  protected: around a streak at 22:06:40"
+      "{long.name(14)}     {long.name(19)}          6  protected: around a streak at 22:06:40"
     )
 
     expect listed() == [
@@ -1543,48 +1443,49 @@ test "a wide span counts in status, the warning, the index and the sightings" wi
 
 test "a saved span covers frames that arrive later, under a narrower setting" with scenarios {
   at_dawn(() => {
-    film_long_sky(0, 24)
+    long.film(0, 25)
     expect run_command("thin sky --budget 1G --around 2m").exit_code == 0
-    film_long_sky(25, 66)
-    expect thinning_leaves() == "0 14-26 37-43 61-66"
+    long.film(25, 67)
+    expect long.thinning_leaves() == "0 14-26 37-43 61-66"
   })
 }
 
 test "a wider setting doesn't widen a saved span" with scenarios {
   at_dawn(() => {
-    film_long_sky()
+    long.film()
     expect run_command("thin sky --budget 1G").exit_code == 0
-    expect thinning_leaves("--around 2m") == narrow_clips
+    expect long.thinning_leaves("--around 2m") == narrow_clips
   })
 }
 
 test "an event that's found afresh under another setting leaves the saved one as it was"
     with scenarios {
   at_dawn(() => {
-    film_long_sky()
+    long.film()
     _ = run_command("thin sky --budget 1G --around 2m")
-    write_file(small_path(20), line_in(9, 2, 6))
-    expect thinning_leaves() == two_minute_clips
-    expect_prints("dismiss sky {small_name(20)}", "dismissed 2 events")
+    long.write(20, line_in(9, 2, 6))
+    expect long.thinning_leaves() == two_minute_clips
+    expect_prints("dismiss sky {long.name(20)}", "dismissed 2 events")
   })
 }
 
 test "dismiss and restore go by the wide spans" with scenarios {
   at_dawn(() => {
-    film_long_sky(is_split: each(false, true))
+    sky = each(long, split_long)
+    sky.film()
     expect run_command("thin sky --budget 1G --around 4m").exit_code == 0
-    expect_prints("dismiss sky {small_name(20)}", "dismissed 1 event")
-    expect thinning_leaves("--around 4m") == "0 28-52 61-66"
-    expect_prints("restore sky {small_name(20)}", "restored 1 event")
-    expect_prints("dismiss sky {small_name(40)}", "dismissed 1 event")
-    expect thinning_leaves("--around 4m") == "0 28-32 61-66"
+    expect_prints("dismiss sky {sky.name(20)}", "dismissed 1 event")
+    expect sky.thinning_leaves("--around 4m") == "0 28-52 61-66"
+    expect_prints("restore sky {sky.name(20)}", "restored 1 event")
+    expect_prints("dismiss sky {sky.name(40)}", "dismissed 1 event")
+    expect sky.thinning_leaves("--around 4m") == "0 28-32 61-66"
   })
 }
 
 test "wide spans join events in two folders into one sighting" with scenarios {
   at_dawn(() => {
-    film_long_sky(is_split: true)
-    expect thinning_leaves("--around 400s") == "0-66"
+    split_long.film()
+    expect split_long.thinning_leaves("--around 400s") == "0-66"
     expect listed()
       == ["20200101T220640Z.pgm..20200101T221320Z.pgm protected mixed, 2 events, 61 frames"]
   })
@@ -1592,7 +1493,7 @@ test "wide spans join events in two folders into one sighting" with scenarios {
 
 test "the time around an event is from 0s to 15m" with scenarios {
   at_dawn(() => {
-    film_long_sky()
+    long.film()
     files = main_host().edit_disk(disk => copy disk.files)
     for command in ["watch", "thin", "status"] {
       for wrong in ["901s", "900001ms", "-1s", "soon"] {
@@ -1623,20 +1524,20 @@ test "a watcher with no room keeps the start of a clip until its event arrives" 
 
 test "a frame that can't be judged yet has its whole clip once it can" with scenarios {
   at_dawn(() => {
-    film_long_sky(is_split: true)
+    split_long.film()
     fault = each("cut short", "damaged", "unreadable", "twin")
     match fault {
-      "cut short" => write_file(small_path(20), "P5")
-      "damaged" => write_file(small_path(20), "JPEG")
-      "unreadable" => set_mode(small_path(20), 0)
-      else => write_file(path_on(2, 20), flat(20))
+      "cut short" => split_long.write(20, "P5")
+      "damaged" => split_long.write(20, "JPEG")
+      "unreadable" => set_mode(split_long.path(20), 0)
+      else => split_long.filed_later(1).write(20, flat(20))
     }
 
-    _ = thinning_leaves("--around 3m")
-    if fault == "twin" { scenarios.remove_file(path_on(2, 20)) }
-    set_mode(small_path(20), 0o644)
-    film_long_sky(20, 20)
-    expect thinning_leaves("--around 3m") == "0 11-29 31-49 61-66"
+    _ = split_long.thinning_leaves("--around 3m")
+    if fault == "twin" { split_long.filed_later(1).remove(20) }
+    set_mode(split_long.path(20), 0o644)
+    split_long.film(20, 21)
+    expect split_long.thinning_leaves("--around 3m") == "0 11-29 31-49 61-66"
   })
 }
 
@@ -1671,51 +1572,34 @@ test "a wide span holds in the next folder while its night's verdicts can't be r
 
 test "the watcher lets those frames go once it can read that they're in no span" with scenarios {
   at_dawn(() => {
-    film_long_sky(is_split: true)
+    split_long.film()
     _ = run_command("thin sky --budget 1G --around 2m")
     set_mode("sky/2020-01-01/verdicts.bin", 0o200)
     _ = start_command("watch sky --budget 0")
     wait(1m)
-    expect left() == "0-66"
+    expect split_long.kept_ranges() == "0-66"
     set_mode("sky/2020-01-01/verdicts.bin", 0o644)
     wait(1m)
-    expect left() == two_minute_clips
+    expect split_long.kept_ranges() == two_minute_clips
   })
-}
-
-// The plain sky has frames 0 to 59, which are 20 wherever `light` gives no other brightness. It
-// takes the frame's number, the column and the row.
-fn film_plain_sky(light: fn(Int, Int, Int) -> Int?, side: Int = 16) {
-  for number in 0..60 {
-    cells = List.filled_by(side * side, i => u8(light(number, i % side, i / side) else 20))
-    write_file(small_path(number), concat(["P5 {side} {side} 255\n", cells]))
-  }
-}
-
-fn meteor_light(t: Int, x: Int, y: Int) -> Int? {
-  if t == 20 and y == 8 and 2 <= x <= 6 { 80 } else { none }
 }
 
 // Returns the frames of the plain sky that were found to be streaks.
 fn streaks() -> List<Int> {
-  page = scenarios.read_file("sky/2020-01-01/index.txt") else ""
-  List.filled_by(60, t => t).filter(t => page.contains("{small_name(t)}  a streak"))
+  page = plain.index()
+  List.filled_by(60, t => t).filter(t => page.contains("{plain.name(t)}  a streak"))
 }
-
-const no_clip = "0 54-59"
-const meteor_clip = "0 17-23 54-59"
-const meteor_sighting = "20200101T220640Z.pgm protected streak, 1 event, 7 frames"
 
 test "a meteor is kept though a cell beside it comes on, or a lit cloud comes over" with scenarios {
   at_dawn(() => {
     (has_meteor, cell_comes_on) = (each(true, false), each<Int?>(21, 22, none))
-    film_plain_sky((t, x, y) => {
+    plain.paint((t, x, y) => {
       if has_meteor and meteor_light(t, x, y) is some(level) { return level }
       first = cell_comes_on else return if t >= 15 + y { 70 } else { none }
       if t >= first and (x, y) == (4, 9) { 80 } else { none }
     })
 
-    expect thinning_leaves() == if has_meteor { meteor_clip } else { no_clip }
+    expect plain.thinning_leaves() == if has_meteor { meteor_clip } else { no_clip }
     expect listed().size == streaks().size and streaks() == if has_meteor { [20] } else { [] }
   })
 }
@@ -1723,7 +1607,7 @@ test "a meteor is kept though a cell beside it comes on, or a lit cloud comes ov
 test "a star that dims beside a meteor hides it only if it's up to four cells long" with scenarios {
   at_dawn(() => {
     (last_column, is_found) = each((6, true), (5, false))
-    film_plain_sky((t, x, y) => {
+    plain.paint((t, x, y) => {
       if (x, y) == (4, 9) {
         return if t == 20 { 65 } else { 100 }
       }
@@ -1731,7 +1615,7 @@ test "a star that dims beside a meteor hides it only if it's up to four cells lo
       if x <= last_column { meteor_light(t, x, y) } else { none }
     })
 
-    expect thinning_leaves() == if is_found { meteor_clip } else { no_clip }
+    expect plain.thinning_leaves() == if is_found { meteor_clip } else { no_clip }
     expect listed() == if is_found { [meteor_sighting] } else { [] }
   })
 }
@@ -1744,11 +1628,11 @@ test "a 12-bit camera that declares a white of 65,535 needs a lower threshold" w
         file.put_be16(if meteor_light(number, i % 16, i / 16) is none { 300 } else { 4095 })
       }
 
-      write_file(small_path(number), file)
+      plain.write(number, file)
     }
 
     (option, is_found) = each(("", false), ("--threshold 0.5", true))
-    expect thinning_leaves(option) == if is_found { meteor_clip } else { no_clip }
+    expect plain.thinning_leaves(option) == if is_found { meteor_clip } else { no_clip }
     expect listed() == if is_found { [meteor_sighting] } else { [] }
   })
 }
@@ -1756,27 +1640,27 @@ test "a 12-bit camera that declares a white of 65,535 needs a lower threshold" w
 test "an event gets the span of the new setting if its night's verdicts are removed"
     with scenarios {
   at_dawn(() => {
-    film_plain_sky(meteor_light)
-    expect thinning_leaves("--around 2m") == "0 14-26 51-59"
+    plain.paint(meteor_light)
+    expect plain.thinning_leaves("--around 2m") == "0 14-26 51-59"
     scenarios.remove_file("sky/2020-01-01/verdicts.bin")
-    expect thinning_leaves() == meteor_clip
+    expect plain.thinning_leaves() == meteor_clip
   })
 }
 
 test "a PGM file that's only nearly standard is kept as damaged, with its neighbors"
     with scenarios {
   at_dawn(() => {
-    film_plain_sky((_, _, _) => none)
+    plain.film()
     file = each(
       concat([flat(20), "\n"]),
       concat(["P5\n16 16# c\n255\n", List.filled(256, u8(20))]),
       concat(["P2 16 16 255\n", "20 ".repeat(255), "20"]),
     )
 
-    write_file(small_path(30), file)
+    plain.write(30, file)
     wait(11s)
-    expect thinning_leaves() == "0 27-33 54-59"
-    page = scenarios.read_file("sky/2020-01-01/index.txt") else ""
+    expect plain.thinning_leaves() == "0 27-33 54-59"
+    page = plain.index()
     expect page.contains("not judged: not a whole PGM picture of up to 16 MiB")
   })
 }
@@ -1785,76 +1669,76 @@ test "frames that aren't in a night's folder below the sky are ignored, with no 
     with scenarios {
   at_dawn(() => {
     (folder, given) = each(("sky/20200101", "sky"), ("sky/2020-01-01", "sky/2020-01-01"))
-    for number in 0..60 { write_file("{folder}/{small_name(number)}", flat(20)) }
+    for number in 0..60 { write_file("{folder}/{plain.name(number)}", flat(20)) }
     expect_prints(
       "thin {given} --budget 1K",
       "0 frames in 0 nights, 0 events; 0 bytes of 1.0 KiB used, 0 bytes by favorites and protected frames",
     )
 
-    for number in 0..60 { expect has_file("{folder}/{small_name(number)}") }
+    for number in 0..60 { expect has_file("{folder}/{plain.name(number)}") }
   })
 }
 
 test "the rangers' commands pass over a file or a link that's named like a night" with scenarios {
   at_dawn(() => {
-    film_plain_sky(meteor_light)
+    plain.paint(meteor_light)
     _ = run_command("thin sky --budget 1G")
     write_file("sky/2020-01-02", "")
     link("2020-01-01", at: "sky/2020-01-03")
     link("nowhere", at: "sky/2020-01-04")
     expect_prints("events sky", meteor_sighting)
     for command in ["favorite", "unfavorite"] {
-      expect run_command("{command} sky {small_name(20)}") == CommandResult {}
+      expect run_command("{command} sky {plain.name(20)}") == CommandResult {}
     }
 
-    expect_prints("dismiss sky {small_name(20)}", "dismissed 1 event")
-    expect_prints("restore sky {small_name(20)}", "restored 1 event")
+    expect_prints("dismiss sky {plain.name(20)}", "dismissed 1 event")
+    expect_prints("restore sky {plain.name(20)}", "restored 1 event")
   })
 }
 
 test "unfavorite, given the path of a copy, removes the marks in both nights" with scenarios {
   at_dawn(() => {
     for day in 1..=2 {
-      for number in 0..60 { write_file(path_on(day, number), flat(20)) }
-      write_file("{path_on(day, 30)}.favorite", "")
+      on_day(day).film()
+      write_file(on_day(day).mark(30), "")
     }
 
-    expect run_command("unfavorite sky {path_on(2, 30)}") == CommandResult {}
+    expect run_command("unfavorite sky {on_day(2).path(30)}") == CommandResult {}
     expect not is_marked(1, 30) and not is_marked(2, 30)
   })
 }
 
 test "a meteor is kept though lightning follows, and when that's dismissed" with scenarios {
   at_dawn(() => {
-    film_plain_sky((t, x, y) => if t is 22 | 23 { 120 } else { meteor_light(t, x, y) })
-    expect thinning_leaves() == "0 17-27 54-59" and streaks() == [20]
-    expect_prints("dismiss sky {small_name(22)}..{small_name(24)}", "dismissed 3 events")
-    expect thinning_leaves() == meteor_clip
+    plain.paint((t, x, y) => if t is 22 | 23 { 120 } else { meteor_light(t, x, y) })
+    expect plain.thinning_leaves() == "0 17-27 54-59" and streaks() == [20]
+    expect_prints("dismiss sky {plain.name(22)}..{plain.name(24)}", "dismissed 3 events")
+    expect plain.thinning_leaves() == meteor_clip
   })
 }
 
 test "it's kept even if the lightning outshines it from the very next frame" with scenarios {
   at_dawn(() => {
-    film_plain_sky((t, x, y) => if t is 21 | 22 { 120 } else { meteor_light(t, x, y) })
-    expect thinning_leaves() == "0 17-26 54-59" and streaks() == [20]
+    plain.paint((t, x, y) => if t is 21 | 22 { 120 } else { meteor_light(t, x, y) })
+    expect plain.thinning_leaves() == "0 17-26 54-59" and streaks() == [20]
   })
 }
 
 test "a moving streak is kept though each part of it glows for three frames" with scenarios {
   at_dawn(() => {
     columns = [(2, 4), (2, 7), (2, 10), (5, 13), (8, 13), (11, 13)]
-    film_plain_sky((t, x, y) => {
+    plain.paint((t, x, y) => {
       (first, last) = try columns.get(t - 20)
       if y == 8 and first <= x <= last { 255 } else { none }
     })
 
-    expect thinning_leaves() == "0 18-26 54-59" and streaks() == [21, 22, 23]
+    expect plain.thinning_leaves() == "0 18-26 54-59" and streaks() == [21, 22, 23]
   })
 }
 
 // Films a streak that enters row 8 from the left in frame 20, and crosses a wider sky.
 fn film_crossing(length: Int, speed: Int) {
-  film_plain_sky(side: 48, light: (t, x, y) => {
+  plain.paint(side: 48, light: (t, x, y) => {
     end = speed * (t - 19)
     if y == 8 and end - length <= x < end { 255 } else { none }
   })
@@ -1863,14 +1747,15 @@ fn film_crossing(length: Int, speed: Int) {
 test "so is one that crosses the whole frame" with scenarios {
   at_dawn(() => {
     film_crossing(length: 9, speed: 3)
-    expect thinning_leaves() == "0 18-38 54-59" and streaks() == List.filled_by(15, i => 21 + i)
+    expect plain.thinning_leaves() == "0 18-38 54-59"
+      and streaks() == List.filled_by(15, i => 21 + i)
   })
 }
 
 test "and one that moves by fewer cells a frame than a streak needs" with scenarios {
   at_dawn(() => {
     film_crossing(length: each(5, 6), speed: 2)
-    _ = thinning_leaves()
+    _ = plain.thinning_leaves()
     expect streaks().any(number => 20 <= number <= 22)
   })
 }
@@ -1879,13 +1764,13 @@ test "a light of three cells that moves by one a frame is taken for a drifting s
     with scenarios {
   at_dawn(() => {
     film_crossing(length: 3, speed: 1)
-    expect thinning_leaves() == no_clip and listed().is_empty()
+    expect plain.thinning_leaves() == no_clip and listed().is_empty()
   })
 }
 
 // A fireball lights columns 2 to `last` in frame 20, and then fades by `rate` in each frame.
 fn film_fireball(rate: Int, last: Int = 9) {
-  film_plain_sky((t, x, y) => {
+  plain.paint((t, x, y) => {
     if t >= 20 and y == 8 and 2 <= x <= last { max(170 - rate * (t - 20), 20) } else { none }
   })
 }
@@ -1893,8 +1778,8 @@ fn film_fireball(rate: Int, last: Int = 9) {
 test "a fireball is kept with its lasting train" with scenarios {
   at_dawn(() => {
     film_fireball(rate: each(10, 5))
-    expect thinning_leaves("--around 5m") == "0 5-35 42-59"
-    expect listed() == ["{small_name(20)} protected streak, 1 event, 31 frames"]
+    expect plain.thinning_leaves("--around 5m") == "0 5-35 42-59"
+    expect listed() == ["{plain.name(20)} protected streak, 1 event, 31 frames"]
   })
 }
 
@@ -1902,19 +1787,22 @@ test "a light that holds steady is no fireball, and nor is a small one that fade
   at_dawn(() => {
     (rate, last) = each((0, 9), (10, 5))
     film_fireball(rate, last)
-    expect thinning_leaves("--around 5m") == "0 42-59" and listed().is_empty()
+    expect plain.thinning_leaves("--around 5m") == "0 42-59" and listed().is_empty()
   })
 }
 
-fn is_marked(day: Int, number: Int) -> Bool { has_file("{path_on(day, number)}.favorite") }
+// The plain sky, in the folder for that day of January 2020.
+fn on_day(day: Int) -> Sky { plain.filed_later(day - 1) }
+
+fn is_marked(day: Int, number: Int) -> Bool { has_file(on_day(day).mark(number)) }
 
 test "a night that can't be opened is named, and a frame in another is still marked"
     with scenarios {
   at_dawn(() => {
-    for number in 0..60 { write_file(path_on(1 + number / 30, number), flat(20)) }
+    for number in 0..60 { on_day(1 + number / 30).write(number, flat(20)) }
     set_mode("sky/2020-01-01", 0)
     for command in ["favorite", "unfavorite"] {
-      expect run_command("{command} sky {small_name(40)}")
+      expect run_command("{command} sky {plain.name(40)}")
         == CommandResult { exit_code: 1, stderr: "skythin: \"sky/2020-01-01\": access is denied\n" }
       expect is_marked(2, 40) == (command == "favorite")
     }
@@ -1923,12 +1811,12 @@ test "a night that can't be opened is named, and a frame in another is still mar
 
 test "a frame that may be in that night isn't said to be nowhere" with scenarios {
   at_dawn(() => {
-    write_file(small_path(0), flat(20))
+    plain.write(0, flat(20))
     set_mode("sky/2020-01-01", 0)
-    result = run_command("favorite sky {small_name(0)}")
+    result = run_command("favorite sky {plain.name(0)}")
     expect result.exit_code == 1
     expect result.stderr.lines()[1..]
-      == ["skythin: no other night has a frame named {small_name(0)}"]
+      == ["skythin: no other night has a frame named {plain.name(0)}"]
   })
 }
 
@@ -1946,8 +1834,8 @@ test "whatever is wrong with some nights, the frames in the others are marked an
     var locks = List<io.Lock>()
     for i, trouble in troubles {
       for number in numbers[i] {
-        write_file(path_on(i + 1, number), flat(20))
-        if not is_favorite { write_file("{path_on(i + 1, number)}.favorite", "") }
+        on_day(i + 1).write(number, flat(20))
+        if not is_favorite { write_file(on_day(i + 1).mark(number), "") }
       }
 
       night = "sky/2020-01-0{i + 1}"
@@ -1960,7 +1848,7 @@ test "whatever is wrong with some nights, the frames in the others are marked an
       }
     }
 
-    names = Set.of(numbers.flat_map(own => copy own)).map(number => small_name(number)).join(" ")
+    names = Set.of(numbers.flat_map(own => copy own)).map(number => plain.name(number)).join(" ")
     marking = start_command("{if is_favorite { "favorite" } else { "unfavorite" }} sky {names}")
 
     // The locks are released one at a time, the latest night's first.
@@ -1985,21 +1873,21 @@ test "whatever is wrong with some nights, the frames in the others are marked an
 
 test "a night that's locked, and doesn't have the frame, holds nothing up" with scenarios {
   at_dawn(() => {
-    for day in 1..=2 { write_file(path_on(day, day), flat(20)) }
+    for day in 1..=2 { on_day(day).write(day, flat(20)) }
     _lock = hold_lock("sky/2020-01-01")
-    expect start_command("favorite sky {small_name(2)}").wait_for_exit(1s) == 0
+    expect start_command("favorite sky {plain.name(2)}").wait_for_exit(1s) == 0
   })
 }
 
 test "a night that goes at any point is no failure, for a command that works beside a pass"
     with scenarios {
-  in_busy_sky(is_split: true, scene: () => {
-    for number in 0..9 { scenarios.remove_file(split_path(number)) }
-    _ = run_command("favorite sky {small_name(30)}")
+  after_first_pass(split_busy, sky => {
+    for number in 0..9 { sky.remove(number) }
+    _ = run_command("favorite sky {sky.name(30)}")
     command = each(
-      "favorite sky {small_name(40)}",
-      "unfavorite sky {small_name(30)}",
-      "dismiss sky {small_name(17)}",
+      "favorite sky {sky.name(40)}",
+      "unfavorite sky {sky.name(30)}",
+      "dismiss sky {sky.name(17)}",
       "events sky",
       "status sky --budget 1G",
     )
