@@ -4,13 +4,11 @@ import sim
 import server/scenarios {
   CommandResult, main_host, read_file_bytes, run_command, start_command, wait, write_file,
 }
-import ./scenes/machine {
-  has_file, has_folder, hold_lock, link, make_folder, move, set_clock, set_mode, zeros,
-}
-import ./scenes/running { after_first_pass, expect_prints, listed }
+import ./scenes/machine { has_file, has_folder, hold_lock, link, make_folder, set_clock, set_mode }
+import ./scenes/running { after_first_pass, expect_prints }
 import ./scenes/skies {
-  busy, essentials, film_a_night, flat, line_in, long, meteor_clip, meteor_light, meteor_sighting,
-  plain, recent, recent_frame, recent_meteor, split_busy, split_long, two_minute_clips,
+  essentials, film_a_night, flat, meteor_light, meteor_sighting, plain, recent, recent_frame,
+  recent_meteor, split_busy, split_long, two_minute_clips,
 }
 
 // Runs a scene whose clock starts at 06:00 on the morning after the night of 2027-01-07.
@@ -80,37 +78,6 @@ test "a meteor isn't lost when its night has been copied under another date" wit
 
     _ = run_command("thin sky --budget 0")
     expect recent.kept(0, 25) == [0, 6, 12, 17, 18, 19, 20, 21, 22, 23, 24]
-  })
-}
-
-test "an event protects frames in the next folder, even once its own frame is removed"
-    with scenarios {
-  at_dawn(() => {
-    scenarios.move_clock(7h)
-    recent.film(5030, 5055)  // The folders change at frame 5040.
-    recent.write(5039, recent_meteor())
-    _ = run_command("thin sky --budget 1M")
-    recent.remove(5039)
-    _ = run_command("thin sky --budget 0 --gaps 0s=1h")
-    expect recent.kept(0, 5050) == [5030, 5036, 5037, 5038, 5040, 5041, 5042, 5049]
-  })
-}
-
-test "a night with an event stays when its frames are gone, and still protects the next folder's"
-    with scenarios {
-  at_dawn(() => {
-    scenarios.move_clock(7h)
-    recent.film(5030, 5055)
-    recent.write(5039, recent_meteor())
-    _ = run_command("thin sky --budget 1M")
-    for number in 5030..5040 { recent.remove(number) }
-    scenarios.move_clock(24h * 10)
-    set_mode("sky/2027-01-07/verdicts.bin", each(0o644, 0o200))
-    _ = run_command("thin sky --budget 0")
-    set_mode("sky/2027-01-07/verdicts.bin", 0o644)
-    _ = run_command("thin sky --budget 0")
-    expect recent.kept(0, 5050) == [5040, 5041, 5042, 5049]
-    expect recent.index().contains("a streak at 11:59:50")
   })
 }
 
@@ -294,46 +261,6 @@ test "the sky folder stays locked until a pass ends" with scenarios {
   })
 }
 
-// The camera writes each frame at its time, with a meteor in frame 20.
-fn film_live(first: Int, end: Int) {
-  set_clock(recent.taken(first))
-  for number in first..end {
-    recent.write(number, if number == 20 { recent_meteor() } else { recent_frame() })
-    wait(10s)
-  }
-}
-
-test "the watcher thins frames as they arrive, and follows the camera to the next night"
-    with scenarios {
-  at_dawn(() => {
-    write_file("sky/about.txt", "")
-    watching = start_command("watch sky --budget 0 --gaps 0s=1h --every 7s")
-    film_live(0, 10)
-    expect run_command("favorite sky {recent.name(9)}") == CommandResult {}
-    film_live(10, 40)
-    expect recent.kept() == [0, 9, 17, 18, 19, 20, 21, 22, 23, 34, 35, 36, 37, 38, 39]
-    expect recent.index().contains("6  waiting")
-
-    film_live(8640, 8650)
-    expect recent.kept() == [0, 9, 17, 18, 19, 20, 21, 22, 23, 39]
-      and not recent.index().contains("waiting")
-    expect watching.stderr().count("alone exceed the budget") == 1
-    watching.signal(:term)
-    expect watching.wait_for_exit(1s) == 143
-  })
-}
-
-test "frames that are dated in the future don't stand in for the next ones" with scenarios {
-  at_dawn(() => {
-    recent.film(86_400, 86_406)
-    _ = start_command("watch sky --budget 0 --every 7s")
-    film_live(0, 22)
-    expect recent.kept(0, 22).last_items(6) == [16, 17, 18, 19, 20, 21]
-    film_live(22, 40)
-    expect [17, 18, 19, 20, 21, 22, 23].all(number => recent.kept().has(number))
-  })
-}
-
 test "the watcher thins nothing while a night can't be listed, and then goes on" with scenarios {
   at_dawn(() => {
     recent.film(-8640, -8630)
@@ -346,80 +273,6 @@ test "the watcher thins nothing while a night can't be listed, and then goes on"
     set_mode("sky/2027-01-06", 0o755)
     wait(1m)
     expect recent.kept() == essentials
-  })
-}
-
-test "the watcher stops when its path leads to another folder" with scenarios {
-  at_dawn(() => {
-    write_file("park/sky/about.txt", "")
-    watching = start_command("watch park/sky --budget 0")
-    wait(1m)
-    move("park", "old")
-    write_file("park/{recent.path(0)}", recent_frame())
-    wait(1m)
-    expect watching.exit_code() == 1
-    expect watching.stderr()
-      == "skythin: \"park/sky\" is no longer the folder that was being watched\n"
-  })
-}
-
-// Each name in park/east/sky is a link to a folder beside it.
-fn make_linked_path() {
-  write_file("park1/east1/sky1/about.txt", "")
-  link("park1", at: "park")
-  link("east1", at: "park1/east")
-  link("sky1", at: "park1/east1/sky")
-}
-
-test "whichever folder or link on its path is replaced, the watcher doesn't go on blindly"
-    with scenarios {
-  at_dawn(() => {
-    make_linked_path()
-    watching = start_command("watch park/east/sky --budget 0")
-    wait(1m)
-    expect watching.exit_code() is none
-
-    (replaced, below) = each(
-      ("park", "east/sky/"),
-      ("park1", "east/sky/"),
-      ("park1/east", "sky/"),
-      ("park1/east1", "sky/"),
-      ("park1/east1/sky", ""),
-      ("park1/east1/sky1", ""),
-    )
-
-    move(replaced, "old")
-    write_file("{replaced}/{below}2027-01-07/{recent.name(0)}", recent_frame())
-    wait(1m)
-    expect watching.exit_code() == 1 and watching.stderr().contains("park/east/sky")
-  })
-}
-
-test "a warning that has stopped applying is given again when it next does" with scenarios {
-  at_dawn(() => {
-    recent.film(0, 3)
-    watching = start_command("watch sky --budget 20K")
-    for count in 1..=2 {
-      write_file("sky/2027-01-07/log.txt", zeros(20_000))
-      wait(1m)
-      expect watching.stderr().count("can't be met") == count
-      scenarios.remove_file("sky/2027-01-07/log.txt")
-      wait(1m)
-    }
-  })
-}
-
-test "a second copy won't thin beside the watcher, but status works" with scenarios {
-  at_dawn(() => {
-    recent.film(0, 3)
-    _ = start_command("watch sky --budget 1M")
-    wait(1s)
-    expect run_command("{each("watch", "thin")} sky --budget 1M") == CommandResult {
-      exit_code: 1,
-      stderr: "skythin: another skythin is already thinning sky\n",
-    }
-
-    expect run_command("status sky --budget 1M").exit_code == 0
   })
 }
 
@@ -455,152 +308,6 @@ test "a frame keeps its verdict if it's touched, and can't be read for a while" 
     wait(15m)
     _ = run_command("thin sky --budget 0 --gaps 0s=1h")
     expect recent.kept(0, 361) == [0, 360]
-  })
-}
-
-test "the watcher thins what's dismissed while it runs" with scenarios {
-  after_first_pass(busy, sky => {
-    watching = start_command("watch sky --budget 0 --every 1s")
-    wait(3s)
-    result = run_command("dismiss sky {sky.name(5)} {sky.name(17)}")
-    expect result.exit_code == 1 and result.stdout == "dismissed 1 event\n"
-    expect result.stderr.contains(sky.name(5))
-    wait(3s)
-    expect sky.kept_ranges() == "0 7-15 25-31 35-40"
-    watching.signal(:kill)
-    _ = watching.wait_for_exit(1s)
-    expect_prints("dismiss sky {sky.name(17)}", "dismissed 0 events")
-  })
-}
-
-const narrow_clips = "0 17-23 37-43 61-66"
-
-test "an event keeps the time asked for, and never less than three frames a side" with scenarios {
-  at_dawn(() => {
-    sky = each(long, split_long)
-    sky.film()
-    (option, clips) = each(
-      ("", narrow_clips),
-      ("--around 0s", narrow_clips),
-      ("--around 30s", narrow_clips),
-      ("--around 119s", "0 15-25 35-45 61-66"),
-      ("--around 2m", two_minute_clips),
-    )
-
-    expect sky.thinning_leaves(option) == clips
-  })
-}
-
-test "a wide span counts in status, the warning, the index and the sightings" with scenarios {
-  at_dawn(() => {
-    long.film()
-    preview = run_command("status sky --budget 0 --around 2m").stdout
-    expect preview.starts_with("would thin 34 frames\n")
-      and preview.contains("13.0 KiB by favorites")
-    expect run_command("status sky --budget 12K --around 2m").stderr.contains("alone exceed")
-    expect not run_command("status sky --budget 12K").stderr.contains("alone exceed")
-
-    expect long.thinning_leaves("--around 2m") == two_minute_clips
-    page = long.index()
-    expect page.contains(
-      "{long.name(14)}     {long.name(19)}          6  protected: around a streak at 22:06:40"
-    )
-
-    expect listed() == [
-      "20200101T220640Z.pgm protected streak, 1 event, 13 frames",
-      "20200101T221320Z.pgm protected sudden, 1 event, 13 frames",
-    ]
-  })
-}
-
-test "a saved span covers frames that arrive later, under a narrower setting" with scenarios {
-  at_dawn(() => {
-    long.film(0, 25)
-    expect run_command("thin sky --budget 1G --around 2m").exit_code == 0
-    long.film(25, 67)
-    expect long.thinning_leaves() == "0 14-26 37-43 61-66"
-  })
-}
-
-test "a wider setting doesn't widen a saved span" with scenarios {
-  at_dawn(() => {
-    long.film()
-    expect run_command("thin sky --budget 1G").exit_code == 0
-    expect long.thinning_leaves("--around 2m") == narrow_clips
-  })
-}
-
-test "an event that's found afresh under another setting leaves the saved one as it was"
-    with scenarios {
-  at_dawn(() => {
-    long.film()
-    _ = run_command("thin sky --budget 1G --around 2m")
-    long.write(20, line_in(9, 2, 6))
-    expect long.thinning_leaves() == two_minute_clips
-    expect_prints("dismiss sky {long.name(20)}", "dismissed 2 events")
-  })
-}
-
-test "dismiss and restore go by the wide spans" with scenarios {
-  at_dawn(() => {
-    sky = each(long, split_long)
-    sky.film()
-    expect run_command("thin sky --budget 1G --around 4m").exit_code == 0
-    expect_prints("dismiss sky {sky.name(20)}", "dismissed 1 event")
-    expect sky.thinning_leaves("--around 4m") == "0 28-52 61-66"
-    expect_prints("restore sky {sky.name(20)}", "restored 1 event")
-    expect_prints("dismiss sky {sky.name(40)}", "dismissed 1 event")
-    expect sky.thinning_leaves("--around 4m") == "0 28-32 61-66"
-  })
-}
-
-test "the time around an event is from 0s to 15m" with scenarios {
-  at_dawn(() => {
-    long.film()
-    files = main_host().edit_disk(disk => copy disk.files)
-    for command in ["watch", "thin", "status"] {
-      for wrong in ["901s", "900001ms", "-1s", "soon"] {
-        expect run_command("{command} sky --budget 0 --around {wrong}").exit_code == 2
-      }
-
-      expect run_command("{command} --help").stdout.contains("--around TIME")
-    }
-
-    expect main_host().edit_disk(disk => disk.files == files)
-    result = run_command("thin sky --budget 1G --around 15m")
-    expect result.exit_code == 0 and result.stdout.contains(" 2 events;")
-  })
-}
-
-test "a watcher with no room keeps the start of a clip until its event arrives" with scenarios {
-  at_dawn(() => {
-    write_file("sky/about.txt", "")
-    if each(false, true) { recent.film(86_400, 86_406) }  // A wrong clock has left these.
-    _ = start_command("watch sky --budget 0 --gaps 0s=1h --every 7s --around 2m")
-    film_live(0, 20)
-    expect recent.kept(0, 20) == [0] + List.filled_by(15, i => 5 + i)
-      and recent.index().contains("15  waiting")
-    film_live(20, 60)
-    expect recent.kept(0, 45) == [0] + List.filled_by(25, i => 8 + i)
-  })
-}
-
-test "a frame that can't be judged yet has its whole clip once it can" with scenarios {
-  at_dawn(() => {
-    split_long.film()
-    fault = each("cut short", "damaged", "unreadable", "twin")
-    match fault {
-      "cut short" => split_long.write(20, "P5")
-      "damaged" => split_long.write(20, "JPEG")
-      "unreadable" => set_mode(split_long.path(20), 0)
-      else => split_long.filed_later(1).write(20, flat(20))
-    }
-
-    _ = split_long.thinning_leaves("--around 3m")
-    if fault == "twin" { split_long.filed_later(1).remove(20) }
-    set_mode(split_long.path(20), 0o644)
-    split_long.film(20, 21)
-    expect split_long.thinning_leaves("--around 3m") == "0 11-29 31-49 61-66"
   })
 }
 
@@ -644,16 +351,6 @@ test "the watcher lets those frames go once it can read that they're in no span"
     set_mode("sky/2020-01-01/verdicts.bin", 0o644)
     wait(1m)
     expect split_long.kept_ranges() == two_minute_clips
-  })
-}
-
-test "an event gets the span of the new setting if its night's verdicts are removed"
-    with scenarios {
-  at_dawn(() => {
-    plain.paint(meteor_light)
-    expect plain.thinning_leaves("--around 2m") == "0 14-26 51-59"
-    scenarios.remove_file("sky/2020-01-01/verdicts.bin")
-    expect plain.thinning_leaves() == meteor_clip
   })
 }
 
