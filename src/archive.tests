@@ -44,11 +44,11 @@ test "a frame that has just been rewritten is kept, with its neighbors" {
   expect kept_after(() => rewrite(2)) == [0, 1, 2, 3, 4, 5, 8]
 }
 
-test "so are its neighbors in the stretch before its own" {
+test "a frame that has just been rewritten keeps its neighbors in the stretch before its own" {
   expect kept_after(() => rewrite(6)) == [0, 3, 4, 5, 6, 7, 8]
 }
 
-test "and so is the whole clip that it would have as an event" {
+test "a frame that has just been rewritten keeps the whole clip that it would have as an event" {
   for number in 0..50 { Fs.write_file(path_of(number), dull) }
   var archive = open_archive(budget: 0, around: 100s)
   archive.refresh(at_second(500))
@@ -92,7 +92,7 @@ test "frames that others were deleted for survive a power cut, though the camera
   expect_bridges_after_power_cut()
 }
 
-test "they survive a cut at any point after the first deletion" {
+test "frames that others were deleted for survive a power cut at any point after the first deletion" {
   io.make_folders("sky")
   film_unsynced()
   Disk.power_loss_after = each(1..60)
@@ -100,7 +100,7 @@ test "they survive a cut at any point after the first deletion" {
   if not Fs.files.has(path_of(1)) { expect_bridges_after_power_cut() }
 }
 
-test "so do judged frames that have been copied in again" {
+test "judged frames that are copied in again survive a power cut, once others are deleted for them" {
   io.make_folders("sky/{frame_at(0).night}")
   film_unsynced()
   thin_to(1 << 20)
@@ -170,7 +170,7 @@ test "a night's last frames are seen before the next night is thinned, with no w
   expect_protected(flash: 19)
 }
 
-test "so they are if they come too quickly to change their folder's time" {
+test "a night's last frames are seen though they come too quickly to change their folder's time" {
   film_across_nights(0, 19, flash: 19)
   var archive = open_archive(budget: 0)
   for _ in 0..2 { archive.pass() }

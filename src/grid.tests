@@ -49,7 +49,7 @@ test "a cell's surroundings stop at the edges" {
   expect grid.around(4).size == 9
 }
 
-test "so do steps from a cell" {
+test "steps from a cell stop at the edges" {
   grid = Grid { width: 3, cells: List.filled(9, u16(0)) }
   expect directions.filter_map(direction => grid.step(5, direction)) == [1, 2, 4, 7, 8]
   expect directions.filter_map(direction => grid.step(try grid.step(2, direction), direction))

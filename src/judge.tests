@@ -74,7 +74,7 @@ test "however a line comes and goes, each stay is an event exactly if it's brief
   }
 }
 
-test "it's up to two frames if the line is there when the night begins or ends" {
+test "a line that's there when the night begins or ends is brief for up to two frames" {
   length = each(1..=4)
   expect has_event(t => t < length) == (length <= 2)
   expect has_event(t => t >= 16 - length) == (length <= 2)
@@ -165,7 +165,7 @@ test "a brief line is a streak, whatever brightens beside it afterward" (
   expect any at in first..last + 1 { verdict_at(frames, at) == :streak }
 }
 
-test "nor is it hidden by one or two frames of lightning afterward, whenever they come" {
+test "a brief line isn't hidden by one or two frames of lightning afterward, whenever they come" {
   (flashes, level, length) = (each(0..1 << 3), each(60, 120, 255), each(3, 5))
   (first, stay) = each((0, 1), (1, 1), (3, 1), (3, 2))
   if flashes == 0b111 { return }  // No neighbor shows that the line has gone.
@@ -185,7 +185,7 @@ test "lightning makes no streak of a lamp that has just come on" {
   }) != :streak
 }
 
-test "nor is it hidden by a light beside it that goes out in some other frame" {
+test "a brief line isn't hidden by a light beside it that goes out in some other frame" {
   (pattern, row) = (each(0..1 << 7), each(7, 9))
   is_on = List.filled_by(7, t => (pattern >> t) & 1 == 1)
   if is_on[2] and not is_on[3] { return }
@@ -208,7 +208,7 @@ test "a moving line is a streak if no part of it glows for over three frames" {
   expect (any at in 3..6 { verdict_at(frames, at) == :streak }) == (stay <= 3)
 }
 
-test "one that's longer than a star needn't move by as many cells as a streak has" {
+test "a moving line that's longer than a star needn't move by as many cells as a streak has" {
   (speed, streak_cells) = (each(2..=5), each(3..=15))
   length = each(5..=3 * speed)
   frames = film_crossing(length, speed)
@@ -248,12 +248,12 @@ test "a star that drifts slowly is no event" (
   for at in 1..6 { expect verdict_at(frames, at).is_dull }
 }
 
-test "nor is a bright one in a night's first frame, with none before to show it drifting" {
+test "a bright star is no event in a night's first frame, with none before to show it drifting" {
   (drift, offset) = (each((10, 0), (-20, 0), (0, 30)), each(0, 25, 50, 75))
   expect verdict_at(film_star(drift, (offset, offset), peak: 200), 0).is_dull
 }
 
-test "nor is a moon in a night's last frame, whose far side has dimmed by just under the threshold" {
+test "a moon is no event in a night's last frame, if its far side dims by just under the threshold" {
   (drift, offset, peak) = each((10, 15, 200), (15, 55, 150), (15, 60, 150))
   frames = film((t, x, y) => {
     across = F64(100 * (x - 7) - offset - drift * t) / 100.0
@@ -264,7 +264,7 @@ test "nor is a moon in a night's last frame, whose far side has dimmed by just u
   expect verdict_at(frames, 6).is_dull
 }
 
-test "nor is a row of stars that shakes for up to three frames, or shakes again" {
+test "a row of stars that shakes for up to three frames, or shakes again, is no event" {
   shakes = each("..xx...", "...xx..", "..xxx..", "xx.x...", "...x.xx", "x..x..x")
   expect verdict((t, x, y) => light(x < 6 and y == if shakes[t] == 'x' { 8 } else { 7 })) == :quiet
 }
@@ -369,7 +369,7 @@ test "a row of stars that shakes by a cell is no streak" {
   expect verdict((t, x, y) => light(x < 6 and y == if t == 3 { 8 } else { 7 })) == :quiet
 }
 
-test "nor is a moon that shakes by a cell, or by part of one, in any direction" {
+test "a moon that shakes by a cell, or by part of one, in any direction, is no streak" {
   (dx, dy, halves, radius) = (each(-1..=1), each(-1..=1), each(1, 2), each(1, 3, 6))
   expect verdict((t, x, y) => {
     resting = light((x - 8).pow(2) + (y - 8).pow(2) <= radius.pow(2))
@@ -476,7 +476,7 @@ test "a light's height is above the lower of two middle cells" {
   expect (result == :streak) == (dark_cells == 127)
 }
 
-test "that's the median of the frame itself, and not of its neighbors" {
+test "a light's height is above the median of its own frame, and not of the neighbors" {
   (sky, peak, is_streak) = each((19, 221, false), (21, 220, true))
   result = verdict((t, x, y) => {
     (line, rest) = if t == 3 { (peak, sky) } else { (120, 20) }

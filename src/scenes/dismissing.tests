@@ -127,7 +127,7 @@ test "an event that's found later in a dismissed range or night is protected" wi
   })
 }
 
-test "so is one that's found afresh" with scenarios {
+test "a dismissed event that's found afresh is protected" with scenarios {
   after_first_pass(busy, sky => {
     expect_prints("dismiss sky {sky.name(17)}", "dismissed 1 event")
     if each(true, false) {
@@ -213,7 +213,7 @@ test "a night whose events are all dismissed is removed with its last frame" wit
   })
 }
 
-test "no fault in that pass brings a dismissed event back, or costs a protected frame"
+test "no fault in a pass that removes a night brings an event back, or costs a protected frame"
     with scenarios {
   after_first_pass(split_busy, sky => {
     _ = run_command("dismiss sky {aircraft}")

@@ -70,7 +70,7 @@ test "a night that can't be opened is named, and a frame in another is still mar
   })
 }
 
-test "a frame that may be in that night isn't said to be nowhere" with scenarios {
+test "a frame that may be in a night that can't be opened isn't said to be nowhere" with scenarios {
   at_dawn(() => {
     plain.write(0, flat(20))
     set_mode("sky/2020-01-01", 0)

@@ -221,7 +221,7 @@ test "no history of dismissing, restoring and rewriting breaks a rule" (acts: Ac
   check_review(acts, [0])
 }
 
-test "nor does one in which the time around events changes" (
+test "no history of reviewing breaks a rule, though the time around events changes" (
   acts: Acts,
   first: Few,
   rest: List<Few>,

@@ -60,7 +60,7 @@ test "a star that twinkles is no event" with scenarios {
   })
 }
 
-test "it excuses no streak in its frame, even a smaller one" with scenarios {
+test "a star that twinkles excuses no streak in its frame, even a smaller one" with scenarios {
   at_dawn(() => {
     (left, top, right, bottom) = each((6, 6, 10, 6), (2, 2, 3, 3))
     short.paint((t, x, y) => {
@@ -144,7 +144,7 @@ test "a meteor is kept though lightning follows, and when that's dismissed" with
   })
 }
 
-test "it's kept even if the lightning outshines it from the very next frame" with scenarios {
+test "a meteor is kept even if lightning outshines it from the very next frame" with scenarios {
   at_dawn(() => {
     plain.paint((t, x, y) => if t is 21 | 22 { 120 } else { meteor_light(t, x, y) })
     expect plain.thinning_leaves() == "0 17-26 54-59" and streaks() == [20]
@@ -163,7 +163,7 @@ test "a moving streak is kept though each part of it glows for three frames" wit
   })
 }
 
-test "so is one that crosses the whole frame" with scenarios {
+test "a moving streak that crosses the whole frame is kept" with scenarios {
   at_dawn(() => {
     film_crossing(length: 9, speed: 3)
     expect plain.thinning_leaves() == "0 18-38 54-59"
@@ -171,7 +171,7 @@ test "so is one that crosses the whole frame" with scenarios {
   })
 }
 
-test "and one that moves by fewer cells a frame than a streak needs" with scenarios {
+test "a streak is found though it moves by fewer cells a frame than a streak needs" with scenarios {
   at_dawn(() => {
     film_crossing(length: each(5, 6), speed: 2)
     _ = plain.thinning_leaves()

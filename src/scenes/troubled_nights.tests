@@ -16,7 +16,8 @@ test "a night whose verdicts are damaged is left alone, and the others are thinn
   })
 }
 
-test "so is a night whose verdicts can't be read, whatever the threshold now is" with scenarios {
+test "a night whose verdicts can't be read is left alone, whatever the threshold now is"
+    with scenarios {
   at_dawn(() => {
     film_a_night()
     _ = run_command("thin sky --budget 1M")
@@ -82,7 +83,8 @@ test "a wide span holds in the next folder while its night's verdicts can't be r
   })
 }
 
-test "the watcher lets those frames go once it can read that they're in no span" with scenarios {
+test "the watcher lets frames near an unreadable night go once it can read that they're in no span"
+    with scenarios {
   at_dawn(() => {
     split_long.film()
     _ = run_command("thin sky --budget 1G --around 2m")

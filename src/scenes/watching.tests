@@ -95,7 +95,7 @@ test "a warning that has stopped applying is given again when it next does" with
   })
 }
 
-test "a second copy won't thin beside the watcher, but status works" with scenarios {
+test "a second skythin won't thin beside the watcher, but status works" with scenarios {
   at_dawn(() => {
     recent.film(0, 3)
     _ = start_command("watch sky --budget 1M")
