@@ -5,9 +5,10 @@ stars that twinkle and drift, cosmic rays and a moonrise. It prints the path of 
 a meteor or lightning.
 """
 import datetime
-import os
 import random
 import sys
+
+from common import frame_names, pgm, write_frame
 
 SIDE = 48
 rng = random.Random(1)
@@ -41,22 +42,26 @@ def picture(number, moonlight, event):
         x, y, slope = rng.randrange(15, 30), rng.randrange(12, 36), rng.uniform(-1, 1)
         for step in range(12):
             shine(x + step, y + round(step * slope), 70)
-    return b"P5 %d %d 255\n" % (SIDE, SIDE) + cells
+    return pgm(cells, SIDE)
 
 
-def film_night(sky, date, count):
-    os.makedirs(f"{sky}/{date}")
-    dusk = datetime.datetime.combine(date, datetime.time(20))
-    for number in range(count):
-        event = {100: "meteor", 450: "meteor", 800: "lightning"}.get(number % 1000)
-        moonlight = max(0, 2 * number / count - 1)
-        path = f"{sky}/{date}/{dusk + datetime.timedelta(seconds=10 * number):%Y%m%dT%H%M%S}Z.pgm"
-        with open(path, "wb") as file:
-            file.write(picture(number, moonlight, event))
-        if event:
-            print(path)
+def film(sky, nights, count):
+    """Returns the paths of the frames that have a meteor or lightning."""
+    today = datetime.datetime.now(datetime.timezone.utc).date()
+    events = []
+    for days_ago in range(nights, 0, -1):
+        date = today - datetime.timedelta(days=days_ago + 1)
+        dusk = datetime.datetime.combine(date, datetime.time(20))
+        for number, name in enumerate(frame_names(count, seconds_apart=10, start=dusk)):
+            event = {100: "meteor", 450: "meteor", 800: "lightning"}.get(number % 1000)
+            moonlight = max(0, 2 * number / count - 1)
+            path = f"{sky}/{date}/{name}"
+            write_frame(path, picture(number, moonlight, event))
+            if event:
+                events.append(path)
+    return events
 
 
-today = datetime.datetime.now(datetime.timezone.utc).date()
-for days_ago in range(int(sys.argv[2]), 0, -1):
-    film_night(sys.argv[1], today - datetime.timedelta(days=days_ago + 1), int(sys.argv[3]))
+if __name__ == "__main__":
+    for path in film(sys.argv[1], int(sys.argv[2]), int(sys.argv[3])):
+        print(path)

@@ -1,14 +1,12 @@
 #!/usr/bin/env python3
 """Thins five clear skies, whose stars twinkle and drift, without meteors and with them."""
-import datetime
 import os
 import random
-import subprocess
+
+from common import events_in_index, frame_names, night_folder, pgm, thin_with_no_room, write_frame
 
 SIDE = 64
-FRAMES = 200
-DUSK = datetime.datetime(2020, 1, 1, 22)
-NAMES = [f"{DUSK + datetime.timedelta(seconds=20 * n):%Y%m%dT%H%M%S}Z.pgm" for n in range(FRAMES)]
+NAMES = frame_names(200, seconds_apart=20)
 
 
 def starlight(rng, stars, number):
@@ -31,18 +29,16 @@ def line_on_bare_sky(rng, light):
             return line
 
 
-def write_frame(sky, name, cells):
-    os.makedirs(f"{sky}/2020-01-01", exist_ok=True)
-    with open(f"{sky}/2020-01-01/{name}", "wb") as file:
-        file.write(b"P5 %d %d 255\n" % (SIDE, SIDE) + bytes(min(round(cell), 255) for cell in cells))
+def film(sky, name, cells):
+    picture = pgm((min(round(cell), 255) for cell in cells), SIDE)
+    write_frame(f"{night_folder(sky=sky)}/{name}", picture)
 
 
 def thin(sky):
     """Returns the names of the events, and of the frames that are left."""
-    result = subprocess.run([os.environ["PROGRAM"], "thin", sky, "--budget", "0"], capture_output=True)
-    assert result.returncode == 3, result
-    events = [line.split()[0] for line in open(f"{sky}/2020-01-01/index.txt") if "EVENT" in line]
-    return events, [name for name in NAMES if os.path.exists(f"{sky}/2020-01-01/{name}")]
+    thin_with_no_room(sky=sky)
+    night = night_folder(sky=sky)
+    return events_in_index(night), [name for name in NAMES if os.path.exists(f"{night}/{name}")]
 
 
 for seed in range(5):
@@ -51,11 +47,11 @@ for seed in range(5):
     for number, name in enumerate(NAMES):
         light = starlight(rng, stars, number)
         cells = [rng.gauss(20, 2) + amount for amount in light]
-        write_frame(f"clear{seed}", name, cells)
+        film(f"clear{seed}", name, cells)
         if number % 10 == 5:
             for cell in line_on_bare_sky(rng, light):
                 cells[cell] += 60
-        write_frame(f"meteors{seed}", name, cells)
+        film(f"meteors{seed}", name, cells)
 
     events, kept = thin(f"clear{seed}")
     assert events == [] and kept == NAMES[:1] + NAMES[-6:], (seed, len(events), len(kept))

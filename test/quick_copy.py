@@ -3,39 +3,28 @@
 
 python3 quick_copy.py [RUNS] sets how many.
 """
-import datetime
 import os
 import shutil
 import subprocess
 import sys
 
-NIGHT = "sky/2020-01-01"
-dusk = datetime.datetime(2020, 1, 1, 20)
-names = [f"{dusk + datetime.timedelta(seconds=2 * n):%Y%m%dT%H%M%S}Z.pgm" for n in range(10_000)]
+from common import DUSK, frame_names, night_folder, small_picture, thin_with_no_room, write_frame
+
+NIGHT = night_folder()
+names = frame_names(10_000, seconds_apart=2, start=DUSK.replace(hour=20))
 meteors = range(10, len(names), 20)
 
-os.makedirs("card")
 for number, name in enumerate(names):
-    cells = bytearray([20] * 256)
-    if number in meteors:
-        cells[130:135] = [80] * 5
-    with open(f"card/{name}", "wb") as file:
-        file.write(b"P5 16 16 255\n" + cells)
-
-
-def thin():
-    result = subprocess.run([os.environ["PROGRAM"], "thin", "sky", "--budget", "0"], capture_output=True)
-    assert result.returncode == 3, result
-
+    write_frame(f"card/{name}", small_picture(line=[80] * 5 if number in meteors else []))
 
 for run in range(int(sys.argv[1]) if sys.argv[1:] else 10):
     os.makedirs(NIGHT)
     with subprocess.Popen(["cp", *names, f"../{NIGHT}"], cwd="card") as copying:
         while not os.path.exists(f"{NIGHT}/{names[5400]}") and copying.poll() is None:
             pass
-        thin()
+        thin_with_no_room()
     assert copying.returncode == 0
-    thin()
+    thin_with_no_room()
 
     left = set(os.listdir(NIGHT))
     lost = [n for meteor in meteors for n in range(meteor - 3, meteor + 4) if names[n] not in left]

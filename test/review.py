@@ -3,30 +3,26 @@
 
 python3 review.py [NIGHTS FRAMES] sets the size. Every fourth frame is an event.
 """
-import datetime
 import os
-import subprocess
 import sys
 import time
 
+from common import DUSK, frame_names, night_folder, run, small_picture, start, write_frame
+
 nights, per_night = map(int, sys.argv[1:] or (8, 3600))
-dusk = datetime.datetime(2020, 1, 1)
-folders = [f"sky/{dusk.date() + datetime.timedelta(days=night)}" for night in range(nights)]
-names = [f"{dusk + datetime.timedelta(seconds=n):%Y%m%dT%H%M%S}Z.pgm" for n in range(nights * per_night)]
+folders = [night_folder(night) for night in range(nights)]
+names = frame_names(nights * per_night, seconds_apart=1, start=DUSK.replace(hour=0))
 paths = [f"{folders[n // per_night]}/{name}" for n, name in enumerate(names)]
 events = range(4, len(names) - 3, 4)
 
-for folder in folders:
-    os.makedirs(folder)
 for n, path in enumerate(paths):
-    with open(path, "wb") as file:
-        file.write(b"P5 16 16 255\n" + bytes([120 if n in events else 20]) * 256)
+    write_frame(path, small_picture(sky=120 if n in events else 20))
 
 
-def run(command, *args):
-    start = time.monotonic()
-    output = subprocess.check_output([os.environ["PROGRAM"], command, "sky", *args], text=True)
-    print(f"{command}: {time.monotonic() - start:.2f} s")
+def timed(command, *arguments):
+    began = time.monotonic()
+    output = run(command, "sky", *arguments).stdout
+    print(f"{command}: {time.monotonic() - began:.2f} s")
     return output
 
 
@@ -34,20 +30,20 @@ def left_around(event):
     return [path for path in paths[event - 3:event + 4] if os.path.exists(path)]
 
 
-run("thin", "--budget", "1T")
-assert run("events").splitlines() == [f"{names[n]} protected sudden, 1 event, 7 frames" for n in events]
+timed("thin", "--budget", "1T")
+assert timed("events").splitlines() == [f"{names[n]} protected sudden, 1 event, 7 frames" for n in events]
 some = events[:20_000:2]
-assert run("dismiss", *(names[n] for n in some)) == f"dismissed {len(some):,} events\n"
-assert run("dismiss", f"{names[0]}..{names[-1]}") == f"dismissed {len(events) - len(some):,} events\n"
+assert timed("dismiss", *(names[n] for n in some)) == f"dismissed {len(some):,} events\n"
+assert timed("dismiss", f"{names[0]}..{names[-1]}") == f"dismissed {len(events) - len(some):,} events\n"
 
 # Each of these events is its night's first frame, so it protects frames in the night before. It's
 # restored just as the pass comes near.
 rescued = {}
-with subprocess.Popen([os.environ["PROGRAM"], "thin", "sky", "--budget", "0"]) as thinning:
+with start("thin", "sky", "--budget", "0") as thinning:
     for event in range(per_night, 6 * per_night, 2 * per_night):
         while os.path.exists(paths[event - 300]) and thinning.poll() is None:
             time.sleep(0.0005)
-        result = subprocess.run([os.environ["PROGRAM"], "restore", "sky", names[event]])
+        result = run("restore", "sky", names[event], exit_codes=[0, 1])
         if result.returncode == 0:
             rescued[event] = left_around(event)
         else:
@@ -56,7 +52,7 @@ assert thinning.returncode == 3
 
 for event, frames in rescued.items():
     assert left_around(event) == frames
-protected = [line.split()[0] for line in run("events").splitlines() if "protected" in line]
+protected = [line.split()[0] for line in timed("events").splitlines() if "protected" in line]
 assert protected == [names[event] for event in rescued]
 assert not os.path.exists(folders[-2])
 print("frames rescued:", [len(frames) for frames in rescued.values()])

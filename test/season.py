@@ -4,23 +4,15 @@ import datetime
 import glob
 import os
 import subprocess
-import sys
 
-camera = os.path.join(os.path.dirname(os.path.abspath(__file__)), "camera.py")
-events = subprocess.check_output([sys.executable, camera, "sky", "10", "3600"], text=True).split()
+import camera
+from common import events_in_index, run, thin_with_no_room, time_of
+
+events = camera.film("sky", nights=10, count=3600)
 filmed = sorted(glob.glob("sky/*/*.pgm"))
 position = {path: at for at, path in enumerate(filmed)}
 favorites = filmed[7::1001]
-subprocess.check_call([os.environ["PROGRAM"], "favorite", "sky", *favorites])
-
-
-def thin(budget):
-    command = [os.environ["PROGRAM"], "thin", "sky", "--budget", str(budget)]
-    return subprocess.run(command, capture_output=True, text=True)
-
-
-def taken(path):
-    return datetime.datetime.strptime(os.path.basename(path), "%Y%m%dT%H%M%S%z.pgm")
+run("favorite", "sky", *favorites)
 
 
 def check_rules():
@@ -30,9 +22,9 @@ def check_rules():
     now = datetime.datetime.now(datetime.timezone.utc)
     for earlier, later in zip(kept, kept[1:]):
         if position[later] > position[earlier] + 1:
-            days = (now - taken(later)).days
+            days = (now - time_of(later)).days
             limit = 1200 if days >= 7 else 300 if days >= 1 else 60
-            assert (taken(later) - taken(earlier)).total_seconds() <= limit, (earlier, later)
+            assert (time_of(later) - time_of(earlier)).total_seconds() <= limit, (earlier, later)
 
 
 def disk_usage():
@@ -40,8 +32,7 @@ def disk_usage():
 
 
 budget = disk_usage() // 6
-result = thin(budget)
-assert result.returncode == 0, result
+run("thin", "sky", "--budget", str(budget))
 assert 0.98 * budget <= disk_usage() <= budget, (disk_usage(), budget)
 check_rules()
 
@@ -49,10 +40,9 @@ nights = sorted(glob.glob("sky/*"))
 assert len(os.listdir(nights[0])) < len(os.listdir(nights[-1])) / 2
 
 # Every meteor and flash is found, and the stars, the moon and the cosmic rays make no event.
-indexes = [line for night in nights for line in open(f"{night}/index.txt")]
-found = [line.split()[0] for line in indexes if "EVENT" in line]
+found = [name for night in nights for name in events_in_index(night)]
 assert found == [os.path.basename(event) for event in events]
 
-result = thin(0)
-assert result.returncode == 3 and "alone exceed the budget" in result.stderr, result
+result = thin_with_no_room()
+assert "alone exceed the budget" in result.stderr, result
 check_rules()
