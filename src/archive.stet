@@ -10,6 +10,7 @@ import ./judge { Sensitivity }
 import ./keeping
 import ./moments { Moments }
 import ./nights { Night }
+import ./staleness { StaleNights }
 import ./summary { OtherFiles, Summary }
 import ./survey { Finding }
 import ./thinning { Plan, Stretch }
@@ -21,9 +22,7 @@ pub type Archive {
   settings: Settings,
   nights: Map<Date, Night> = Map(),
   timeline: Timeline = Timeline.of([]),
-  changed: Set<Date> = Set(),
-  // How the nights' folders looked just before they were read. Some disks report no changes.
-  folders: Map<Date, io.Stat> = Map(),
+  stale: StaleNights = StaleNights.after_reading([]),
   is_disk_full: Bool = false,
 }
 
@@ -34,9 +33,11 @@ pub fn Archive.is_at(self, path: Path) -> Bool {
   io.stat(path) is some(named) and @sky.stat() is some(held) and named.is_same_file(held)
 }
 
-pub fn Archive.note_changed(edit self, date: Date) { @changed.add(date) }
+pub fn Archive.note_changed(edit self, date: Date) { @stale.add(date) }
 
-pub fn Archive.note_all_changed(edit self) { @changed.extend(@nights.keys()) }
+pub fn Archive.note_all_changed(edit self) {
+  for date in @nights.keys() { @stale.add(date) }
+}
 
 // Brings what's in memory up to date, by reading the nights that are new or may have changed. If it
 // fails, the next call reads them again.
@@ -53,24 +54,21 @@ pub fn Archive.refresh(edit self, now: Moment) {
   }
 }
 
+// The camera goes on writing, and a listing may miss a new frame or night and show a later one. So
+// everything is listed twice, and only what the first look saw may be judged. The second look sees
+// every frame that came before those.
 fn Archive.read_nights(edit self, now: Moment) {
-  for date, night in @nights {
-    if night.trouble is not none { @changed.add(date) }
-  }
+  first_folders = nights.list(@sky)
+  @stale.add_unreported(first_folders, @nights, @timeline)
+  var first_look = @files_of_stale_nights(first_folders)
 
-  for frame in @timeline.frames {
-    if frame.state is :unfinished { @changed.add(frame.night) }
-  }
-
-  // The camera goes on writing, and a listing may miss a new frame or night and show a later one.
-  // So everything is listed twice, and only what the first look saw may be judged. The second look
-  // sees every frame that came before those.
-  var first_look = @list_changed_nights()
-  var current = Map<Date, Night>(), unchanged = Set<Date>(), all = List<Frame>()
+  // A folder that has changed during the first look may have one of those earlier frames.
   folders = nights.list(@sky)
-  for (date, folder) in folders.reversed() {
-    if @folders.get(date) != folder { @changed.add(date) }
-    if @nights.get(date) is some(known) and not @changed.has(date) {
+  @stale.add_changed_folders(folders)
+
+  var current = Map<Date, Night>(), unchanged = Set<Date>(), all = List<Frame>()
+  for (date, _) in folders.reversed() {
+    if @nights.get(date) is some(known) and not @stale.has(date) {
       current[date] = known
       unchanged.add(date)
     } else {
@@ -84,30 +82,17 @@ fn Archive.read_nights(edit self, now: Moment) {
   mark_near_unread_events(edit all, current, @sky)
   @timeline = Timeline.of(all)
   @nights = current
-  @folders = Map.of_pairs(folders)
-  @changed.clear()
+  @stale = StaleNights.after_reading(folders)
   @spare_neighbors_of_unknown_events()
 }
 
-// Notes which nights have to be read again, and returns the names of their files.
-fn Archive.list_changed_nights(edit self) -> Map<Date, Set<Text>> {
-  folders = nights.list(@sky)
-  for (date, folder) in folders {
-    if @folders.get(date) != folder { @changed.add(date) }
-  }
-
-  if @changed.is_empty() { return Map() }
-
-  // A folder's time may miss a change by a tick. So no night is read without those that the next
-  // frames would have gone to.
-  newest = @timeline.frames.last()?.night
-  var names = Map<Date, Set<Text>>()
+fn Archive.files_of_stale_nights(self, folders: [(Date, io.Stat)]) -> Map<Date, Set<Text>> {
+  var files = Map<Date, Set<Text>>()
   for (date, _) in folders {
-    if newest is not some(night) or date >= night { @changed.add(date) }
-    if @changed.has(date) { names[date] = Set.of(@sky.subfolder("{date}").list_names()) }
+    if @stale.has(date) { files[date] = Set.of(@sky.subfolder("{date}").list_names()) }
   }
 
-  names
+  files
 }
 
 // A night that's off limits as soon as it's loaded has a ledger that can't be read. Any of its
@@ -239,7 +224,7 @@ fn Archive.carry_out(edit self, plan: Plan) -> Int {
     invariant keeps_events(old @nights, @nights)
 
     @night(date).note_restored(@sky)
-    @changed.add(date)
+    @stale.add(date)
   }
 
   deleted.size
