@@ -10,8 +10,9 @@ import ./judge { Sensitivity }
 import ./keeping
 import ./moments { Moments }
 import ./nights { Night }
+import ./room
 import ./staleness { StaleNights }
-import ./summary { OtherFiles, Summary }
+import ./summary { Summary }
 import ./survey { Finding }
 import ./thinning { Plan, Stretch }
 
@@ -190,7 +191,7 @@ pub fn Archive.preview(edit self, now: Moment) -> Summary {
 }
 
 fn Archive.plan(self, now: Moment) -> Plan {
-  claim if @room_taken() <= @settings.budget { result.stretches.is_empty() }
+  claim if room.taken(@timeline, @nights) <= @settings.budget { result.stretches.is_empty() }
 
   thinning.plan(
     @timeline,
@@ -198,7 +199,7 @@ fn Archive.plan(self, now: Moment) -> Plan {
     @settings.around,
     @settings.gap_limits,
     now,
-    needed: @used() - @settings.budget,
+    needed: room.used(@timeline, @nights) - @settings.budget,
   )
 }
 
@@ -459,11 +460,11 @@ fn Archive.summary(self, thinned: Int, freed: Int) -> Summary {
     nights: @nights.size,
     frames: @timeline.frames.size,
     events: events.size,
-    used: @used(),
+    used: room.used(@timeline, @nights),
     treasured: keeping.treasured_bytes(@timeline, events),
-    unjudgeable: @unjudgeable_bytes(),
-    excess: @used() - freed - @settings.budget,
-    other_files: @other_files(),
+    unjudgeable: room.of_unjudgeable_frames(@timeline, @nights),
+    excess: room.used(@timeline, @nights) - freed - @settings.budget,
+    other_files: room.of_other_files(@nights),
     thinned,
     budget: @settings.budget,
     troubles: @nights.filter_map((_, night) => night.trouble),
@@ -488,42 +489,15 @@ fn Archive.protected_events(self) -> List<Event> {
   all
 }
 
-fn Archive.used(self) -> Int {
-  claim result == @room_taken()
-
-  var total = @timeline.frames.sum(frame => Int(frame.bytes))
-  for _, night in @nights {
-    total += night.own_bytes + night.mark_bytes + night.other_bytes
-  }
-
-  total
-}
-
-fn Archive.unjudgeable_bytes(self) -> Int {
-  var total =
-    @timeline.frames.sum(frame => if frame.is_unjudgeable() { Int(frame.bytes) } else { 0 })
-  for _, night in @nights { total += night.unjudgeable_bytes_set_aside }
-  total
-}
-
-fn Archive.other_files(self) -> List<OtherFiles> {
-  @nights.map((date, night) => OtherFiles { night: date, bytes: night.other_bytes })
-}
-
-spec fn Archive.room_taken(self) -> Int {
-  @timeline.frames.sum(frame => frame.bytes)
-    + @nights.values().sum(night => night.own_bytes + night.mark_bytes + night.other_bytes)
-}
-
 // The summary has the totals that the warnings go by.
 spec fn Archive.is_told_by(self, outcome: Summary, freed: Int) -> Bool {
   opaque
   outcome.budget == @settings.budget
-    and outcome.used == @room_taken()
-    and outcome.excess == @room_taken() - freed - @settings.budget
+    and outcome.used == room.taken(@timeline, @nights)
+    and outcome.excess == room.taken(@timeline, @nights) - freed - @settings.budget
     and outcome.treasured == keeping.treasured_bytes(@timeline, @protected_events())
-    and outcome.unjudgeable == @unjudgeable_bytes()
-    and outcome.other_files == @other_files()
+    and outcome.unjudgeable == room.of_unjudgeable_frames(@timeline, @nights)
+    and outcome.other_files == room.of_other_files(@nights)
     and outcome.is_disk_full == @is_disk_full
     and every _, night in @nights {
       if night.trouble is some(trouble) { outcome.troubles.has(trouble) }
