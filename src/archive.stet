@@ -11,7 +11,7 @@ import ./index
 import ./judge { Sensitivity }
 import ./keeping
 import ./moments { Moments }
-import ./nights { Night }
+import ./nights { Night, SetAsideReason }
 import ./room
 import ./staleness { StaleNights }
 import ./summary { Summary }
@@ -133,15 +133,12 @@ fn Archive.judge(edit self, now: Moment) {
   }
 }
 
-fn Archive.give_up_on(edit self, date: Date, failure: io.Error) {
-  @set_aside(date, failure.unquoted())
-}
-
-fn Archive.set_aside(edit self, date: Date, reason: Str) {
+// Its frames no longer count as judged, so they hold their neighbors in other nights too.
+fn Archive.set_aside(edit self, date: Date, reason: SetAsideReason) {
   claim keeps_events(old @nights, @nights)
   claim frames.differ_only_in_state(old @timeline.frames, @timeline.frames)
 
-  @night(date).give_up(reason)
+  @night(date).set_aside(reason)
   for at in 0..@timeline.frames.size {
     frame = @timeline.frames[at]
     if frame.night != date { continue }

@@ -10,6 +10,7 @@ import ./dismissals { Dismissals }
 import ./frames { Event, Frame, Name, State, Version, is_favorite_mark }
 import ./grid { Grid }
 import ./ledger { Entry, Ledger }
+import ./records { BadRecord }
 
 // A larger file is no small grid, and seven of them are held in memory at once.
 const max_frame_bytes = 16 << 20
@@ -21,6 +22,20 @@ const index_file = "index.txt"
 const own_files: List<Text> = [ledger.file_name, dismissals.file_name, index_file]
 
 fn is_own(file: Str) -> Bool { own_files.has(file) or dismissals.is_draft(file) }
+
+// Why a night is set aside. Nothing in it is judged, saved or deleted until it's read again.
+pub type SetAsideReason =
+  | unread_events(BadRecord)  // Its ledger can't be read, so any of its frames may be protected.
+  | unread_events_nearby(night: Date)
+  | fault(io.Error)
+
+fn SetAsideReason.words(self) -> Text {
+  match self {
+    :unread_events(record) => record.reason
+    :unread_events_nearby(night) => "the events of {night} may protect some of its frames"
+    :fault(failure) => failure.unquoted()
+  }
+}
 
 pub data Night {
   date: Date,
@@ -42,9 +57,9 @@ pub data Night {
   rewritten: Set<Name> = Set(),
   // What the index file is known to hold.
   index: Text? = none,
-  // What went wrong here, if anything did, and whether the whole night has to be left alone.
+  // The warning about the last thing that went wrong here. Not every trouble sets the night aside.
   trouble: Text? = none,
-  is_off_limits: Bool = false,
+  set_aside_for: SetAsideReason? = none,
 }
 
 // A night's folder is named like 2027-01-07.
@@ -86,7 +101,7 @@ pub fn load(sky: io.Folder, date: Date, now: Moment, seen: Set<Text>) -> (Night,
       }
 
       entry = unclaimed.swap_remove(name)
-      if not night.is_off_limits {
+      if not night.is_set_aside() {
         night.identify(folder, edit frame, entry, now, seen.has(file))
       }
 
@@ -116,10 +131,9 @@ fn own_bytes(folder: io.Folder) -> Int {
   total
 }
 
-// Without its ledger nobody knows which frames are protected, so the night is then off limits.
 fn Night.read_ledger(edit self, folder: io.Folder) -> Ledger {
   ledger.read(folder) catch e {
-    @give_up(e.reason)
+    @set_aside(:unread_events(e))
     Ledger {}
   }
 }
@@ -166,10 +180,14 @@ pub spec fn Night.protects_like(self, event: Event) -> Bool {
 
 fn Night.has_protected_events(self) -> Bool { @events.any(event => not @is_dismissed(event)) }
 
-pub fn Night.give_up(edit self, reason: Str) {
-  @trouble = "{@date} isn't being thinned: {reason}"
-  @is_off_limits = true
+pub fn Night.set_aside(edit self, reason: SetAsideReason) {
+  @trouble = "{@date} isn't being thinned: {reason.words()}"
+  @set_aside_for = reason
 }
+
+pub fn Night.is_set_aside(self) -> Bool { @set_aside_for is not none }
+
+pub fn Night.has_unread_events(self) -> Bool { @set_aside_for is some(:unread_events(_)) }
 
 // Fills in a frame's state and checksum. A saved verdict stands if the file's contents are the
 // same.
@@ -284,7 +302,7 @@ pub fn Night.save_ledger(edit self, sky: io.Folder, frames: [Frame]) {
   proved require @unsynced.is_empty()
 
   // Such a night's events and verdicts may not be in memory, so saving would lose them.
-  proved require not @is_off_limits
+  proved require not @is_set_aside()
 
   folder = sky.subfolder("{@date}")
   standing = @entries_in_doubt(folder, frames)
@@ -310,7 +328,7 @@ fn Night.entries_in_doubt(self, folder: io.Folder, frames: [Frame]) -> Map<Name,
 }
 
 pub fn Night.save_index(edit self, sky: io.Folder, page: Str) {
-  proved require not @is_off_limits and not @has_unsaved_changes
+  proved require not @is_set_aside() and not @has_unsaved_changes
   claim before io.Folder.save(_, file) { file == index_file }
 
   if @index == page { return }
@@ -326,7 +344,7 @@ pub fn Night.save_index(edit self, sky: io.Folder, page: Str) {
 // Removes a night that has been thinned to nothing, and returns whether it did. An endless stream
 // would otherwise fill the budget with empty folders.
 pub fn Night.remove_if_spent(self, sky: io.Folder, now: Moment) -> Bool {
-  proved require not @is_off_limits
+  proved require not @is_set_aside()
   claim before io.Folder.remove(_, file, _) { is_own(file) }
 
   // An event may protect frames in the next folder, and only this night's ledger records it.

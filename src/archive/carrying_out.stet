@@ -108,7 +108,7 @@ fn Archive.delete_between(
 
     frame = copy @timeline.frames[at]
     fate = deleting.delete_unless_wanted(@sky, frame, releases) catch e {
-      return @give_up_on(frame.night, e)
+      return @set_aside(frame.night, :fault(e))
     }
 
     match fate {
@@ -131,7 +131,7 @@ fn Archive.confirm(edit self, at: Int) -> Bool {
 
   frame = copy @timeline.frames[at]
   is_unchanged = deleting.is_unchanged(@sky, frame) catch e {
-    @give_up_on(frame.night, e)
+    @set_aside(frame.night, :fault(e))
     return false
   }
 

@@ -51,7 +51,7 @@ fn Archive.read_nights(edit self, now: Moment) {
   @timeline = Timeline.of(all)
   @nights = current
   @stale = StaleNights.after_reading(folders)
-  @spare_neighbors_of_unknown_events()
+  @set_aside_near_unread_events()
 }
 
 fn Archive.files_of_stale_nights(self, folders: [(Date, io.Stat)]) -> Map<Date, Set<Text>> {
@@ -63,10 +63,10 @@ fn Archive.files_of_stale_nights(self, folders: [(Date, io.Stat)]) -> Map<Date, 
   files
 }
 
-// A night that's off limits as soon as it's loaded has a ledger that can't be read. Any of its
-// frames may be an event with the widest span, even one that's gone and is only named in its index.
+// Any frame of a night whose events can't be read may be an event with the widest span, even one
+// that's gone and is only named in its index.
 fn mark_near_unread_events(edit all: List<Frame>, loaded: Map<Date, Night>, sky: io.Folder) {
-  unread = loaded.keys().filter(date => loaded[date].is_off_limits)
+  unread = loaded.keys().filter(date => loaded[date].has_unread_events())
   var times = all.filter_map(frame => if unread.has(frame.night) { frame.name.time } else { none })
   for date in unread { times.append(loaded[date].times_in_index(sky)) }
   mark_within_widest_span(edit all, times)
@@ -83,14 +83,14 @@ fn mark_within_widest_span(edit all: List<Frame>, times: [Moment]) {
   }
 }
 
-// The events in a ledger that can't be read may reach into the next folder. Normally the night's
-// own frames hold their neighbors there, but a ranger may have removed them all.
-fn Archive.spare_neighbors_of_unknown_events(edit self) {
-  for unknown in @nights.keys().filter(date => @nights[date].is_off_limits) {
-    if @timeline.frames.any(frame => frame.night == unknown) { continue }
+// Unread events may reach into the next folder. Normally the night's own frames hold their
+// neighbors there, but a ranger may have removed them all.
+fn Archive.set_aside_near_unread_events(edit self) {
+  for unread in @nights.keys().filter(date => @nights[date].has_unread_events()) {
+    if @timeline.frames.any(frame => frame.night == unread) { continue }
     for date in @nights.keys() {
-      if time.days_between(unknown, date).abs() == 1 and not @nights[date].is_off_limits {
-        @set_aside(date, "the events of {unknown} may protect some of its frames")
+      if time.days_between(unread, date).abs() == 1 and not @nights[date].is_set_aside() {
+        @set_aside(date, :unread_events_nearby(unread))
       }
     }
   }
