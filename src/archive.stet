@@ -142,8 +142,7 @@ fn Archive.set_aside(edit self, date: Date, reason: SetAsideReason) {
   for at in 0..@timeline.frames.size {
     frame = @timeline.frames[at]
     if frame.night != date { continue }
-    if frame.is_unjudgeable() { @night(date).unjudgeable_bytes_set_aside += frame.bytes }
-    @timeline.set_state(at, :inaccessible)
+    @timeline.set_state(at, :set_aside(was_unjudgeable: frame.is_unjudgeable()))
   }
 }
 
@@ -162,7 +161,7 @@ fn Archive.summary(self, thinned: Int, freed: Int) -> Summary {
     events: events.size,
     used: room.used(@timeline, @nights),
     treasured: keeping.treasured_bytes(@timeline, events),
-    unjudgeable: room.of_unjudgeable_frames(@timeline, @nights),
+    unjudgeable: room.of_unjudgeable_frames(@timeline),
     excess: room.used(@timeline, @nights) - freed - @settings.budget,
     other_files: room.of_other_files(@nights),
     thinned,
@@ -196,7 +195,7 @@ spec fn Archive.is_told_by(self, outcome: Summary, freed: Int) -> Bool {
     and outcome.used == room.taken(@timeline, @nights)
     and outcome.excess == room.taken(@timeline, @nights) - freed - @settings.budget
     and outcome.treasured == keeping.treasured_bytes(@timeline, @protected_events())
-    and outcome.unjudgeable == room.of_unjudgeable_frames(@timeline, @nights)
+    and outcome.unjudgeable == room.of_unjudgeable_frames(@timeline)
     and outcome.other_files == room.of_other_files(@nights)
     and outcome.is_disk_full == @is_disk_full
     and every _, night in @nights {

@@ -40,11 +40,16 @@ pub fn is_favorite_mark(file: Str) -> Bool {
 }
 
 pub type State =
-  | unfinished    // The camera may still be writing it.
-  | inaccessible  // The system wouldn't let it be read, recorded or removed.
+  // It has to be looked at again. The camera may still be writing it, or it came during this pass,
+  // or it has since changed, gone or failed to load.
+  | unfinished
+  // The system wouldn't let it be read.
+  | inaccessible
   | damaged
   | ready
   | judged(Verdict)
+  // Its night is set aside, so only the warning about the budget goes by what was known of it.
+  | set_aside(was_unjudgeable: Bool)
 
 // Which contents of a file a verdict is about.
 pub data Version { size: Int, modified: FileTime, checksum: u32 }
@@ -70,7 +75,9 @@ pub data Frame {
 pub fn Frame.path(self) -> Text { "{@night}/{@name.file()}" }
 
 // Whether it's damaged, or was found to have nothing to be compared with.
-pub fn Frame.is_unjudgeable(self) -> Bool { @state is :damaged | :judged(:alone) }
+pub fn Frame.is_unjudgeable(self) -> Bool {
+  @state is :damaged | :judged(:alone) | :set_aside(true)
+}
 
 pub spec fn Frame.is_file_of(self, other: Frame) -> Bool {
   @night == other.night and @name == other.name

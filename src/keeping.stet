@@ -77,7 +77,10 @@ fn hold(timeline: Timeline, at: Int, protector: Size?, is_in_doubt: Bool) -> Hol
   frame = timeline.frames[at]
   if frame.is_favorite { return :favorite }
   if protector is some(event) { return :protected(event) }
-  if frame.state is :unfinished | :inaccessible | :damaged { return :not_known_dull }
+  if frame.state is :unfinished | :inaccessible | :set_aside(_) | :damaged {
+    return :not_known_dull
+  }
+
   if frame.state is :judged(verdict)
       and not (verdict.is_dull or (verdict.is_event and frame.is_dismissed)) {
     return :not_known_dull

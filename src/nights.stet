@@ -48,8 +48,6 @@ pub data Night {
   own_bytes: Int,
   mark_bytes: Int = 0,
   other_bytes: Int = 0,
-  // What its unjudgeable frames took when it was set aside, since their states no longer show it.
-  unjudgeable_bytes_set_aside: Int = 0,
   has_unsaved_changes: Bool = false,
   // The files that have got their verdicts since the ledger was saved.
   unsynced: List<Text> = [],
@@ -92,7 +90,7 @@ pub fn load(sky: io.Folder, date: Date, now: Moment, seen: Set<Text>) -> (Night,
       var frame = Frame {
         night: date,
         name,
-        state: :inaccessible,
+        state: :set_aside(was_unjudgeable: false),
         is_favorite: files.has(name.favorite_mark()),
         is_dismissed: dismissed.has(name),
         version: Version { size: metadata.size, modified: metadata.modified, checksum: 0 },

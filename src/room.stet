@@ -20,11 +20,8 @@ pub fn used(timeline: Timeline, nights: Map<Date, Night>) -> Int {
   total
 }
 
-pub fn of_unjudgeable_frames(timeline: Timeline, nights: Map<Date, Night>) -> Int {
-  var total =
-    timeline.frames.sum(frame => if frame.is_unjudgeable() { Int(frame.bytes) } else { 0 })
-  for _, night in nights { total += night.unjudgeable_bytes_set_aside }
-  total
+pub fn of_unjudgeable_frames(timeline: Timeline) -> Int {
+  timeline.frames.sum(frame => if frame.is_unjudgeable() { Int(frame.bytes) } else { 0 })
 }
 
 pub fn of_other_files(nights: Map<Date, Night>) -> List<OtherFiles> {

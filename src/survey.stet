@@ -132,7 +132,9 @@ fn is_due(timeline: Timeline, at: Int, now: Moment) -> Bool {
   if frame.state is not :ready or timeline.has_twins_in_window(at) { return false }
   last_neighbor = timeline.frames.get(at + neighbor_count) else return false
   (start, end) = timeline.window(at)
-  if timeline.frames[start..end].any(near => near.state is :unfinished | :inaccessible) {
+  if timeline.frames[start..end].any(
+    near => near.state is :unfinished | :inaccessible | :set_aside(_)
+  ) {
     return false
   }
 

@@ -13,7 +13,7 @@ fn second_of(frame: Frame) -> Int { (frame.name.time - at_second(0)).seconds() }
 fn states(timeline: Timeline) -> Text {
   letters = timeline.frames.map(frame => match frame.state {
     :ready => "?"
-    :unfinished | :inaccessible => "~"
+    :unfinished | :inaccessible | :set_aside(_) => "~"
     :damaged => "x"
     :judged(verdict) => verdict.name[..1]
   })
