@@ -3,7 +3,7 @@ import file_details
 import system { FakeDisk }
 import tasks
 import time
-import ./dismissing
+import ./reviewing
 import ./samples { at_second, frame_at }
 
 with Fs, Disk, FileInfo, FileControl = FakeDisk.new()
@@ -331,7 +331,7 @@ test "a neighbor whose contents have changed is judged again, though its size an
 }
 
 fn set_dismissed(number: Int, is_dismissed: Bool) {
-  outcome = dismissing.set(io.Folder.open_to_edit("sky"), [path_of(number)], is_dismissed)
+  outcome = reviewing.set_dismissed(io.Folder.open_to_edit("sky"), [path_of(number)], is_dismissed)
   expect outcome.changed == 1
 }
 

@@ -6,13 +6,13 @@ import system
 import ./archive { Archive, Settings }
 import ./deleting
 import ./dismissals
-import ./dismissing
 import ./favorites
 import ./frames { Around, Name }
 import ./gaps { GapLimits }
 import ./grid
 import ./judge { Sensitivity }
 import ./nights
+import ./reviewing
 import ./sightings
 import ./summary { Summary }
 import ./thinning
@@ -184,7 +184,7 @@ fn list_events(sky: Path) -> u8 {
 fn dismiss(sky: Path, what: [Text], is_dismissed: Bool) -> u8 {
   claim never uses io.Folder.remove except [dismissals.save]
 
-  outcome = dismissing.set(io.Folder.open_to_edit(sky), what, is_dismissed)
+  outcome = reviewing.set_dismissed(io.Folder.open_to_edit(sky), what, is_dismissed)
   verb = if is_dismissed { "dismissed" } else { "restored" }
   Console.print("{verb} {outcome.changed.with_noun("event", "events")}")
   summary.warn(outcome.warnings)

@@ -1,4 +1,4 @@
-// Dismisses and restores saved events.
+// The commands that dismiss and restore saved events.
 import io
 import time { Date }
 import ./choices { Choice }
@@ -16,7 +16,7 @@ pub data Outcome {
 }
 
 // Neither a wrong name nor a fault in one night keeps the rest from being done.
-pub fn set(sky: io.Folder, names: [Text], is_dismissed: Bool) -> Outcome {
+pub fn set_dismissed(sky: io.Folder, names: [Text], is_dismissed: Bool) -> Outcome {
   choices = names.filter_map(name => Choice.parse(name))
   var outcome = Outcome {}
   for (date, _) in nights.list(sky) {
