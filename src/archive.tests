@@ -332,7 +332,7 @@ test "a neighbor whose contents have changed is judged again, though its size an
 
 fn set_dismissed(number: Int, is_dismissed: Bool) {
   outcome = reviewing.set_dismissed(io.Folder.open_to_edit("sky"), [path_of(number)], is_dismissed)
-  expect outcome.changed == 1
+  expect outcome.lines == [if is_dismissed { "dismissed 1 event" } else { "restored 1 event" }]
 }
 
 // Reads a night with flashes in frames 10, 20 and 30, of which the first two are dismissed.

@@ -13,6 +13,8 @@ pub fn Choice.parse(text: Str) -> Choice? {
   :between((try Name.of_path("{first}.pgm")).time, (try Name.of_path(last)).time)
 }
 
+pub fn Choice.may_be_in(self, night: Date) -> Bool { self is not :night(date) or date == night }
+
 // `night` is the one whose ledger has the event.
 pub fn Choice.has(self, night: Date, event: Event) -> Bool {
   match self {

@@ -2,12 +2,11 @@
 import cli
 import io
 import settings
-import system
 import ./archive { Archive, Settings }
 import ./deleting
 import ./dismissals
 import ./favorites
-import ./frames { Around, Name }
+import ./frames { Around }
 import ./gaps { GapLimits }
 import ./grid
 import ./judge { Sensitivity }
@@ -154,42 +153,22 @@ fn status(sky: Path, rules: Rules) -> u8 {
   report(archive.preview(now), "would thin")
 }
 
-// One wrong name doesn't keep the other frames from being marked.
 fn mark(sky: Path, paths: [Text], is_favorite: Bool) -> u8 {
-  names = paths.filter_map(path => Name.of_path(path))
-  outcome = favorites.set(io.Folder.open_to_edit(sky), names, is_favorite)
-  var exit_code: u8 = 0
-  for e in outcome.errors { exit_code = io.report(1, "skythin: {e}") }
-  for path in paths {
-    if Name.of_path(path) is some(name) and outcome.done.has(name) { continue }
-    exit_code = if outcome.errors.is_empty() {
-      io.report(1, "skythin: there's no frame named {path}")
-    } else {
-      io.report(1, "skythin: no other night has a frame named {path}")
-    }
-  }
-
-  exit_code
+  favorites.set(io.Folder.open_to_edit(sky), paths, is_favorite).report()
 }
 
 fn list_events(sky: Path) -> u8 {
   claim never uses files except [files.read, io.Folder.open_to_read]
 
-  listing = sightings.list(io.Folder.open_to_read(sky))
-  for line in listing.lines { Console.print(line) }
-  summary.warn(listing.warnings)
-  if listing.warnings.is_empty() { 0 } else { 3 }
+  outcome = sightings.list(io.Folder.open_to_read(sky))
+  exit_code = outcome.report()
+  if outcome.warnings.is_empty() { exit_code } else { 3 }
 }
 
 fn dismiss(sky: Path, what: [Text], is_dismissed: Bool) -> u8 {
   claim never uses io.Folder.remove except [dismissals.save]
 
-  outcome = reviewing.set_dismissed(io.Folder.open_to_edit(sky), what, is_dismissed)
-  verb = if is_dismissed { "dismissed" } else { "restored" }
-  Console.print("{verb} {outcome.changed.with_noun("event", "events")}")
-  summary.warn(outcome.warnings)
-  for failure in outcome.failures { Log.line("skythin: {system.unquoted_line(failure)}") }
-  if outcome.failures.is_empty() { 0 } else { 1 }
+  reviewing.set_dismissed(io.Folder.open_to_edit(sky), what, is_dismissed).report()
 }
 
 // Returns the exit code, which is 3 if there's a warning.

@@ -1,53 +1,49 @@
 // The commands that dismiss and restore saved events.
 import io
+import system
 import time { Date }
 import ./choices { Choice }
+import ./commands { Outcome }
 import ./dismissals
 import ./frames { Event }
 import ./ledger
-import ./nights
 import ./records { BadRecord }
 
-pub data Outcome {
-  changed: Int = 0,
-  matched: Set<Choice> = Set(),
-  warnings: List<Text> = [],
-  failures: List<Text> = [],
-}
+// What has been done in the nights so far. `changed` counts events.
+data Progress { changed: Int = 0, matched: Set<Choice> = Set(), warnings: List<Text> = [] }
 
 // Neither a wrong name nor a fault in one night keeps the rest from being done.
 pub fn set_dismissed(sky: io.Folder, names: [Text], is_dismissed: Bool) -> Outcome {
   choices = names.filter_map(name => Choice.parse(name))
-  var outcome = Outcome {}
-  for (date, _) in nights.list(sky) {
-    if choices.all(choice => choice is :night(other) and other != date) { continue }
-    outcome.set_in_night(sky, date, choices, is_dismissed) catch e {
-      reason = match e {
-        io.Error(failure) => failure.unquoted()
-        BadRecord(record) => record.reason
-      }
+  var progress = Progress {}
+  failed = commands.visit_nights(
+    sky,
+    is_wanted: date => choices.any(choice => choice.may_be_in(date)),
+    visit: (date, folder) => progress.set_in_night(sky, folder, date, choices, is_dismissed),
+  )
 
-      outcome.failures.push("the events of {date} can't be changed: {reason}")
-    }
-  }
-
+  var failures = failed.map(((date, reason)) => "the events of {date} can't be changed: {reason}")
   for name in names {
-    if Choice.parse(name) is some(choice) and outcome.matched.has(choice) { continue }
-    outcome.failures.push("no saved event matches {name}")
+    if Choice.parse(name) is some(choice) and progress.matched.has(choice) { continue }
+    failures.push("no saved event matches {name}")
   }
 
-  outcome
+  verb = if is_dismissed { "dismissed" } else { "restored" }
+  Outcome {
+    lines: ["{verb} {progress.changed.with_noun("event", "events")}"],
+    warnings: progress.warnings,
+    failures: failures.map(failure => system.unquoted_line(failure)),
+  }
 }
 
-fn Outcome.set_in_night(
+fn Progress.set_in_night(
   edit self,
   sky: io.Folder,
+  folder: io.Folder,
   date: Date,
   choices: [Choice],
   is_dismissed: Bool,
 ) {
-  // A pass may have just removed the night.
-  folder = sky.subfolder("{date}") catch io.Error { reason: :missing, .. } { return }
   listed = ledger.read(folder) catch e {
     // A dismissal would count again as soon as the ledger could be read.
     if not is_dismissed

@@ -1,40 +1,31 @@
 // Lists the saved events for a ranger to look through, with those that belong together on one line.
 import io
+import ./commands { Outcome }
 import ./dismissals
 import ./frames { Event, Name }
 import ./ledger
-import ./nights
-import ./records { BadRecord }
-
-pub data Listing { lines: List<Text>, warnings: List<Text> }
 
 data Listed { event: Event, is_dismissed: Bool }
 
 // No frame is opened, and no lock is taken.
-pub fn list(sky: io.Folder) -> Listing {
-  var events = List<Listed>(), frame_times = List<Moment>(), warnings = List<Text>()
-  for (date, _) in nights.list(sky) {
-    {
-      folder = sky.subfolder("{date}")
-      files = folder.list().filter(entry => entry.stat.kind is :file)
-      frame_times.append(files.filter_map(entry => Name.parse(entry.name)?.time))
-      dismissed = dismissals.read(folder).events
-      for event in ledger.read(folder).events {
-        events.push(Listed { event, is_dismissed: dismissed.has(event) })
-      }
-    } catch e {
-      reason = match e {
-        io.Error { reason: :missing, .. } => continue  // A pass has just removed the night.
-        io.Error(failure) => failure.unquoted()
-        BadRecord(record) => record.reason
-      }
-
-      warnings.push("the events of {date} can't be listed: {reason}")
+pub fn list(sky: io.Folder) -> Outcome {
+  var events = List<Listed>(), frame_times = List<Moment>()
+  failed = commands.visit_nights(sky, is_wanted: _ => true, visit: (_, folder) => {
+    // A pass may remove the night even once it's open.
+    entries = folder.list() catch io.Error { reason: :missing, .. } { return }
+    files = entries.filter(entry => entry.stat.kind is :file)
+    frame_times.append(files.filter_map(entry => Name.parse(entry.name)?.time))
+    dismissed = dismissals.read(folder).events
+    for event in ledger.read(folder).events {
+      events.push(Listed { event, is_dismissed: dismissed.has(event) })
     }
-  }
+  })
 
   frame_times.sort_by_int(taken => taken.micros())
-  Listing { lines: group(events).map(sighting => sighting.line(frame_times)), warnings }
+  Outcome {
+    lines: group(events).map(sighting => sighting.line(frame_times)),
+    warnings: failed.map(((date, reason)) => "the events of {date} can't be listed: {reason}"),
+  }
 }
 
 // Each event is within the span of the one before it, so together they span all of `start` to
