@@ -23,17 +23,16 @@
 - Symbolic links below the sky folder aren't followed.
 
 ### Judging
-- Frames are compared only if they have the same shape and are at most 15 minutes apart. A frame with nothing to compare it with is kept for good.
+- Frames are compared only if they have the same shape. A frame with nothing to compare it with is kept for good.
 - A night's last three frames are judged once later frames exist and they've been on the disk for 15 minutes. So its last six wait for the next night, and so do those within `--around` of the last three.
-- A verdict is final, whatever the later settings, unless the frame's contents change. An event protects its span even after its own frame is removed. To have a night judged afresh, remove its verdicts.bin.
-- An event that's found afresh is protected. It takes the place of an earlier one with the same frame, kind and span. If the kind or the span differs, both are listed, and the earlier one stays as it was.
-- An event's span reaches no further than rule 11 needs. Raising `--around` can't bring frames back, so the next event's clip may begin with frames already thinned.
+- A verdict is final, whatever the later settings, unless the frame's contents are seen to change. An event protects its span even after its own frame is removed.
+- An event that's found afresh takes the place of an earlier one with the same frame, kind and span. If the kind or the span differs, both are listed, and the earlier one stays as it was.
+- An event's span reaches no further than rule 8 needs. Raising `--around` can't bring frames back, so the next event's clip may begin with frames already thinned.
 
 ### Streaks and other lights
-- A small light that comes on and stays on is no event. A streak that stays in one place for four frames or more is taken for such a light, so its frames may be thinned unless they're favorites, or it's a fading train as README.md defines that.
-- A streak is taken for such a light, too, if something about as bright covers its own cells from the very next frame on, as a cloud may. One or two frames of lightning don't hide it, but three may.
-- A moving streak whose parts each glow for three frames may be an event only until its tail dims, and then it takes `--around` to keep the rest. If it moves by fewer than `--streak-cells` cells a frame, it takes all six neighbors, and has to be over four cells long. A shorter one is taken for a drifting star.
-- Only touching cells make a streak. A short one is missed if a saturated star, or one that dims in that frame, leaves no piece of `--streak-cells` cells.
+- A streak is taken for a lamp that comes on and stays on if something about as bright covers its own cells from the very next frame on, as a cloud may. One or two frames of lightning don't hide it, but three may.
+- A moving streak whose parts each glow for three frames may be an event only until its tail dims, and then it takes `--around` to keep the rest. If it moves by fewer than `--streak-cells` cells a frame, it takes all six neighbors.
+- A streak is missed if a saturated star on it leaves no piece of `--streak-cells` cells. So it is if a star that dims beside it does, unless the streak is over four cells long, has all six neighbors, and has a cell left that more than doubles.
 - A cell that brightens beside a light is no part of a streak if that light has only moved. That is, it's dimmer than usual, by more than the threshold and by over half as much, and it has dimmed in the same frame, by more than the threshold or by over half as much. For a cell that stays bright for two or three frames, it may have dimmed in the frame that the cell came on. Stars that twinkle by more than the threshold can hide a streak in that way. A light that shakes is taken for a streak if it's over 16 cells wide or runs off the frame.
 - A drifting star or moon may make a night's first or last frame an event. At half a cell a frame or more it may make others, as when it enters the frame.
 - Twinkling cells count toward a sudden change, which takes over a quarter of the frame's cells. Stars that touch and brighten together are one patch, so they're a streak if it's over four cells across.
@@ -48,10 +47,10 @@
 - Ages are by this machine's clock. A frame that's dated in the future isn't thinned.
 - A gap that's already wider than the limit, such as the day between two nights, is never widened.
 - Thinning can't bring frames back to space them better, so the gaps may be as little as half the limit when the watcher warns that no more may go.
-- A night's folder is removed once it has lost all its frames, if it's over two days old and has no protected events and nobody else's files. Its dismissed events go with it.
+- A night's folder is removed once it has lost all its frames, if it's over two days old and has no protected events and nobody else's files.
 
 ### The budget and its warnings
-- The budget covers each night's folder and every file directly in it. It can be exceeded between passes, by what the camera has written since the last one.
+- The budget can be exceeded between passes, by what the camera has written since the last one.
 - Each cause of an unmet budget is tried by itself. If it would take removing both the other files and the frames that can't be judged, the warning names the gap limits.
 - A link or a subfolder in a night is an other file, for the room that it takes itself. A favorite mark is none, even if it has contents or its frame is gone.
 - Frames that are unfinished, unreadable, of the same time or waiting aren't blamed as frames that can't be judged. Nor are those of a night whose verdicts.bin is damaged or unreadable, since they aren't looked at.
