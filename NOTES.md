@@ -32,7 +32,7 @@
 ### Streaks and other lights
 - A streak is taken for a lamp that comes on and stays on if something about as bright covers its own cells from the very next frame on, as a cloud may. One or two frames of lightning don't hide it, but three may.
 - A moving streak whose parts each glow for three frames may be an event only until its tail dims, and then it takes `--around` to keep the rest. If it moves by fewer than `--streak-cells` cells a frame, it takes all six neighbors.
-- A streak is missed if a saturated star on it leaves no piece of `--streak-cells` cells. So it is if a star that dims beside it does, unless the streak is over four cells long, has all six neighbors, and has a cell left that more than doubles.
+- A streak is missed if a saturated or dimming star on it leaves no piece of `--streak-cells` cells. So it is if a star that dims beside it does, unless the streak is over four cells long, has all six neighbors, and has a cell left that more than doubles.
 - A cell that brightens beside a light is no part of a streak if that light has only moved. That is, it's dimmer than usual, by more than the threshold and by over half as much, and it has dimmed in the same frame, by more than the threshold or by over half as much. For a cell that stays bright for two or three frames, it may have dimmed in the frame that the cell came on. Stars that twinkle by more than the threshold can hide a streak in that way. A light that shakes is taken for a streak if it's over 16 cells wide or runs off the frame.
 - A drifting star or moon may make a night's first or last frame an event. At half a cell a frame or more it may make others, as when it enters the frame.
 - Twinkling cells count toward a sudden change, which takes over a quarter of the frame's cells. Stars that touch and brighten together are one patch, so they're a streak if it's over four cells across.

@@ -1,8 +1,7 @@
-"""A pretend sky camera: python3 camera.py SKY NIGHTS FRAMES
+"""A pretend sky camera: python3 camera.py SKY FIRST_DATE NIGHTS FRAMES
 
-Writes FRAMES frames, ten seconds apart, for each of the last NIGHTS nights. The sky has noise,
-stars that twinkle and drift, cosmic rays and a moonrise. It prints the path of each frame that has
-a meteor or lightning.
+Writes FRAMES frames, ten seconds apart, for each of NIGHTS nights from FIRST_DATE on. The sky has
+noise, stars that twinkle and drift, cosmic rays, a moonrise, meteors and lightning.
 """
 import datetime
 import random
@@ -45,12 +44,11 @@ def picture(number, moonlight, event):
     return pgm(cells, SIDE)
 
 
-def film(sky, nights, count):
+def film(sky, first_date, nights, count):
     """Returns the paths of the frames that have a meteor or lightning."""
-    today = datetime.datetime.now(datetime.timezone.utc).date()
     events = []
-    for days_ago in range(nights, 0, -1):
-        date = today - datetime.timedelta(days=days_ago + 1)
+    for night in range(nights):
+        date = first_date + datetime.timedelta(days=night)
         dusk = datetime.datetime.combine(date, datetime.time(20))
         for number, name in enumerate(frame_names(count, seconds_apart=10, start=dusk)):
             event = {100: "meteor", 450: "meteor", 800: "lightning"}.get(number % 1000)
@@ -63,5 +61,4 @@ def film(sky, nights, count):
 
 
 if __name__ == "__main__":
-    for path in film(sys.argv[1], int(sys.argv[2]), int(sys.argv[3])):
-        print(path)
+    film(sys.argv[1], datetime.date.fromisoformat(sys.argv[2]), int(sys.argv[3]), int(sys.argv[4]))

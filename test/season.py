@@ -8,7 +8,8 @@ import subprocess
 import camera
 from common import events_in_index, run, thin_with_no_room, time_of
 
-events = camera.film("sky", nights=10, count=3600)
+today = datetime.datetime.now(datetime.timezone.utc).date()
+events = camera.film("sky", today - datetime.timedelta(days=11), nights=10, count=3600)
 filmed = sorted(glob.glob("sky/*/*.pgm"))
 position = {path: at for at, path in enumerate(filmed)}
 favorites = filmed[7::1001]
