@@ -6,8 +6,8 @@ import ./machine { has_file }
 
 // Says when each frame is taken, which folder it goes to and what it shows. Frames count from 0.
 pub data Sky {
-  // Frame 0 is taken at 22:00 on this date.
-  date: Text,
+  // When frame 0 is taken.
+  dusk: Moment,
   interval: Duration,
   frame_count: Int,
   picture: fn(Int) -> List<u8>,
@@ -19,10 +19,12 @@ pub data Sky {
   days_late: Int = 0,
 }
 
+fn dusk_of(date: Str) -> Moment { time.parse("{date}T22:00:00Z") else panic("that's a time") }
+
 // The night before a scene's dawn. Its frames are dull, and each fills one block of the disk. A
 // whole day has 8,640 of them, and the folders change at frame 5040.
 pub const recent = Sky {
-  date: "2027-01-07",
+  dusk: dusk_of("2027-01-07"),
   interval: 10s,
   frame_count: 40,
   picture: recent_picture,
@@ -51,7 +53,12 @@ pub const essentials: List<Int> = [
 ]
 
 // The other skies have small frames, and are old enough for the widest gaps. This one is all dull.
-pub const plain = Sky { date: "2020-01-01", interval: 20s, frame_count: 60, picture: plain_picture }
+pub const plain = Sky {
+  dusk: dusk_of("2020-01-01"),
+  interval: 20s,
+  frame_count: 60,
+  picture: plain_picture,
+}
 
 fn plain_picture(_number: Int) -> List<u8> { flat(20) }
 
@@ -127,9 +134,8 @@ fn pgm(width: Int, cells: [u8]) -> List<u8> {
 pub fn Sky.filed_later(self, days: Int) -> Sky { Sky { ..self, days_late: days } }
 
 pub fn Sky.taken(self, number: Int) -> Moment {
-  dusk = time.parse("{@date}T22:00:00Z") else panic("that's a time")
   slow_count = max(number - (@slows_after else number), 0)
-  dusk + @interval * (number - slow_count) + 4m * slow_count
+  @dusk + @interval * (number - slow_count) + 4m * slow_count
 }
 
 pub fn Sky.name(self, number: Int) -> Text { Name { time: @taken(number) }.file() }
