@@ -2,7 +2,7 @@
 
 ## Rules that must always hold
 1. A favorite is never deleted, and nor is a frame in the span of a protected event. This holds whichever other events are dismissed, and however fast frames arrive, so long as it's in order of time.
-2. An event loses its protection only because a ranger dismissed that very event after it was found. It has it back as soon as `restore` returns, even from a pass that's under way. A damaged or unreadable record of dismissals releases no frame.
+2. An event loses its protection only because a ranger dismissed that very event after it was found. Once `restore` returns, no frame in its span is deleted, even by a pass that's under way. A damaged or unreadable record of dismissals releases no frame.
 3. No frame is thinned before it and its following neighbors have been judged, and so has every frame within the pass's `--around` of it, on either side.
 4. Thinning never opens a gap wider than the limit for that age, even among the frames of dismissed events. When the budget and the gap limits disagree, the budget gives way.
 5. A brief local streak, which stays in one place for at most three frames, is an event, whatever brightens beside it afterward, unless it's only twinkling, as README.md defines that, or a light beside it dims in that very frame. Twinkling alone never makes a streak, and a gradual change such as moonrise is no event. The rule has two limits, since these streaks look just like a slowly drifting star, and so are no events:
@@ -27,7 +27,7 @@
 - A night's last three frames are judged once later frames exist and they've been on the disk for 15 minutes. So its last six wait for the next night, and so do those within `--around` of the last three.
 - A verdict is final, whatever the later settings, unless the frame's contents are seen to change. An event protects its span even after its own frame is removed.
 - An event that's found afresh takes the place of an earlier one with the same frame, kind and span. If the kind or the span differs, both are listed, and the earlier one stays as it was.
-- An event's span reaches no further than rule 8 needs. Raising `--around` can't bring frames back, so the next event's clip may begin with frames already thinned.
+- An event's span reaches no further than rule 8 needs. Raising `--around` can't bring frames back, so the next event's span may begin with frames already thinned.
 
 ### Streaks and other lights
 - A streak is taken for a lamp that comes on and stays on if something about as bright covers its own cells from the very next frame on, as a cloud may. One or two frames of lightning don't hide it, but three may.
