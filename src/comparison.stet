@@ -58,11 +58,12 @@ fn Comparison.rises(self) -> Map<Int, Int> {
     result.is_empty()
   }
 
+  just_before = @before.last_items(2)
   var rises = Map<Int, Int>()
   for cell, brightness in @frame.cells {
-    earlier = @level_before(cell)
+    earlier = @level_to_outshine(@before, just_before, cell)
     if Int(brightness) - earlier <= @margin { continue }
-    later = @level_after(cell)
+    later = @level_to_outshine_afterward(cell)
     if Int(brightness) - later <= @margin { continue }
     rises[cell] = Int(brightness) - max(earlier, later)
   }
@@ -70,11 +71,7 @@ fn Comparison.rises(self) -> Map<Int, Int> {
   rises
 }
 
-fn Comparison.level_before(self, cell: Int) -> Int {
-  @level_to_outshine(@before, @before.last_items(2), cell)
-}
-
-fn Comparison.level_after(self, cell: Int) -> Int {
+fn Comparison.level_to_outshine_afterward(self, cell: Int) -> Int {
   level = @level_to_outshine(@after, @after.first_items(2), cell)
 
   // Only the frame after the lightning can show whether the cell has gone out.
